@@ -1,0 +1,25 @@
+# Notes
+
+## Open questions about the spec
+
+- **What if the order changes while a look is already coming off?** A new order is never refused.
+  The rule against removing a look is applied when a job is handed out. A job that's under way stays
+  with its artist, but shows that it's no longer needed, so they can hand it back. If they finish it,
+  just that part is put on again.
+- **Does "earlier scheduled" protect a look that only a later scene needs?** No. An actor is always
+  prepared for the first scene that they're still in, even if that undoes a later scene's look.
+- **What happens overnight?** The assistant director starts a new day, which records that everyone
+  went home and wears nothing. That's the one way to lose a look that the next scene needs.
+
+## Rules that must always hold
+
+1. An actor is never in two chairs at once, or in a chair while they're being filmed. An artist has
+   one actor at a time.
+2. No step of a look is done before the steps that it must follow, and nothing is pulled off from
+   under a step that followed it.
+3. A scene is called ready only when everyone in it wears the right look, whole, and nothing else.
+4. Nobody's look is taken off while an earlier scheduled scene still needs it.
+5. A free artist gets the actor whose scene comes first, and among those the one with the most work
+   left. They're never left idle while there's a job that they could start.
+6. Only a production's crew can see or change it, and only its assistant directors can change the plan.
+7. Work that was reported isn't lost in a crash, or counted twice if it's reported again.
