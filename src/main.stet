@@ -8,14 +8,21 @@ import server/auth
 import server/config
 import server/http
 import server/members
+import server/private_rows
 import server/saved_state
+import ./access
 import ./accounts
+import ./crew
 import ./productions
 import ./state { database }
+
+// A private row is only read for a member of its production's crew.
+claim never uses private_rows.read_as except [access.admit]
 
 fn add_routes(edit router: http.Router<Text>) {
   accounts.add_routes(edit router)
   productions.add_routes(edit router)
+  crew.add_routes(edit router)
   router.health("/healthz", () => true)
 }
 

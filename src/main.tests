@@ -1,11 +1,41 @@
 // These tests run the real server on a simulated network, disk and clock.
-import server/scenarios { TestClient, anonymous, as_user, kill, start }
+import json
+import server/access_test { Customer }
+import server/request_search
+import server/scenarios { Reply, TestClient, anonymous, as_user, kill, start }
 
 fn with_server(scene: fn()) { scenarios.run(main, scene) }
 
 fn sign_up(name: Str) -> TestClient {
   as_user(name).with_login(anonymous().post("/join", "name={name}&password={name}+password", :form))
 }
+
+fn log_in(name: Str) -> TestClient {
+  as_user(name)
+    .with_login(anonymous().post("/login", "name={name}&password={name}+password", :form))
+}
+
+// A production, with the path that its routes begin with, and its assistant director.
+data Unit { path: Text, boss: TestClient }
+
+fn found(founder: Str) -> Unit {
+  boss = sign_up(founder)
+  id = boss.post("/productions", json.object().put("title", "{founder}'s film").finish())
+    .text_at("id")
+  Unit { path: "/productions/{id}", boss }
+}
+
+fn Unit.put(self, path: Str, body: Str) -> Reply { @boss.put("{@path}/{path}", body) }
+fn Unit.get(self, path: Str) -> Reply { @boss.get("{@path}/{path}") }
+fn Unit.delete(self, path: Str) -> Reply { @boss.delete("{@path}/{path}") }
+
+fn Unit.hire(self, name: Str, seat: Str) -> TestClient {
+  member = sign_up(name)
+  expect @put("crew/{name}", seat).status() == 200
+  member
+}
+
+const all_rounder = `{"role":"artist","departments":["hair","makeup","wardrobe"]}`
 
 test "a production is founded once for each idempotency key, even across a crash" with scenarios {
   with_server(() => {
@@ -18,4 +48,56 @@ test "a production is founded once for each idempotency key, even across a crash
     start([])
     expect ann.post("/productions", `{"title":"Dawn"}`).text_at("id") == first.text_at("id")
   })
+}
+
+test "a member sees a production only while they're on its crew" with scenarios {
+  with_server(() => {
+    unit = found("ann")
+    bo = unit.hire("bo", `{"role":"artist","departments":["makeup","hair","hair"]}`)
+    expect bo.get("/productions").text_at("productions.0.role") == "artist"
+    expect bo.get("{unit.path}/crew").json_at("crew.1.departments") == `["hair","makeup"]`
+    expect bo.delete(unit.path).status() == 403
+
+    expect unit.delete("crew/bo").status() == 204
+    expect bo.get("/productions").int_at("productions.size") == 0
+    expect bo.get("{unit.path}/crew").status() == 404
+  })
+}
+
+test "a production keeps an assistant director until it's deleted" with scenarios {
+  with_server(() => {
+    unit = found("ann")
+    expect unit.put("crew/ann", `{"role":"director"}`).text_at("error") == "own_seat"
+    expect unit.delete("crew/ANN").text_at("error") == "own_seat"
+    expect unit.boss.delete(unit.path).status() == 204
+    expect unit.boss.get("/productions").int_at("productions.size") == 0
+  })
+}
+
+// One production, with someone in each role. The next two tests find every route by themselves.
+fn set_up_customer(name: Str) -> Customer {
+  unit = found(name)
+  director = unit.hire("{name}-director", `{"role":"director"}`)
+  artist = unit.hire("{name}-artist", all_rounder)
+  spare = unit.hire("{name}-spare", `{"role":"assistant_director"}`)
+  Customer {
+    people: [unit.boss, director, artist],
+    refused: [
+      (director, "PUT DELETE /productions/:production/*"),
+      (artist, "PUT DELETE /productions/:production/*"),
+    ],
+    leavers: [(spare, unit.boss.new_request("DELETE", "{unit.path}/crew/{name}-spare", ""))],
+  }
+}
+
+test "each route keeps productions apart, and refuses the wrong roles" with scenarios {
+  set_time_limit(5m)
+
+  // Artists are freelancers, so any production may hire any member by name.
+  hiring = "PUT /productions/:production/crew/:name"
+  access_test.run(with_server, set_up_customer, [:shared_input(hiring, "name")])
+}
+
+test "no sequence of requests breaks a rule or panics" (seed: request_search.Seed) with scenarios {
+  request_search.run(with_server, seed, set_up_customer)
 }

@@ -3,17 +3,51 @@ import json { Json }
 import server/http { Created, Reply, Request, Response, SignedIn }
 import server/private_rows { Private }
 import server/verbs { Verbs }
-import ./state { database, Production, Title }
+import ./access
+import ./state { database, Production, Role, Seat, Title }
 
-pub fn add_routes(edit router: http.Router<Text>) { router.write("POST /productions", create) }
+pub fn add_routes(edit router: http.Router<Text>) {
+  router.read("GET /productions", list)
+  router.write("POST /productions", create)
+  router.write("DELETE /productions/:production", delete)
+}
+
+data ProductionView is Json { id: Text, title: Text, role: Role }
+data Productions { productions: List<ProductionView>, next: Text? }
+Productions is Json { writes_null = true }
+
+data Wanted is http.Query { from: Text = "" }
+
+const page_size = 100
+
+fn list(caller: SignedIn<Text>, request: Request, wanted: Wanted) -> Productions {
+  database.read(request, state => {
+    seats = state.crew.all_with_key(it => it.member, caller.id)
+    page = seats.page(wanted.from, page_size, ((id, _), seat) => {
+      viewer = access.admit(state, caller, id, :watch)
+      some(ProductionView { id, title: viewer.production(state).title, role: seat.role })
+    })
+
+    Productions { productions: page.items, next: page.next }
+  })
+}
 
 data NewProduction is Json { title: Title }
-data ProductionView is Json { id: Text, title: Text }
 
 fn create(caller: SignedIn<Text>, request: Request, new: NewProduction) -> Response {
   database.write(request, caller, (state, tx) => {
     id = tx.new_id()
+    founder = tx.members.get(tx.user_id) else panic("a signed-in caller is a member")
     state.productions.insert(id, Private(id, Production { title: new.title, founder: tx.user_id }))
-    Created(ProductionView { id, title: new.title }).respond()
+    state.crew.insert((id, tx.user_id), Seat { name: founder.name, role: :assistant_director })
+    Created(ProductionView { id, title: new.title, role: :assistant_director }).respond()
+  })
+}
+
+fn delete(caller: SignedIn<Text>, request: Request, production: Str) -> Response {
+  database.write(request, caller, (state, _) => {
+    _ = access.admit(state, caller, production, :plan)
+    state.remove_production(production)
+    http.empty(204)
   })
 }

@@ -1,16 +1,26 @@
 // The stored data, and the rules that every change to it has to pass.
+import json { Json }
 import server/private_rows { Private }
 import server/saved_state { Tx }
 import server/store
+import ./looks { Department }
 
 pub type Title = Text where 1 <= it.char_count() <= 200
 
 pub data Production { title: Title, founder: Text }
 
+pub type Role = assistant_director | director | artist
+pub Role is Json
+
+// A member's place on a crew. An artist with no departments is off duty.
+pub data Seat { name: Text, role: Role, departments: List<Department> = [] }
+
 // Each private row is owned by its production's id.
 pub type State {
   pub productions: store.Table<Text, Private<Production>, store.InMemory, ProductionIndexes> =
     store.Table(),
+  // By production and member.
+  pub crew: store.Table<(Text, Text), Seat, store.InMemory, CrewIndexes> = store.Table(),
 }
 
 pub State is store.Tables
@@ -25,13 +35,31 @@ ProductionIndexes is store.Indexes<Text, Private<Production>> {
   }
 }
 
+pub data CrewIndexes { pub member: store.Index<Text> }
+
+CrewIndexes is store.Indexes<(Text, Text), Seat> {
+  fn add_keys(edit self, key: (Text, Text), _seat: Seat) { @member.add(key.1) }
+}
+
+pub fn State.remove_production(edit self, id: Str) {
+  State { productions: _, crew: _ } = self  // A new table won't compile until it's listed here.
+  @productions.remove(id)
+  _ = @crew.remove_range(:under(id))
+}
+
+// Whoever founds a production is in charge of it before it has a crew.
+fn State.is_in_charge(self, production: Str, member: Str) -> Bool {
+  not @productions.has(production) or @crew.get((production, member))?.role == :assistant_director
+}
+
 const max_productions = 50
+const max_crew = 100
 
 pub State is saved_state.Stored {
   keeps_members = true
 
   fn rules(before: State, after: State, edit tx: Tx) {
-    State { productions } = after  // A new table won't compile until it's listed here.
+    State { productions, crew } = after  // A new table won't compile until it's listed here.
 
     own_rows = productions.all_changes(before.productions, (id, _, row) => {
       row is none or row?.owner == id
@@ -39,10 +67,26 @@ pub State is saved_state.Stored {
 
     tx.guard_rule("a row belongs to its production", own_rows)
 
+    by_assistant_director = productions.all_changes(
+      before.productions,
+      (id, _, _) => before.is_in_charge(id, tx.user_id),
+    ) and crew.all_changes(before.crew, ((id, _), _, _) => before.is_in_charge(id, tx.user_id))
+
+    tx.guard_rule(
+      "only an assistant director changes a production or its crew",
+      by_assistant_director,
+    )
+
     tx.guard_rule(
       "a member founds a limited number of productions",
       productions.count_by(it => it.founder, tx.user_id) <= max_productions,
       message: "You have too many productions.",
+    )
+
+    tx.guard_rule(
+      "a crew has a limited size",
+      crew.all_changes(before.crew, ((id, _), _, _) => crew.count_under(id) <= max_crew),
+      message: "The crew is full.",
     )
   }
 }

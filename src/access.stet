@@ -1,0 +1,49 @@
+// Who may do what. Handlers look inside rows only through a Viewer, and don't test the caller
+// themselves.
+import error
+import server/http
+import server/private_rows { Reader }
+import ./state { Production, Role, Seat, State }
+
+pub type Action = watch | plan | film | prepare
+
+table may(role: Role, action: Action) -> Bool {
+  _                   | :watch         => true
+  :assistant_director | :plan or :film => true
+  :director           | :film          => true
+  :artist             | :prepare       => true
+  _                   | _              => false
+}
+
+// Only an assistant director changes the plan.
+claim every role: Role { may(role, :plan) == (role is :assistant_director) }
+
+// A member of one production's crew, who has been allowed what they asked to do.
+pub check Viewer { reader: Reader, pub readonly id: Text, pub readonly seat: Seat }
+
+// An outsider gets 404, as if there were no such production.
+pub fn admit(state: State, caller: http.SignedIn<Text>, production: Str, action: Action) -> Viewer {
+  claim if succeeds { result.reader.owner == production }
+  claim if succeeds {
+    state.crew.get((production, caller.id)) is some(seat) and may(seat.role, action)
+  }
+
+  seat = error.found(state.crew.get((production, caller.id)))
+  if not may(seat.role, action) {
+    fail error.forbidden("your role can't do that", "not_allowed")
+  }
+
+  Viewer { reader: private_rows.read_as(production), id: caller.id, seat }
+}
+
+pub fn Viewer.production(self, state: State) -> Production {
+  stored = state.productions.get(@reader.owner) else panic("a seat's production exists")
+  stored.read(@reader) else panic("a row belongs to its production")
+}
+
+// Nobody edits their own seat, so a production always keeps an assistant director.
+pub fn Viewer.check_is_not(self, member: Str) {
+  if member == @id {
+    fail error.conflict("you can't change your own seat", "own_seat")
+  }
+}

@@ -1,0 +1,65 @@
+// The routes by which an assistant director puts members on a production's crew.
+import error
+import json { Json }
+import server/http { Request, Response, SignedIn }
+import server/verbs { Verbs }
+import ./access
+import ./looks { Department }
+import ./state { database, Role, Seat }
+
+pub fn add_routes(edit router: http.Router<Text>) {
+  router.read("GET /productions/:production/crew", list)
+  router.write("PUT /productions/:production/crew/:name", assign)
+  router.write("DELETE /productions/:production/crew/:name", dismiss)
+}
+
+data SeatView is Json { name: Text, role: Role, departments: List<Department> }
+data CrewView is Json { crew: List<SeatView> }
+
+fn view(seat: Seat) -> SeatView {
+  SeatView { name: seat.name, role: seat.role, departments: seat.departments }
+}
+
+fn list(caller: SignedIn<Text>, request: Request, production: Str) -> CrewView {
+  database.read(request, state => {
+    _ = access.admit(state, caller, production, :watch)
+    seats = state.crew.all().under(production).values()
+    CrewView { crew: seats.sorted_by(seat => seat.name[..]).map(view) }
+  })
+}
+
+data NewSeat is Json { role: Role, departments: List<Department> = [] }
+
+fn assign(
+  caller: SignedIn<Text>,
+  request: Request,
+  production: Str,
+  name: Str,
+  new: NewSeat,
+) -> Response {
+  database.write(request, caller, (state, tx) => {
+    viewer = access.admit(state, caller, production, :plan)
+    member = error.found(tx.members.by_name(name))
+    viewer.check_is_not(member.id)
+    error.check(new.role is :artist or new.departments.is_empty(), "only an artist has departments")
+
+    departments = Department.all.filter(department => new.departments.has(department))
+    seat = Seat { name: member.name, role: new.role, departments }
+    state.crew.put((production, member.id), seat)
+    tx.withhold_stored_responses(member.id)
+    http.json_of(200, view(seat))
+  })
+}
+
+fn dismiss(caller: SignedIn<Text>, request: Request, production: Str, name: Str) -> Response {
+  database.write(request, caller, (state, tx) => {
+    viewer = access.admit(state, caller, production, :plan)
+    member = error.found(tx.members.by_name(name))
+    viewer.check_is_not(member.id)
+    if not state.crew.has((production, member.id)) { fail error.not_found() }
+
+    state.crew.remove((production, member.id))
+    tx.withhold_stored_responses(member.id)
+    http.empty(204)
+  })
+}
