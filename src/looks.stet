@@ -1,5 +1,63 @@
-// What a look is made of.
+// What a look is made of, and the order in which its steps have to be done.
 import json { Json }
+
+pub type Name = Text where 1 <= it.char_count() <= 60
+pub type Minutes = Int where 0 <= it <= 1_440
 
 pub type Department = hair | makeup | wardrobe
 pub Department is Json
+
+// One thing that an actor wears, such as a wig. It goes on after the parts that `after` names, and
+// comes off before them. Two looks have a part in common only if all of these fields match, so
+// `only_for` keeps one look's "costume" from passing for another's.
+pub data Part { name: Name, department: Department, after: List<Name>, only_for: Name? }
+
+pub data Step { part: Part, minutes: Minutes, removal_minutes: Minutes }
+
+pub type Look { pub readonly steps: List<Step> }
+
+pub const max_steps = 20
+
+// A step as the assistant director writes it. A shared step can stay on from one look to the next.
+pub data StepPlan is Json {
+  name: Name,
+  department: Department,
+  minutes: Minutes,
+  removal_minutes: Minutes,
+  after: List<Name> = [],
+  shared: Bool = false,
+}
+
+pub type BadLook = too_many_steps | repeated_step | unknown_earlier_step
+
+// A step can only follow those that are listed above it, which rules out a cycle.
+pub fn Look.new(name: Name, plans: [StepPlan]) -> Look {
+  if plans.size > max_steps { fail BadLook.too_many_steps }
+
+  var steps = List<Step>()
+  for plan in plans {
+    if steps.any(step => step.part.name == plan.name) { fail BadLook.repeated_step }
+    if not plan.after.all(earlier => steps.any(step => step.part.name == earlier)) {
+      fail BadLook.unknown_earlier_step
+    }
+
+    var after = plan.after.sorted()
+    after.dedup()
+    only_for: Name? = if plan.shared { none } else { name }
+    part = Part { name: plan.name, department: plan.department, after, only_for }
+    steps.push(Step { part, minutes: plan.minutes, removal_minutes: plan.removal_minutes })
+  }
+
+  Look { steps }
+}
+
+pub fn Look.plans(self) -> List<StepPlan> {
+  @steps.map(step => StepPlan {
+    name: step.part.name,
+    department: step.part.department,
+    minutes: step.minutes,
+    removal_minutes: step.removal_minutes,
+    after: step.part.after,
+    shared: step.part.only_for is none,
+  })
+}
