@@ -1,0 +1,113 @@
+// What an actor is wearing, and the work that it takes to change that into a look.
+import json { Json }
+import server/store
+import ./looks { Look, Minutes, Name, Step }
+
+// A layer is spoiled if work on it was abandoned halfway. It then has to come off.
+pub data Layer { step: Step, is_spoiled: Bool }
+
+// The layers are in the order in which they went on.
+pub type Outfit { pub readonly layers: List<Layer> = [] }
+  // Whatever is worn has everything that it must follow underneath it.
+  // allow(slow-guard): an outfit never has more layers than one look has steps
+  claim every layer in @layers {
+    every earlier in layer.step.part.after { @layers.any(under => under.step.part.name == earlier) }
+  }
+
+pub Outfit is store.Row
+
+pub type Direction = put_on | take_off
+pub Direction is Json
+
+pub data Task { direction: Direction, step: Step }
+
+pub fn Task.minutes(self) -> Minutes {
+  match @direction {
+    :put_on => @step.minutes
+    :take_off => @step.removal_minutes
+  }
+}
+
+fn Outfit.has(self, name: Str) -> Bool { @layers.any(layer => layer.step.part.name == name) }
+
+fn Outfit.covers(self, name: Name) -> Bool { @layers.any(layer => layer.step.part.after.has(name)) }
+
+// Whether doing this task now keeps the required order.
+pub fn Outfit.allows(self, task: Task) -> Bool {
+  part = task.step.part
+  match task.direction {
+    :put_on => not @has(part.name) and part.after.all(earlier => @has(earlier))
+    :take_off => @has(part.name) and not @covers(part.name)
+  }
+}
+
+fn Layer.suits(self, look: Look) -> Bool {
+  not @is_spoiled and look.steps.any(step => step.part == @step.part)
+}
+
+// Whether this is the look, or some of it.
+pub fn Outfit.is_within(self, look: Look) -> Bool { @layers.all(layer => layer.suits(look)) }
+
+pub fn Outfit.is_look(self, look: Look) -> Bool {
+  @is_within(look) and look.steps.all(step => @layers.any(layer => layer.step.part == step.part))
+}
+
+// The layers that don't suit the look, and those that are on top of them.
+fn Outfit.in_the_way(self, look: Look) -> List<Step> {
+  var found = List<Step>()
+  for layer in @layers {
+    is_on_top = found.any(under => layer.step.part.after.has(under.part.name))
+    if is_on_top or not layer.suits(look) { found.push(layer.step) }
+  }
+
+  found
+}
+
+// The tasks that could start now on the way to a look. Nothing goes on until all that's in the way
+// has come off.
+pub fn Outfit.next_tasks(self, look: Look) -> List<Task> {
+  claim every task in result { @allows(task) }
+  claim if @is_look(look) { result.is_empty() }
+  claim if @is_within(look) {
+    every task in result { task.direction is :put_on }
+  }
+
+  tasks = if @is_within(look) {
+    look.steps.map(step => Task { direction: :put_on, step })
+  } else {
+    @in_the_way(look).reversed().map(step => Task { direction: :take_off, step })
+  }
+
+  tasks.filter(task => @allows(task))
+}
+
+// The minutes in a chair that are left before this is the look.
+pub fn Outfit.minutes_to(self, look: Look) -> Int {
+  removed = @in_the_way(look)
+  missing = look.steps.filter(step => {
+    not @has(step.part.name) or removed.any(gone => gone.part.name == step.part.name)
+  })
+
+  removed.sum(step => step.removal_minutes) + missing.sum(step => step.minutes)
+}
+
+pub fn Outfit.complete(edit self, task: Task) {
+  proved require @allows(task)
+
+  match task.direction {
+    :put_on => @layers.push(Layer { step: task.step, is_spoiled: false })
+    :take_off => @layers.retain(layer => layer.step.part.name != task.step.part.name)
+  }
+}
+
+// Records a task that was left half done.
+pub fn Outfit.spoil(edit self, task: Task) {
+  proved require @allows(task)
+
+  match task.direction {
+    :put_on => @layers.push(Layer { step: task.step, is_spoiled: true })
+    :take_off => for edit layer in @layers {
+      if layer.step.part.name == task.step.part.name { layer.is_spoiled = true }
+    }
+  }
+}
