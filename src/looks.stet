@@ -1,5 +1,6 @@
 // What a look is made of, and the order in which its steps have to be done.
 import json { Json }
+import server/store
 
 pub type Name = Text where 1 <= it.char_count() <= 60
 pub type Minutes = Int where 0 <= it <= 1_440
@@ -15,6 +16,7 @@ pub data Part { name: Name, department: Department, after: List<Name>, only_for:
 pub data Step { part: Part, minutes: Minutes, removal_minutes: Minutes }
 
 pub type Look { pub readonly steps: List<Step> }
+pub Look is store.Row
 
 pub const max_steps = 20
 

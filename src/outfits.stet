@@ -16,6 +16,8 @@ pub type Outfit { pub readonly layers: List<Layer> = [] }
 
 pub Outfit is store.Row
 
+pub fn Outfit.new() -> Outfit { Outfit {} }
+
 pub type Direction = put_on | take_off
 pub Direction is Json
 

@@ -1,5 +1,6 @@
-// Looks that several modules' tests use.
+// Looks and schedules that several modules' tests use.
 import ./looks { Department, Look, Minutes, Name, StepPlan }
+import ./shoots { Scene, Shoot }
 
 // A step that takes five minutes to remove.
 pub fn step(name: Name, department: Department, minutes: Minutes, after: [Name] = []) -> StepPlan {
@@ -16,4 +17,20 @@ pub fn ball() -> Look {
 // The coat goes on last, to keep it clean.
 pub fn street() -> Look {
   Look("street", [base(), step("costume", :wardrobe, 5, ["base"])])
+}
+
+// A scene of half an hour, whose cast is given as pairs of an actor and a look.
+pub fn scene(name: Name, cast: [(Name, Name)]) -> Scene {
+  Scene { name, minutes: 30, cast: Map.of_pairs(copy cast) }
+}
+
+// Ada, Ben and Cy, with both of the looks above, in these scenes.
+pub fn shoot_of(scenes: [Scene]) -> Shoot {
+  var shoot = Shoot()
+  shoot.put_look("ball", ball())
+  shoot.put_look("street", street())
+  actors: List<Name> = ["Ada", "Ben", "Cy"]
+  for actor in actors { shoot.put_actor(actor, none) }
+  for planned in scenes { shoot.put_scene(planned) }
+  shoot
 }

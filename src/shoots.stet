@@ -1,0 +1,91 @@
+// A production's looks, actors and shooting order. Nothing here stores what work is to be done.
+// That's worked out from what each actor wears and what their first scene needs, so a change of
+// plan can't leave old work behind.
+import server/store
+import ./actors { Actor }
+import ./looks { Look, Minutes, Name }
+
+// The cast gives each actor's look.
+pub data Scene { name: Name, minutes: Minutes, cast: Map<Name, Name> }
+
+// The schedule has the scenes that are still to be shot, in order.
+pub type Shoot {
+  pub readonly looks: Map<Name, Look> = Map(),
+  pub readonly actors: Map<Name, Actor> = Map(),
+  pub readonly schedule: List<Scene> = [],
+}
+  // allow(slow-guard): the limits below keep it small
+  claim every scene in @schedule {
+    every actor, look in scene.cast { @actors.has(actor) and @looks.has(look) }
+  }
+
+pub Shoot is store.Row
+
+pub fn Shoot.new() -> Shoot { Shoot {} }
+
+const max_looks = 300
+const max_actors = 200
+const max_scenes = 100
+const max_appearances = 2_000  // The sum of the scenes' cast sizes.
+
+pub table Refusal | status: u16 | message: Literal {
+  not_found       | 404         | "it wasn't found"
+  unknown_actor   | 409         | "the cast names an actor that the production doesn't have"
+  unknown_look    | 409         | "the cast names a look that the production doesn't have"
+  in_a_scene      | 409         | "a scheduled scene still needs it"
+  wrong_scenes    | 409         | "the order has to name each scheduled scene once"
+  full            | 409         | "the production has no room for that"
+}
+
+pub fn Shoot.put_look(edit self, name: Name, take look: Look) {
+  if not @looks.has(name) and @looks.size >= max_looks { fail Refusal.full }
+  @looks[name] = look
+}
+
+pub fn Shoot.remove_look(edit self, name: Name) {
+  if not @looks.has(name) { fail Refusal.not_found }
+  if @schedule.any(scene => scene.cast.any((_, look) => look == name)) { fail Refusal.in_a_scene }
+  @looks.swap_remove(name)
+}
+
+pub fn Shoot.put_actor(edit self, name: Name, call_time: Moment?) {
+  if not @actors.has(name) and @actors.size >= max_actors { fail Refusal.full }
+  @actors.get_or_insert(name, Actor()).call_at(call_time)
+}
+
+pub fn Shoot.remove_actor(edit self, name: Name) {
+  if not @actors.has(name) { fail Refusal.not_found }
+  if @schedule.any(scene => scene.cast.has(name)) { fail Refusal.in_a_scene }
+  @actors.swap_remove(name)
+}
+
+fn Shoot.position(self, name: Name) -> Size {
+  @schedule.find_where(scene => scene.name == name) else fail Refusal.not_found
+}
+
+// A new scene goes last, and one that's replaced keeps its place.
+pub fn Shoot.put_scene(edit self, take scene: Scene) {
+  if not scene.cast.all((actor, _) => @actors.has(actor)) { fail Refusal.unknown_actor }
+  if not scene.cast.all((_, look) => @looks.has(look)) { fail Refusal.unknown_look }
+
+  others = @schedule.sum(other => if other.name == scene.name { 0 } else { other.cast.size })
+  if others + scene.cast.size > max_appearances { fail Refusal.full }
+
+  if @schedule.find_where(other => other.name == scene.name) is some(at) {
+    @schedule[at] = scene
+  } else {
+    if @schedule.size >= max_scenes { fail Refusal.full }
+    @schedule.push(scene)
+  }
+}
+
+pub fn Shoot.remove_scene(edit self, name: Name) { _ = @schedule.remove(@position(name)) }
+
+// The order has to be complete, so that one made from an old schedule can't drop a new scene.
+pub fn Shoot.reorder(edit self, order: [Name]) {
+  if order.size != @schedule.size or not @schedule.all(scene => order.has(scene.name)) {
+    fail Refusal.wrong_scenes
+  }
+
+  @schedule.sort_by(scene => order.find(scene.name) else panic("the order has every scene"))
+}

@@ -1,0 +1,51 @@
+import ./samples { ball, scene, shoot_of }
+
+fn Shoot.order(self) -> Text { @schedule.map(planned => planned.name).join(" ") }
+
+test "a new scene goes last, and a replaced one keeps its place" {
+  var shoot = shoot_of([scene("1", []), scene("2", [])])
+  shoot.put_scene(scene("1", [("Ada", "ball")]))
+  shoot.put_scene(scene("0", []))
+  expect shoot.order() == "1 2 0" and shoot.schedule[0].cast.size == 1
+}
+
+test "a new order names each scene once" {
+  var shoot = shoot_of([scene("1", []), scene("2", []), scene("3", [])])
+  expect shoot.reorder(["2", "1"]) fails :wrong_scenes
+  expect shoot.reorder(["2", "1", "1"]) fails :wrong_scenes
+  expect shoot.reorder(["2", "1", "3", "3"]) fails :wrong_scenes
+  expect shoot.reorder(["2", "1", "4"]) fails :wrong_scenes
+  shoot.reorder(["3", "1", "2"])
+  expect shoot.order() == "3 1 2"
+}
+
+test "a scene's actors and looks exist for as long as it does" {
+  var shoot = shoot_of([scene("1", [("Ada", "ball")])])
+  expect shoot.put_scene(scene("2", [("Zed", "ball")])) fails :unknown_actor
+  expect shoot.put_scene(scene("2", [("Ada", "beach")])) fails :unknown_look
+  expect shoot.remove_actor("Ada") fails :in_a_scene
+  expect shoot.remove_look("ball") fails :in_a_scene
+
+  shoot.remove_scene("1")
+  shoot.remove_actor("Ada")
+  shoot.remove_look("ball")
+  expect shoot.actors.size == 2 and shoot.looks.size == 1
+}
+
+test "a full production takes replacements, but nothing new" {
+  var shoot = Shoot()
+  for i in 0..300 { shoot.put_look("{i}", ball()) }
+  for i in 0..200 { shoot.put_actor("{i}", none) }
+  for i in 0..100 {
+    shoot.put_scene(scene("{i}", List.filled_by(20, j => ("{j}", "0"))))
+  }
+
+  expect shoot.put_look("new", ball()) fails :full
+  expect shoot.put_actor("new", none) fails :full
+  expect shoot.put_scene(scene("new", [])) fails :full
+  expect shoot.put_scene(scene("0", List.filled_by(21, j => ("{j}", "0")))) fails :full
+
+  shoot.put_look("0", ball())
+  shoot.put_actor("0", none)
+  shoot.put_scene(scene("0", List.filled_by(20, j => ("{j}", "1"))))
+}
