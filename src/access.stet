@@ -3,6 +3,7 @@
 import error
 import server/http
 import server/private_rows { Reader }
+import ./shoots { Shoot }
 import ./state { Production, Role, Seat, State }
 
 pub type Action = watch | plan | film | prepare
@@ -38,6 +39,11 @@ pub fn admit(state: State, caller: http.SignedIn<Text>, production: Str, action:
 
 pub fn Viewer.production(self, state: State) -> Production {
   stored = state.productions.get(@reader.owner) else panic("a seat's production exists")
+  stored.read(@reader) else panic("a row belongs to its production")
+}
+
+pub fn Viewer.shoot(self, state: State) -> Shoot {
+  stored = state.shoots.get(@reader.owner) else panic("each production has a shoot")
   stored.read(@reader) else panic("a row belongs to its production")
 }
 

@@ -1,4 +1,5 @@
 // What a look is made of, and the order in which its steps have to be done.
+import error
 import json { Json }
 import server/store
 
@@ -18,7 +19,7 @@ pub data Step { part: Part, minutes: Minutes, removal_minutes: Minutes }
 pub type Look { pub readonly steps: List<Step> }
 pub Look is store.Row
 
-pub const max_steps = 20
+const max_steps = 20
 
 // A step as the assistant director writes it. A shared step can stay on from one look to the next.
 pub data StepPlan is Json {
@@ -30,7 +31,11 @@ pub data StepPlan is Json {
   shared: Bool = false,
 }
 
-pub type BadLook = too_many_steps | repeated_step | unknown_earlier_step
+pub table BadLook      | message: error.Sentence {
+  too_many_steps       | "a look has at most 20 steps"
+  repeated_step        | "two steps have the same name"
+  unknown_earlier_step | "a step can only come after steps that are listed above it"
+}
 
 // A step can only follow those that are listed above it, which rules out a cycle.
 pub fn Look.new(name: Name, plans: [StepPlan]) -> Look {

@@ -37,6 +37,25 @@ fn Unit.hire(self, name: Str, seat: Str) -> TestClient {
 
 const all_rounder = `{"role":"artist","departments":["hair","makeup","wardrobe"]}`
 
+const ball = `{"steps":[{"name":"gown","department":"wardrobe","minutes":10,"removal_minutes":5},`
+  + `{"name":"updo","department":"hair","minutes":30,"removal_minutes":5,"after":["gown"]}]}`
+
+const street = `{"steps":[{"name":"coat","department":"wardrobe","minutes":5,"removal_minutes":1}]}`
+
+// Scene 1 has Ada at the ball. Scene 2 has Ada and Ben in the street.
+fn Unit.plan(self) {
+  for (path, body) in [
+    ("looks/ball", ball),
+    ("looks/street", street),
+    ("actors/Ada", "\{}"),
+    ("actors/Ben", "\{}"),
+    ("scenes/1", `{"minutes":60,"cast":{"Ada":"ball"}}`),
+    ("scenes/2", `{"minutes":20,"cast":{"Ada":"street","Ben":"street"}}`),
+  ] {
+    expect @put(path, body).status() == 204
+  }
+}
+
 test "a production is founded once for each idempotency key, even across a crash" with scenarios {
   with_server(() => {
     expect anonymous().post("/productions", `{"title":"Dawn"}`).status() == 401
@@ -74,12 +93,50 @@ test "a production keeps an assistant director until it's deleted" with scenario
   })
 }
 
+test "the plan can be edited, and outlasts a crash" with scenarios {
+  with_server(() => {
+    unit = found("ann")
+    unit.plan()
+    expect unit.put("actors/Zo%C3%AB%20K", `{"call_time":"2027-03-01T11:00:00+01:00"}`).status()
+      == 204
+    expect unit.put("order", `{"scenes":["2","1"]}`).status() == 204
+    expect unit.delete("scenes/1").status() == 204 and unit.delete("looks/ball").status() == 204
+
+    kill()
+    start([])
+    plan = unit.get("plan")
+    expect plan.json_at("scenes")
+      == `[{"name":"2","minutes":20,"cast":{"Ada":"street","Ben":"street"}}]`
+    expect plan.text_at("actors.Zoë K.call_time") == "2027-03-01T10:00:00.000Z"
+    expect plan.text_at("looks.street.steps.0.name") == "coat"
+  })
+}
+
+test "a plan that makes no sense is refused with its reason" with scenarios {
+  with_server(() => {
+    unit = found("ann")
+    unit.plan()
+    expect unit.put("looks/x", ball.replace(`["gown"]`, `["updo"]`)).text_at("error") == "bad_look"
+    expect unit.put("looks/x", ball.replace("30", "-1")).status() == 400
+    expect unit.put("scenes/3", `{"minutes":1,"cast":{"Zed":"ball"}}`).text_at("error")
+      == "unknown_actor"
+    expect unit.put("scenes/3", `{"minutes":1,"cast":{"Ada":"ball","Ada":"street"}}`).status()
+      == 400
+    expect unit.put("order", `{"scenes":["2"]}`).text_at("error") == "wrong_scenes"
+    expect unit.delete("actors/Ben").text_at("error") == "in_a_scene"
+    expect unit.delete("scenes/3").status() == 404
+  })
+}
+
 // One production, with someone in each role. The next two tests find every route by themselves.
 fn set_up_customer(name: Str) -> Customer {
   unit = found(name)
   director = unit.hire("{name}-director", `{"role":"director"}`)
   artist = unit.hire("{name}-artist", all_rounder)
   spare = unit.hire("{name}-spare", `{"role":"assistant_director"}`)
+  unit.plan()
+  expect unit.put("actors/{name}-extra", "\{}").status() == 204
+  expect unit.put("order", `{"scenes":["1","2"]}`).status() == 204
   Customer {
     people: [unit.boss, director, artist],
     refused: [

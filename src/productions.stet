@@ -4,6 +4,7 @@ import server/http { Created, Reply, Request, Response, SignedIn }
 import server/private_rows { Private }
 import server/verbs { Verbs }
 import ./access
+import ./shoots { Shoot }
 import ./state { database, Production, Role, Seat, Title }
 
 pub fn add_routes(edit router: http.Router<Text>) {
@@ -39,6 +40,7 @@ fn create(caller: SignedIn<Text>, request: Request, new: NewProduction) -> Respo
     id = tx.new_id()
     founder = tx.members.get(tx.user_id) else panic("a signed-in caller is a member")
     state.productions.insert(id, Private(id, Production { title: new.title, founder: tx.user_id }))
+    state.shoots.insert(id, Private(id, Shoot()))
     state.crew.insert((id, tx.user_id), Seat { name: founder.name, role: :assistant_director })
     Created(ProductionView { id, title: new.title, role: :assistant_director }).respond()
   })

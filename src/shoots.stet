@@ -1,6 +1,7 @@
 // A production's looks, actors and shooting order. Nothing here stores what work is to be done.
 // That's worked out from what each actor wears and what their first scene needs, so a change of
 // plan can't leave old work behind.
+import error
 import server/store
 import ./actors { Actor }
 import ./looks { Look, Minutes, Name }
@@ -28,13 +29,13 @@ const max_actors = 200
 const max_scenes = 100
 const max_appearances = 2_000  // The sum of the scenes' cast sizes.
 
-pub table Refusal | status: u16 | message: Literal {
-  not_found       | 404         | "it wasn't found"
-  unknown_actor   | 409         | "the cast names an actor that the production doesn't have"
-  unknown_look    | 409         | "the cast names a look that the production doesn't have"
-  in_a_scene      | 409         | "a scheduled scene still needs it"
-  wrong_scenes    | 409         | "the order has to name each scheduled scene once"
-  full            | 409         | "the production has no room for that"
+pub table Refusal | status: u16 | code: error.Sentence | message: error.Sentence {
+  not_found       | 404         | "not_found"          | "it wasn't found"
+  unknown_actor   | 409         | "unknown_actor"      | "the cast names an actor that the production doesn't have"
+  unknown_look    | 409         | "unknown_look"       | "the cast names a look that the production doesn't have"
+  in_a_scene      | 409         | "in_a_scene"         | "a scheduled scene still needs it"
+  wrong_scenes    | 409         | "wrong_scenes"       | "the order has to name each scheduled scene once"
+  full            | 409         | "full"               | "the production has no room for that"
 }
 
 pub fn Shoot.put_look(edit self, name: Name, take look: Look) {

@@ -4,6 +4,7 @@ import server/private_rows { Private }
 import server/saved_state { Tx }
 import server/store
 import ./looks { Department }
+import ./shoots { Shoot }
 
 pub type Title = Text where 1 <= it.char_count() <= 200
 
@@ -19,6 +20,7 @@ pub data Seat { name: Text, role: Role, departments: List<Department> = [] }
 pub type State {
   pub productions: store.Table<Text, Private<Production>, store.InMemory, ProductionIndexes> =
     store.Table(),
+  pub shoots: store.Table<Text, Private<Shoot>> = store.Table(),
   // By production and member.
   pub crew: store.Table<(Text, Text), Seat, store.InMemory, CrewIndexes> = store.Table(),
 }
@@ -42,8 +44,10 @@ CrewIndexes is store.Indexes<(Text, Text), Seat> {
 }
 
 pub fn State.remove_production(edit self, id: Str) {
-  State { productions: _, crew: _ } = self  // A new table won't compile until it's listed here.
+  // A new table won't compile until it's listed here.
+  State { productions: _, shoots: _, crew: _ } = self
   @productions.remove(id)
+  @shoots.remove(id)
   _ = @crew.remove_range(:under(id))
 }
 
@@ -59,11 +63,12 @@ pub State is saved_state.Stored {
   keeps_members = true
 
   fn rules(before: State, after: State, edit tx: Tx) {
-    State { productions, crew } = after  // A new table won't compile until it's listed here.
+    // A new table won't compile until it's listed here.
+    State { productions, shoots, crew } = after
 
     own_rows = productions.all_changes(before.productions, (id, _, row) => {
       row is none or row?.owner == id
-    })
+    }) and shoots.all_changes(before.shoots, (id, _, row) => row is none or row?.owner == id)
 
     tx.guard_rule("a row belongs to its production", own_rows)
 
@@ -76,6 +81,12 @@ pub State is saved_state.Stored {
       "only an assistant director changes a production or its crew",
       by_assistant_director,
     )
+
+    by_crew = shoots.all_changes(before.shoots, (id, _, _) => {
+      not before.productions.has(id) or before.crew.has((id, tx.user_id))
+    })
+
+    tx.guard_rule("only its crew changes a shoot", by_crew)
 
     tx.guard_rule(
       "a member founds a limited number of productions",

@@ -25,6 +25,7 @@ fn is_allowed(member: Str, make_edit: fn(edit State)) -> Bool {
 test "a row belongs to its production" {
   stray = Private("other", Production { title: "Dusk", founder: "ann" })
   expect not is_allowed("ann", state => state.productions.put("p", stray))
+  expect not is_allowed("ann", state => state.shoots.put("p", Private("other", Shoot())))
 }
 
 test "a member founds at most 50 productions" {
@@ -36,6 +37,12 @@ test "only an assistant director changes a production or its crew" {
   member = each("ann", "bo", "stranger")
   expect is_allowed(member, state => seat(edit state, "p", "cy", :director)) == (member == "ann")
   expect is_allowed(member, state => state.productions.remove("p")) == (member == "ann")
+}
+
+test "only its crew changes a shoot" {
+  member = each("ann", "bo", "stranger")
+  expect is_allowed(member, state => state.shoots.put("p", Private("p", Shoot())))
+    == (member != "stranger")
 }
 
 test "a crew has at most 100 members" {
