@@ -3,8 +3,9 @@
 // plan can't leave old work behind.
 import error
 import server/store
-import ./actors { Actor }
+import ./actors { Actor, Job, Outcome }
 import ./looks { Look, Minutes, Name }
+import ./outfits { Task }
 
 // The cast gives each actor's look.
 pub data Scene { name: Name, minutes: Minutes, cast: Map<Name, Name> }
@@ -19,8 +20,48 @@ pub type Shoot {
   claim every scene in @schedule {
     every actor, look in scene.cast { @actors.has(actor) and @looks.has(look) }
   }
+  // An artist has one actor at a time.
+  // allow(slow-guard): the limits below keep it small
+  claim every name, actor in @actors {
+    every other_name, other in @actors {
+      if actor.job is some(job) and other.job?.artist == job.artist { other_name == name }
+    }
+  }
+  // Nobody is moved to another chair, or dropped, while they're in one.
+  claim every method {
+    every name, was in old @actors {
+      if was.job is some(job) {
+        @actors.get(name) is some(actor) and (actor.job is none or actor.job?.artist == job.artist)
+      }
+    }
+  }
+  // An actor who is wearing some or all of the look for their first scene, and nothing else, is
+  // never sent to have any of it taken off.
+  claim every method {
+    every name, actor in @actors {
+      if actor.job?.task.direction == :take_off and (old @actors).get(name)?.job is none {
+        every at, scene in @schedule {
+          if is_first_for(@schedule, at, name) {
+            not actor.outfit.is_within(@looks[scene.cast[name]])
+          }
+        }
+      }
+    }
+  }
+  // What an actor wears only changes in a chair.
+  claim every method {
+    every name, was in old @actors {
+      if was.job is none and @actors.get(name) is some(actor) { actor.outfit == was.outfit }
+    }
+  }
 
 pub Shoot is store.Row
+
+pub spec fn is_first_for(schedule: [Scene], at: Int, actor: Name) -> Bool {
+  0 <= at < schedule.size
+    and schedule[at].cast.has(actor)
+    and every earlier in 0..at { not schedule[earlier].cast.has(actor) }
+}
 
 pub fn Shoot.new() -> Shoot { Shoot {} }
 
@@ -34,6 +75,7 @@ pub table Refusal | status: u16 | code: error.Sentence | message: error.Sentence
   unknown_actor   | 409         | "unknown_actor"      | "the cast names an actor that the production doesn't have"
   unknown_look    | 409         | "unknown_look"       | "the cast names a look that the production doesn't have"
   in_a_scene      | 409         | "in_a_scene"         | "a scheduled scene still needs it"
+  in_a_chair      | 409         | "in_a_chair"         | "a job that's under way has to end first"
   wrong_scenes    | 409         | "wrong_scenes"       | "the order has to name each scheduled scene once"
   full            | 409         | "full"               | "the production has no room for that"
 }
@@ -57,6 +99,7 @@ pub fn Shoot.put_actor(edit self, name: Name, call_time: Moment?) {
 pub fn Shoot.remove_actor(edit self, name: Name) {
   if not @actors.has(name) { fail Refusal.not_found }
   if @schedule.any(scene => scene.cast.has(name)) { fail Refusal.in_a_scene }
+  if @actors[name].job is not none { fail Refusal.in_a_chair }
   @actors.swap_remove(name)
 }
 
@@ -90,3 +133,42 @@ pub fn Shoot.reorder(edit self, order: [Name]) {
 
   @schedule.sort_by(scene => order.find(scene.name) else panic("the order has every scene"))
 }
+
+// The position of the scene that an actor has to be prepared for.
+pub fn Shoot.first_scene(self, actor: Name) -> Size? {
+  claim every at in 0..@schedule.size { (result == at) == is_first_for(@schedule, at, actor) }
+
+  @schedule.find_where(scene => scene.cast.has(actor))
+}
+
+pub fn Shoot.look_in(self, scene: Scene, actor: Name) -> read Look { @looks[scene.cast[actor]] }
+
+// The tasks that would bring an actor closer to the look for their first scene.
+pub fn Shoot.useful_tasks(self, actor: Name) -> List<Task> {
+  at = @first_scene(actor) else return []
+  @actors[actor].outfit.next_tasks(@look_in(@schedule[at], actor))
+}
+
+pub fn Shoot.is_available(self, name: Name, now: Moment) -> Bool {
+  @actors.get(name) is some(actor) and actor.job is none and actor.is_here(now)
+}
+
+// The actor who is in this artist's chair.
+pub fn Shoot.in_chair_of(self, artist: Str) -> Name? {
+  for name, actor in @actors {
+    if actor.job is some(job) and job.artist == artist { return name }
+  }
+
+  none
+}
+
+pub fn Shoot.start_job(edit self, actor: Name, take job: Job, now: Moment) {
+  require @is_available(actor, now) and @in_chair_of(job.artist) is none
+  require @useful_tasks(actor).has(job.task)
+
+  @actors[actor].sit(job)
+}
+
+pub fn Shoot.expect_job_at(edit self, actor: Name, due: Moment) { @actors[actor].expect_at(due) }
+
+pub fn Shoot.end_job(edit self, actor: Name, outcome: Outcome) { @actors[actor].stand(outcome) }

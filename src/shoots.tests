@@ -49,3 +49,51 @@ test "a full production takes replacements, but nothing new" {
   shoot.put_actor("0", none)
   shoot.put_scene(scene("0", List.filled_by(20, j => ("{j}", "1"))))
 }
+
+const dawn = Moment.epoch()
+
+// Sits an actor down for the first task that's on offer.
+fn Shoot.seat(edit self, actor: Name) {
+  @start_job(
+    actor,
+    Job { id: "j", artist: "{actor}'s artist", task: @useful_tasks(actor)[0], due: dawn },
+    dawn,
+  )
+}
+
+fn Shoot.prepare(edit self, actor: Name) {
+  while not @useful_tasks(actor).is_empty() {
+    @seat(actor)
+    @end_job(actor, :finished)
+  }
+}
+
+test "a look stays on while an earlier scene needs it, and a new order changes it" {
+  var shoot = shoot_of([scene("1", [("Ada", "ball")]), scene("2", [("Ada", "street")])])
+  shoot.prepare("Ada")
+  expect shoot.actors["Ada"].outfit.is_look(ball())
+
+  shoot.reorder(["2", "1"])
+  expect shoot.useful_tasks("Ada").map(task => task.direction) == [:take_off]
+  shoot.reorder(["1", "2"])
+  expect shoot.useful_tasks("Ada").is_empty()
+}
+
+test "an actor in a chair can't be given to another artist, or removed" {
+  var shoot = shoot_of([scene("1", [("Ada", "ball")])])
+  shoot.seat("Ada")
+  expect not shoot.is_available("Ada", dawn) and shoot.in_chair_of("Ada's artist") == "Ada"
+
+  shoot.remove_scene("1")
+  expect shoot.remove_actor("Ada") fails :in_a_chair
+}
+
+test "how a job ends decides what's left to do" {
+  (outcome, minutes_left) =
+    each((Outcome.finished, 40), (Outcome.untouched, 60), (Outcome.half_done, 65))
+  var shoot = shoot_of([scene("1", [("Ada", "ball")])])
+  shoot.seat("Ada")
+  shoot.end_job("Ada", outcome)
+  expect shoot.is_available("Ada", dawn)
+    and shoot.actors["Ada"].outfit.minutes_to(ball()) == minutes_left
+}
