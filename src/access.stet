@@ -3,17 +3,18 @@
 import error
 import server/http
 import server/private_rows { Reader }
+import ./actors { Job }
 import ./shoots { Shoot }
 import ./state { Production, Role, Seat, State }
 
-pub type Action = watch | plan | film | prepare
+pub type Action = watch | plan | film | prepare | report
 
 table may(role: Role, action: Action) -> Bool {
-  _                   | :watch         => true
-  :assistant_director | :plan or :film => true
-  :director           | :film          => true
-  :artist             | :prepare       => true
-  _                   | _              => false
+  _                   | :watch                    => true
+  :assistant_director | :plan or :film or :report => true
+  :director           | :film                     => true
+  :artist             | :prepare or :report       => true
+  _                   | _                         => false
 }
 
 // Only an assistant director changes the plan.
@@ -45,6 +46,13 @@ pub fn Viewer.production(self, state: State) -> Production {
 pub fn Viewer.shoot(self, state: State) -> Shoot {
   stored = state.shoots.get(@reader.owner) else panic("each production has a shoot")
   stored.read(@reader) else panic("a row belongs to its production")
+}
+
+// An assistant director may report for an artist who can't.
+pub fn Viewer.check_may_report(self, job: Job) {
+  if job.artist != @id and @seat.role is not :assistant_director {
+    fail error.forbidden("that's another artist's job", "not_allowed")
+  }
 }
 
 // Nobody edits their own seat, so a production always keeps an assistant director.

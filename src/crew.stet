@@ -5,6 +5,7 @@ import server/http { Request, Response, SignedIn }
 import server/verbs { Verbs }
 import ./access
 import ./looks { Department }
+import ./shoots { Refusal, Shoot }
 import ./state { database, Role, Seat }
 
 pub fn add_routes(edit router: http.Router<Text>) {
@@ -28,6 +29,11 @@ fn list(caller: SignedIn<Text>, request: Request, production: Str) -> CrewView {
   })
 }
 
+// Only a person can say how far a job got, so it has to be ended before its artist goes.
+fn check_chair_is_empty(shoot: Shoot, member: Str) {
+  if shoot.in_chair_of(member) is not none { fail Refusal.in_a_chair.to_error() }
+}
+
 data NewSeat is Json { role: Role, departments: List<Department> = [] }
 
 fn assign(
@@ -42,6 +48,7 @@ fn assign(
     member = error.found(tx.members.by_name(name))
     viewer.check_is_not(member.id)
     error.check(new.role is :artist or new.departments.is_empty(), "only an artist has departments")
+    if new.role is not :artist { check_chair_is_empty(viewer.shoot(state), member.id) }
 
     departments = Department.all.filter(department => new.departments.has(department))
     seat = Seat { name: member.name, role: new.role, departments }
@@ -57,6 +64,7 @@ fn dismiss(caller: SignedIn<Text>, request: Request, production: Str, name: Str)
     member = error.found(tx.members.by_name(name))
     viewer.check_is_not(member.id)
     if not state.crew.has((production, member.id)) { fail error.not_found() }
+    check_chair_is_empty(viewer.shoot(state), member.id)
 
     state.crew.remove((production, member.id))
     tx.withhold_stored_responses(member.id)

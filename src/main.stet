@@ -12,6 +12,7 @@ import server/private_rows
 import server/saved_state
 import ./access
 import ./accounts
+import ./chairs
 import ./crew
 import ./planning
 import ./productions
@@ -25,6 +26,7 @@ fn add_routes(edit router: http.Router<Text>) {
   productions.add_routes(edit router)
   crew.add_routes(edit router)
   planning.add_routes(edit router)
+  chairs.add_routes(edit router)
   router.health("/healthz", () => true)
 }
 

@@ -1,5 +1,6 @@
 // These tests run the real server on a simulated network, disk and clock.
 import json
+import tasks
 import server/access_test { Customer }
 import server/request_search
 import server/scenarios { Reply, TestClient, anonymous, as_user, kill, start }
@@ -53,6 +54,28 @@ fn Unit.plan(self) {
     ("scenes/2", `{"minutes":20,"cast":{"Ada":"street","Ben":"street"}}`),
   ] {
     expect @put(path, body).status() == 204
+  }
+}
+
+fn Unit.next(self, artist: TestClient) -> Reply { artist.post("{@path}/next", "") }
+
+// Sends a report about the job that `next` replied with.
+fn Unit.report(self, artist: TestClient, job: Reply, what: Str, body: Str = "") -> Reply {
+  artist.post("{@path}/jobs/{job.text_at("id")}/{what}", body)
+}
+
+fn describe(job: Reply) -> Text {
+  "{job.text_at("actor")} {job.text_at("action")} {job.text_at("step")}"
+}
+
+// Does jobs until there are none, and returns what they were.
+fn Unit.work(self, artist: TestClient) -> List<Text> {
+  var done = List<Text>()
+  loop {
+    job = @next(artist)
+    if job.status() == 204 { return done }
+    expect @report(artist, job, "finish").status() == 204
+    done.push(describe(job))
   }
 }
 
@@ -128,6 +151,83 @@ test "a plan that makes no sense is refused with its reason" with scenarios {
   })
 }
 
+test "an artist prepares the first scene first, and a new order brings a change of look"
+    with scenarios {
+  with_server(() => {
+    unit = found("ann")
+    unit.plan()
+    bo = unit.hire("bo", all_rounder)
+    expect unit.work(bo) == ["Ada put_on gown", "Ada put_on updo", "Ben put_on coat"]
+
+    expect unit.put("order", `{"scenes":["2","1"]}`).status() == 204
+    expect unit.work(bo) == ["Ada take_off updo", "Ada take_off gown", "Ada put_on coat"]
+  })
+}
+
+test "an artist learns that a removal is no longer needed, and can hand it back" with scenarios {
+  started = each(false, true)
+  with_server(() => {
+    unit = found("ann")
+    unit.plan()
+    bo = unit.hire("bo", all_rounder)
+    _ = unit.work(bo)
+    _ = unit.put("order", `{"scenes":["2","1"]}`)
+    job = unit.next(bo)
+    expect job.json_at("is_needed") == "true"
+
+    _ = unit.put("order", `{"scenes":["1","2"]}`)
+    expect unit.report(bo, job, "progress", `{"minutes_left":2}`).json_at("is_needed") == "false"
+    expect unit.report(bo, job, "hand-back", json.object().put("started", started).finish())
+        .status()
+      == 204
+    expect unit.work(bo).join(", ")
+      == if started { "Ada take_off updo, Ada put_on updo" } else { "" }
+  })
+}
+
+test "a job is ended once, by its artist or an assistant director, before its artist goes"
+    with scenarios {
+  with_server(() => {
+    unit = found("ann")
+    unit.plan()
+    (bo, cy) = (unit.hire("bo", all_rounder), unit.hire("cy", all_rounder))
+    job = unit.next(bo)
+    expect unit.report(cy, job, "finish").status() == 403
+    expect unit.delete("crew/bo").text_at("error") == "in_a_chair"
+    expect unit.put("crew/bo", `{"role":"director"}`).text_at("error") == "in_a_chair"
+    expect unit.report(unit.boss, job, "finish").status() == 204
+
+    second = unit.next(bo)
+    expect unit.report(bo, job, "finish").status() == 404
+    expect unit.next(bo).body == second.body
+  })
+}
+
+test "artists who ask at the same time never get the same actor" with scenarios {
+  with_server(() => {
+    unit = found("ann")
+    unit.plan()
+    artists = List.filled_by(3, i => unit.hire("artist{i}", all_rounder))
+    replies = simulate(only: [], () => tasks.map_index(3, i => unit.next(artists[i])))
+    taken = replies.filter(reply => reply.status() == 200).map(reply => reply.text_at("actor"))
+    expect taken.sorted() == ["Ada", "Ben"]
+  })
+}
+
+test "whatever fails, finished work is kept, and a retry doesn't count it twice" with scenarios {
+  with_server(() => {
+    unit = found("ann")
+    unit.plan()
+    bo = unit.hire("bo", all_rounder)
+    job = unit.next(bo)
+    reply = simulate(() => unit.report(bo, job, "finish"))
+    if reply.end is :status(204) { expect describe(unit.next(bo)) == "Ada put_on updo" }
+
+    _ = unit.report(bo, job, "finish")
+    expect unit.work(bo) == ["Ada put_on updo", "Ben put_on coat"]
+  })
+}
+
 // One production, with someone in each role. The next two tests find every route by themselves.
 fn set_up_customer(name: Str) -> Customer {
   unit = found(name)
@@ -137,10 +237,14 @@ fn set_up_customer(name: Str) -> Customer {
   unit.plan()
   expect unit.put("actors/{name}-extra", "\{}").status() == 204
   expect unit.put("order", `{"scenes":["1","2"]}`).status() == 204
+  expect unit.report(artist, unit.next(artist), "hand-back", `{"started":true}`).status() == 204
+  expect unit.report(artist, unit.next(artist), "finish").status() == 204
+  expect unit.report(artist, unit.next(artist), "progress", `{"minutes_left":3}`).status() == 200
   Customer {
     people: [unit.boss, director, artist],
     refused: [
       (director, "PUT DELETE /productions/:production/*"),
+      (director, "POST /productions/:production/next /productions/:production/jobs/*"),
       (artist, "PUT DELETE /productions/:production/*"),
     ],
     leavers: [(spare, unit.boss.new_request("DELETE", "{unit.path}/crew/{name}-spare", ""))],

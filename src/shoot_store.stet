@@ -21,12 +21,14 @@ pub fn change(
 ) -> Response {
   database.write(request, caller, (state, tx) => {
     viewer = access.admit(state, caller, production, action)
-    var shoot = viewer.shoot(state)
+    saved = viewer.shoot(state)
+    var shoot = copy saved
     response = make_edit(edit shoot, viewer, edit tx) catch Refusal(refusal) {
-      fail error.new(refusal.status, refusal.message, refusal.code)
+      fail refusal.to_error()
     }
 
-    state.shoots.put(production, Private(production, shoot))
+    // An idle artist keeps asking, which shouldn't write the shoot each time.
+    if shoot != saved { state.shoots.put(production, Private(production, shoot)) }
     response
   })
 }

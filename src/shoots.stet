@@ -80,6 +80,8 @@ pub table Refusal | status: u16 | code: error.Sentence | message: error.Sentence
   full            | 409         | "full"               | "the production has no room for that"
 }
 
+pub fn Refusal.to_error(self) -> error.Error { error.new(@status, @message, @code) }
+
 pub fn Shoot.put_look(edit self, name: Name, take look: Look) {
   if not @looks.has(name) and @looks.size >= max_looks { fail Refusal.full }
   @looks[name] = look
