@@ -45,3 +45,9 @@ pub fn Actor.stand(edit self, outcome: Outcome) {
     :untouched => {}
   }
 }
+
+pub fn Actor.go_home(edit self) {
+  proved require @job is none
+
+  @outfit = Outfit()
+}

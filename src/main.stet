@@ -12,6 +12,7 @@ import server/private_rows
 import server/saved_state
 import ./access
 import ./accounts
+import ./camera
 import ./chairs
 import ./crew
 import ./planning
@@ -27,6 +28,7 @@ fn add_routes(edit router: http.Router<Text>) {
   crew.add_routes(edit router)
   planning.add_routes(edit router)
   chairs.add_routes(edit router)
+  camera.add_routes(edit router)
   router.health("/healthz", () => true)
 }
 

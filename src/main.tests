@@ -28,6 +28,7 @@ fn found(founder: Str) -> Unit {
 
 fn Unit.put(self, path: Str, body: Str) -> Reply { @boss.put("{@path}/{path}", body) }
 fn Unit.get(self, path: Str) -> Reply { @boss.get("{@path}/{path}") }
+fn Unit.post(self, path: Str) -> Reply { @boss.post("{@path}/{path}", "") }
 fn Unit.delete(self, path: Str) -> Reply { @boss.delete("{@path}/{path}") }
 
 fn Unit.hire(self, name: Str, seat: Str) -> TestClient {
@@ -228,6 +229,23 @@ test "whatever fails, finished work is kept, and a retry doesn't count it twice"
   })
 }
 
+test "wrapping a scene frees its cast to change for their next one" with scenarios {
+  with_server(() => {
+    unit = found("ann")
+    unit.plan()
+    (bo, di) = (unit.hire("bo", all_rounder), unit.hire("di", `{"role":"director"}`))
+    expect di.post("{unit.path}/scenes/1/start", "").text_at("error") == "not_ready"
+    _ = unit.work(bo)
+    expect di.post("{unit.path}/scenes/1/start", "").status() == 204
+    expect unit.work(bo).is_empty()
+
+    expect di.post("{unit.path}/scenes/1/wrap", "").status() == 204
+    expect unit.work(bo) == ["Ada take_off updo", "Ada take_off gown", "Ada put_on coat"]
+    expect unit.post("new-day").status() == 204
+    expect unit.work(bo) == ["Ada put_on coat", "Ben put_on coat"]
+  })
+}
+
 // One production, with someone in each role. The next two tests find every route by themselves.
 fn set_up_customer(name: Str) -> Customer {
   unit = found(name)
@@ -235,16 +253,29 @@ fn set_up_customer(name: Str) -> Customer {
   artist = unit.hire("{name}-artist", all_rounder)
   spare = unit.hire("{name}-spare", `{"role":"assistant_director"}`)
   unit.plan()
-  expect unit.put("actors/{name}-extra", "\{}").status() == 204
-  expect unit.put("order", `{"scenes":["1","2"]}`).status() == 204
+  for extra in 0..2 {
+    expect unit.put("actors/{name}-extra{extra}", "\{}").status() == 204
+  }
+
+  expect unit.delete("actors/{name}-extra0").status() == 204
+  expect unit.put("order", `{"scenes":["2","1"]}`).status() == 204
+  expect unit.post("new-day").status() == 204
   expect unit.report(artist, unit.next(artist), "hand-back", `{"started":true}`).status() == 204
   expect unit.report(artist, unit.next(artist), "finish").status() == 204
   expect unit.report(artist, unit.next(artist), "progress", `{"minutes_left":3}`).status() == 200
+
+  expect unit.put("scenes/3", `{"minutes":5,"cast":{}}`).status() == 204
+  for step in ["start", "postpone", "start", "wrap"] {
+    expect unit.post("scenes/3/{step}").status() == 204
+  }
+
   Customer {
     people: [unit.boss, director, artist],
     refused: [
       (director, "PUT DELETE /productions/:production/*"),
       (director, "POST /productions/:production/next /productions/:production/jobs/*"),
+      (director, "POST /productions/:production/new-day"),
+      (artist, "POST /productions/:production/new-day /productions/:production/scenes/*"),
       (artist, "PUT DELETE /productions/:production/*"),
     ],
     leavers: [(spare, unit.boss.new_request("DELETE", "{unit.path}/crew/{name}-spare", ""))],
@@ -260,5 +291,6 @@ test "each route keeps productions apart, and refuses the wrong roles" with scen
 }
 
 test "no sequence of requests breaks a rule or panics" (seed: request_search.Seed) with scenarios {
+  set_time_limit(5m)
   request_search.run(with_server, seed, set_up_customer)
 }

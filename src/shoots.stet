@@ -10,11 +10,15 @@ import ./outfits { Task }
 // The cast gives each actor's look.
 pub data Scene { name: Name, minutes: Minutes, cast: Map<Name, Name> }
 
+// The scene in front of the camera, and when it should be done. It keeps its place in the schedule.
+pub data Filming { scene: Scene, due: Moment }
+
 // The schedule has the scenes that are still to be shot, in order.
 pub type Shoot {
   pub readonly looks: Map<Name, Look> = Map(),
   pub readonly actors: Map<Name, Actor> = Map(),
   pub readonly schedule: List<Scene> = [],
+  pub readonly filming: Filming? = none,
 }
   // allow(slow-guard): the limits below keep it small
   claim every scene in @schedule {
@@ -26,6 +30,10 @@ pub type Shoot {
     every other_name, other in @actors {
       if actor.job is some(job) and other.job?.artist == job.artist { other_name == name }
     }
+  }
+  // Nobody is in a chair while they're being filmed.
+  claim if @filming is some(filming) {
+    every name, actor in @actors { actor.job is none or not filming.scene.cast.has(name) }
   }
   // Nobody is moved to another chair, or dropped, while they're in one.
   claim every method {
@@ -48,8 +56,8 @@ pub type Shoot {
       }
     }
   }
-  // What an actor wears only changes in a chair.
-  claim every method {
+  // What an actor wears only changes in a chair, or overnight.
+  claim every method except [start_new_day] {
     every name, was in old @actors {
       if was.job is none and @actors.get(name) is some(actor) { actor.outfit == was.outfit }
     }
@@ -76,6 +84,9 @@ pub table Refusal | status: u16 | code: error.Sentence | message: error.Sentence
   unknown_look    | 409         | "unknown_look"       | "the cast names a look that the production doesn't have"
   in_a_scene      | 409         | "in_a_scene"         | "a scheduled scene still needs it"
   in_a_chair      | 409         | "in_a_chair"         | "a job that's under way has to end first"
+  not_ready       | 409         | "not_ready"          | "not everyone in the scene is here and wearing their look"
+  filming         | 409         | "filming"            | "the scene that's being filmed has to be wrapped or postponed first"
+  not_filming     | 409         | "not_filming"        | "that scene isn't being filmed"
   wrong_scenes    | 409         | "wrong_scenes"       | "the order has to name each scheduled scene once"
   full            | 409         | "full"               | "the production has no room for that"
 }
@@ -111,6 +122,7 @@ fn Shoot.position(self, name: Name) -> Size {
 
 // A new scene goes last, and one that's replaced keeps its place.
 pub fn Shoot.put_scene(edit self, take scene: Scene) {
+  if @is_filming(scene.name) { fail Refusal.filming }
   if not scene.cast.all((actor, _) => @actors.has(actor)) { fail Refusal.unknown_actor }
   if not scene.cast.all((_, look) => @looks.has(look)) { fail Refusal.unknown_look }
 
@@ -125,7 +137,10 @@ pub fn Shoot.put_scene(edit self, take scene: Scene) {
   }
 }
 
-pub fn Shoot.remove_scene(edit self, name: Name) { _ = @schedule.remove(@position(name)) }
+pub fn Shoot.remove_scene(edit self, name: Name) {
+  if @is_filming(name) { fail Refusal.filming }
+  _ = @schedule.remove(@position(name))
+}
 
 // The order has to be complete, so that one made from an old schedule can't drop a new scene.
 pub fn Shoot.reorder(edit self, order: [Name]) {
@@ -152,7 +167,10 @@ pub fn Shoot.useful_tasks(self, actor: Name) -> List<Task> {
 }
 
 pub fn Shoot.is_available(self, name: Name, now: Moment) -> Bool {
-  @actors.get(name) is some(actor) and actor.job is none and actor.is_here(now)
+  @actors.get(name) is some(actor)
+    and actor.job is none
+    and actor.is_here(now)
+    and not @is_on_set(name)
 }
 
 // The actor who is in this artist's chair.
@@ -174,3 +192,68 @@ pub fn Shoot.start_job(edit self, actor: Name, take job: Job, now: Moment) {
 pub fn Shoot.expect_job_at(edit self, actor: Name, due: Moment) { @actors[actor].expect_at(due) }
 
 pub fn Shoot.end_job(edit self, actor: Name, outcome: Outcome) { @actors[actor].stand(outcome) }
+
+// Every part of the look is on and unspoiled, and nothing else is on.
+spec fn wears(actor: Actor, look: Look) -> Bool {
+  (every step in look.steps {
+    any layer in actor.outfit.layers { layer.step.part == step.part }
+  })
+    and every layer in actor.outfit.layers {
+      not layer.is_spoiled and any step in look.steps { layer.step.part == step.part }
+    }
+}
+
+// The actors who keep a scene from being ready.
+pub fn Shoot.waiting_for(self, scene: Scene, now: Moment) -> List<Name> {
+  scene.cast.keys().filter(name => not @is_ready_for(scene, name, now))
+}
+
+fn Shoot.is_ready_for(self, scene: Scene, name: Name, now: Moment) -> Bool {
+  actor = @actors[name]
+  actor.job is none and actor.is_here(now) and actor.outfit.is_look(@look_in(scene, name))
+}
+
+pub fn Shoot.is_ready(self, scene: Scene, now: Moment) -> Bool {
+  claim result == every name, look_name in scene.cast {
+    @actors.get(name) is some(actor)
+      and @looks.get(look_name) is some(look)
+      and actor.job is none
+      and actor.is_here(now)
+      and wears(actor, look)
+  }
+
+  scene.cast.all((name, _) => @is_ready_for(scene, name, now))
+}
+
+pub fn Shoot.is_filming(self, scene: Name) -> Bool { @filming?.scene.name == scene }
+
+pub fn Shoot.is_on_set(self, actor: Name) -> Bool {
+  @filming is some(filming) and filming.scene.cast.has(actor)
+}
+
+// Any ready scene may be filmed, even out of order.
+pub fn Shoot.start_filming(edit self, name: Name, now: Moment) {
+  claim if succeeds { @filming is some(filming) and @is_ready(filming.scene, now) }
+
+  scene = @schedule[@position(name)]
+  if @filming is not none { fail Refusal.filming }
+  if not @is_ready(scene, now) { fail Refusal.not_ready }
+  @filming = Filming { scene, due: now + 1m * scene.minutes }
+}
+
+pub fn Shoot.stop_filming(edit self, name: Name) {
+  if not @is_filming(name) { fail Refusal.not_filming }
+  @filming = none
+}
+
+// The scene leaves the schedule, so its cast can change for their next ones.
+pub fn Shoot.wrap(edit self, name: Name) {
+  @stop_filming(name)
+  @remove_scene(name)
+}
+
+pub fn Shoot.start_new_day(edit self) {
+  if @filming is not none { fail Refusal.filming }
+  if @actors.any((_, actor) => actor.job is not none) { fail Refusal.in_a_chair }
+  for _, edit actor in @actors { actor.go_home() }
+}

@@ -97,3 +97,52 @@ test "how a job ends decides what's left to do" {
   expect shoot.is_available("Ada", dawn)
     and shoot.actors["Ada"].outfit.minutes_to(ball()) == minutes_left
 }
+
+test "a scene starts only when all of its cast are here, out of their chairs and in their looks" {
+  var shoot =
+    shoot_of([scene("1", [("Ada", "ball"), ("Ben", "street")]), scene("2", [("Ada", "street")])])
+  shoot.prepare("Ada")
+  expect shoot.waiting_for(shoot.schedule[0], dawn) == ["Ben"]
+  expect shoot.start_filming("1", dawn) fails :not_ready
+  expect shoot.start_filming("2", dawn) fails :not_ready
+
+  shoot.prepare("Ben")
+  shoot.put_actor("Ben", dawn + 1m)
+  expect shoot.start_filming("1", dawn) fails :not_ready
+
+  shoot.reorder(["2", "1"])
+  shoot.seat("Ada")
+  expect shoot.start_filming("1", dawn + 1m) fails :not_ready
+  shoot.end_job("Ada", :untouched)
+  shoot.start_filming("1", dawn + 1m)
+}
+
+test "a scene that's being filmed keeps its cast, whatever the order becomes" {
+  var shoot =
+    shoot_of([scene("1", [("Ada", "ball")]), scene("2", [("Ada", "street")]), scene("3", [])])
+  shoot.prepare("Ada")
+  shoot.start_filming("1", dawn)
+  shoot.reorder(["2", "1", "3"])
+  expect not shoot.is_available("Ada", dawn)
+  expect shoot.put_scene(scene("1", [])) fails :filming
+  expect shoot.remove_scene("1") fails :filming
+  expect shoot.start_filming("3", dawn) fails :filming
+  expect shoot.wrap("3") fails :not_filming
+
+  shoot.stop_filming("1")
+  expect shoot.is_available("Ada", dawn) and shoot.order() == "2 1 3"
+}
+
+test "a new day waits for the chairs and the camera, and then everyone starts again" {
+  var shoot = shoot_of([scene("1", [("Ada", "ball")]), scene("2", [("Ben", "ball")])])
+  shoot.prepare("Ada")
+  shoot.start_filming("1", dawn)
+  expect shoot.start_new_day() fails :filming
+  shoot.stop_filming("1")
+  shoot.seat("Ben")
+  expect shoot.start_new_day() fails :in_a_chair
+  shoot.end_job("Ben", :finished)
+
+  shoot.start_new_day()
+  expect shoot.actors.all((_, actor) => actor.outfit.layers.is_empty()) and shoot.order() == "1 2"
+}
