@@ -1,5 +1,6 @@
 // Looks and schedules that several modules' tests use.
 import ./looks { Department, Look, Minutes, Name, StepPlan }
+import ./queue { Artist }
 import ./shoots { Scene, Shoot }
 
 // A step that takes five minutes to remove.
@@ -33,4 +34,9 @@ pub fn shoot_of(scenes: [Scene]) -> Shoot {
   for actor in actors { shoot.put_actor(actor, none) }
   for planned in scenes { shoot.put_scene(planned) }
   shoot
+}
+
+// One artist for each department.
+pub fn specialists() -> List<Artist> {
+  Department.all.map(department => Artist { id: department.name, departments: [department] })
 }

@@ -1,0 +1,102 @@
+// When each scene could start. This plays out the rest of the day on a copy of the shoot, with the
+// real queue, as if every job took its expected time and each free artist asked at once.
+import ./looks { Department, Name }
+import ./queue { Artist, Need }
+import ./shoots { Shoot }
+
+// An actor who is in a chair, or hasn't arrived yet.
+data Absence { actor: Name, until: Moment }
+
+// `needs` caches `queue.waiting`, which is too slow to call for each job.
+type Rehearsal {
+  shoot: Shoot,
+  now: Moment,
+  needs: List<Need> = [],
+  absences: List<Absence> = [],
+  busy_artists: Set<Text> = Set(),
+}
+
+// Files an actor as absent or as waiting, or neither if there's nothing to do for them.
+fn Rehearsal.track(edit self, name: Name) {
+  actor = @shoot.actors[name]
+  if actor.job is some(job) {
+    @absences.push(Absence { actor: name, until: job.due })
+    @busy_artists.add(job.artist)
+  } else if actor.call_time is some(time) and time > @now {
+    @absences.push(Absence { actor: name, until: time })
+  } else if queue.need_of(@shoot, name, @now) is some(need) {
+    @needs.push(need)
+  }
+}
+
+// Whatever is overdue is taken to end now.
+fn Rehearsal.end_what_is_due(edit self) {
+  while @absences.find_where(absence => absence.until <= @now) is some(at) {
+    name = @absences.swap_remove(at).actor
+    if @shoot.actors[name].job is some(job) {
+      @busy_artists.swap_remove(job.artist)
+      @shoot.end_job(name, :finished)
+    }
+
+    @track(name)
+  }
+
+  if @shoot.filming is some(filming) and filming.due <= @now {
+    @shoot.wrap(filming.scene.name) catch _ { panic("the scene is being filmed") }
+    @needs = queue.waiting(@shoot, @now)
+  }
+}
+
+// Returns the first scene's name if it has just started.
+fn Rehearsal.start_scene(edit self) -> Name? {
+  scene = try @shoot.schedule.first()
+  if @shoot.filming is not none or @needs.any(need => need.scene == 0) { return none }
+  if @absences.any(absence => scene.cast.has(absence.actor)) { return none }
+
+  name = copy scene.name
+  @shoot.start_filming(name, @now) catch _ { panic("a scene that waits for nobody is ready") }
+  name
+}
+
+fn Rehearsal.fill_chairs(edit self, artists: [Artist]) {
+  var unwanted = List<Department>()  // Saves searching again for each idle artist.
+  for artist in artists {
+    if artist.departments.all(department => unwanted.has(department)) { continue }
+    if @busy_artists.has(artist.id) { continue }
+
+    if queue.choose(@needs, artist.departments) is some(at) {
+      need = @needs.swap_remove(at)
+      queue.serve(edit @shoot, need, artist, "", @now)
+      @track(need.actor)
+    } else {
+      unwanted.extend(artist.departments)
+    }
+  }
+}
+
+fn Rehearsal.next_event(self) -> Moment? {
+  var times = @absences.map(absence => absence.until)
+  if @shoot.filming is some(filming) { times.push(filming.due) }
+  times.min()
+}
+
+// The start times of the next `count` scenes, if they're shot in order. It stops at a scene that
+// these artists can never get ready. Artists who are free at once ask in the order given.
+pub fn start_times(
+  take shoot: Shoot,
+  artists: [Artist],
+  now: Moment,
+  count: Size,
+) -> Map<Name, Moment> {
+  var day = Rehearsal { shoot, now }, starts = Map<Name, Moment>()
+  for name in day.shoot.actors.keys() { day.track(name) }
+
+  while starts.size < count {
+    day.end_what_is_due()
+    if day.start_scene() is some(name) { starts[name] = day.now }
+    day.fill_chairs(artists)
+    day.now = day.next_event() else break
+  }
+
+  starts
+}
