@@ -2,7 +2,7 @@
 // real queue, as if every job took its expected time and each free artist asked at once.
 import ./looks { Department, Name }
 import ./queue { Artist, Need }
-import ./shoots { Shoot }
+import ./shoots { Scene, Shoot }
 
 // An actor who is in a chair, or hasn't arrived yet.
 data Absence { actor: Name, until: Moment }
@@ -99,4 +99,36 @@ pub fn start_times(
   }
 
   starts
+}
+
+// A ready scene to shoot out of order, and how much later the first scene would then start.
+pub data Meanwhile { scene: Scene, delay: Duration }
+
+// Suggests a scene while the camera is idle and the first scene isn't ready. `first_start` is that
+// scene's forecast, or none if it has none.
+pub fn meanwhile(shoot: Shoot, artists: [Artist], now: Moment, first_start: Moment?) -> Meanwhile? {
+  claim if result is some(found) {
+    shoot.schedule.has(found.scene) and shoot.is_ready(found.scene, now)
+  }
+
+  first = try shoot.schedule.first()
+  if shoot.filming is not none or shoot.is_ready(first, now) { return none }
+  ready = shoot.schedule.filter(scene => shoot.is_ready(scene, now))
+  start = first_start else return Meanwhile { scene: try ready.first(), delay: 0s }
+
+  // A forecast for each ready scene would be too slow, so they're ranked by an estimate.
+  awaited = shoot.waiting_for(first, now)
+  best = try ready.min_by(scene => {
+    length = 1m * scene.minutes
+    if awaited.any(actor => scene.cast.has(actor)) { length } else { max(now + length - start, 0s) }
+  })
+
+  Meanwhile { scene: best, delay: max(start_after(shoot, best.name, artists, now) - start, 0s) }
+}
+
+// When the first scene could start, if this other one were shot now.
+fn start_after(take shoot: Shoot, other: Name, artists: [Artist], now: Moment) -> Moment {
+  var trial = shoot
+  trial.start_filming(other, now) catch _ { panic("the scene is ready, and the camera is idle") }
+  start_times(trial, artists, now, 1).values().first() else panic("the first scene has its artists")
 }

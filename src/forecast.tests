@@ -45,3 +45,50 @@ test "an empty schedule has no times, and a scene with no cast can start at once
   expect outlook(shoot_of([])) == ""
   expect outlook(shoot_of([scene("1", []), scene("2", [])]), []) == "1@0 2@30"
 }
+
+// Makes Ben and Cy ready for the street, and then plans these scenes.
+fn street_ready(scenes: [Scene]) -> Shoot {
+  var shoot = shoot_of([scene("rehearsal", [("Ben", "street"), ("Cy", "street")])])
+  artist = Artist { id: "all", departments: copy Department.all }
+  while queue.take_next(edit shoot, artist, "job", dawn) is some(actor) {
+    shoot.end_job(actor, :finished)
+  }
+
+  shoot.remove_scene("rehearsal")
+  for planned in scenes { shoot.put_scene(planned) }
+  shoot
+}
+
+// The suggested scene, and the minutes that it would cost.
+fn suggestion(shoot: Shoot, artists: [Artist] = specialists()) -> Text {
+  first_start = start_times(shoot, artists, dawn, 1).values().first()
+  found = meanwhile(shoot, artists, dawn, first_start) else return "nothing"
+  "{found.scene.name}+{found.delay.seconds() / 60}"
+}
+
+test "the scene to shoot meanwhile is the earliest that fits, or else the one that costs least" {
+  long = Scene { ..scene("long", [("Ben", "street")]), minutes: 90 }
+  longer = Scene { ..long, name: "longer", minutes: 100 }
+  (a, b) = (scene("a", [("Cy", "street")]), Scene { ..scene("b", []), minutes: 1 })
+  first = scene("1", [("Ada", "ball")])  // It's ready in an hour.
+  expect suggestion(street_ready([first, long, a, b])) == "a+0"
+  expect suggestion(street_ready([first, longer, long])) == "long+30"
+  expect suggestion(street_ready([first, long, a]), []) == "long+0"
+}
+
+test "a scene that keeps an awaited actor from their chair isn't free" {
+  first = scene("1", [("Ben", "ball")])
+  (his, hers) = (scene("his", [("Ben", "street")]), scene("hers", [("Cy", "street")]))
+  expect suggestion(street_ready([first, his])) == "his+30"
+  expect suggestion(street_ready([first, his, hers])) == "hers+0"
+}
+
+test "nothing is suggested if the first scene is ready, no other is, or the camera is busy" {
+  (ready, unready) = (scene("ready", [("Cy", "street")]), scene("unready", [("Ada", "ball")]))
+  expect suggestion(street_ready([ready, scene("empty", [])])) == "nothing"
+  expect suggestion(street_ready([unready, scene("2", [("Cy", "ball")])])) == "nothing"
+
+  var shoot = street_ready([unready, ready, scene("empty", [])])
+  shoot.start_filming("ready", dawn)
+  expect suggestion(shoot) == "nothing"
+}
