@@ -12,6 +12,7 @@ import server/private_rows
 import server/saved_state
 import ./access
 import ./accounts
+import ./board
 import ./camera
 import ./chairs
 import ./crew
@@ -29,6 +30,7 @@ fn add_routes(edit router: http.Router<Text>) {
   planning.add_routes(edit router)
   chairs.add_routes(edit router)
   camera.add_routes(edit router)
+  board.add_routes(edit router)
   router.health("/healthz", () => true)
 }
 

@@ -1,9 +1,10 @@
 // These tests run the real server on a simulated network, disk and clock.
 import json
 import tasks
+import time
 import server/access_test { Customer }
 import server/request_search
-import server/scenarios { Reply, TestClient, anonymous, as_user, kill, start }
+import server/scenarios { Reply, TestClient, anonymous, as_user, kill, start, wait }
 
 fn with_server(scene: fn()) { scenarios.run(main, scene) }
 
@@ -243,6 +244,48 @@ test "wrapping a scene frees its cast to change for their next one" with scenari
     expect unit.work(bo) == ["Ada take_off updo", "Ada take_off gown", "Ada put_on coat"]
     expect unit.post("new-day").status() == 204
     expect unit.work(bo) == ["Ada put_on coat", "Ben put_on coat"]
+  })
+}
+
+// The whole minutes from the board's own time to a time on it.
+fn minutes_until(board: Reply, path: Str) -> Int {
+  now = time.parse(board.text_at("now")) else panic("the board has a time")
+  later = time.parse(board.text_at(path)) else panic("that's a time")
+  (later - now).seconds().ceil_div(60)
+}
+
+test "the board follows a morning" with scenarios {
+  with_server(() => {
+    unit = found("ann")
+    unit.plan()
+    _ = unit.put("scenes/3", `{"minutes":15,"cast":{"Ben":"street"}}`)
+    unstaffed = unit.get("board")
+    expect unstaffed.json_at("scenes.0.could_start") == "null"
+    expect unstaffed.json_at("unstaffed") == `["hair","makeup","wardrobe"]`
+
+    hair = unit.hire("bo", `{"role":"artist","departments":["hair"]}`)
+    wardrobe = unit.hire("cy", `{"role":"artist","departments":["wardrobe"]}`)
+    at_dawn = unit.get("board")
+    expect List.filled_by(3, i => minutes_until(at_dawn, "scenes.{i}.could_start"))
+      == [40, 115, 135]
+    expect at_dawn.json_at("meanwhile") == "null"
+
+    expect unit.work(wardrobe) == ["Ada put_on gown", "Ben put_on coat"]
+    updo = unit.next(hair)
+    wait(20m)
+    _ = unit.report(hair, updo, "progress", `{"minutes_left":12}`)
+    late = unit.get("board")
+    expect minutes_until(late, "scenes.0.could_start") == 12
+    expect late.json_at("scenes.0.waiting_for") == `["Ada"]`
+      and late.text_at("chairs.0.artist") == "bo"
+    expect late.json_at("scenes.1.is_ready") == "false"
+      and late.json_at("scenes.2.is_ready") == "true"
+    expect late.json_at("meanwhile") == `{"scene":"3","delay_minutes":3}`
+
+    expect unit.post("scenes/3/start").status() == 204
+    rolling = unit.get("board")
+    expect rolling.text_at("filming.scene") == "3" and rolling.int_at("scenes.size") == 2
+    expect minutes_until(rolling, "scenes.0.could_start") == 15
   })
 }
 

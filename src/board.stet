@@ -1,0 +1,76 @@
+// The director's view: when each scene could start, what could be shot meanwhile, and who is where.
+import json { Json }
+import server/http { Request, SignedIn }
+import server/verbs { Verbs }
+import ./access
+import ./chairs { JobView }
+import ./forecast
+import ./looks { Department, Name }
+import ./queue { Artist }
+import ./shoots { Shoot }
+import ./state { database, Seat }
+
+pub fn add_routes(edit router: http.Router<Text>) {
+  router.read("GET /productions/:production/board", show)
+}
+
+data FilmingView { scene: Text, due: Moment }
+data SceneView { name: Text, is_ready: Bool, could_start: Moment?, waiting_for: List<Name> }
+SceneView is Json { writes_null = true }
+data MeanwhileView { scene: Text, delay_minutes: Int }
+data ChairView { artist: Text, job: JobView }
+
+data Board {
+  now: Moment,
+  filming: FilmingView?,
+  scenes: List<SceneView>,
+  meanwhile: MeanwhileView?,
+  chairs: List<ChairView>,
+  unstaffed: List<Department>,
+}
+
+Board is Json { writes_null = true }
+
+fn show(caller: SignedIn<Text>, request: Request, production: Str) -> Board {
+  now = Clock.now()
+  database.read(request, state => {
+    shoot = access.admit(state, caller, production, :watch).shoot(state)
+    seats = state.crew.all().under(production).to_list().map((((_, id), seat)) => (id, seat))
+    board(shoot, Map.of_pairs(seats), now)
+  })
+}
+
+fn board(shoot: Shoot, crew: Map<Text, Seat>, now: Moment) -> Board {
+  // The forecast has specialists ask first, which leaves all-rounders for what only they can do.
+  var artists = crew.map((id, seat) => Artist { id, departments: seat.departments })
+  artists.sort_by(artist => (artist.departments.size, crew[artist.id].name[..]))
+
+  starts = forecast.start_times(shoot, artists, now, shoot.schedule.size)
+  scenes = shoot.schedule.filter(scene => not shoot.is_filming(scene.name)).map(scene => SceneView {
+    name: scene.name,
+    is_ready: shoot.is_ready(scene, now),
+    could_start: starts.get(scene.name),
+    waiting_for: shoot.waiting_for(scene, now),
+  })
+
+  meanwhile = forecast.meanwhile(shoot, artists, now, starts.values().first())
+  Board {
+    now,
+    filming: shoot.filming.map(filming => FilmingView {
+      scene: filming.scene.name,
+      due: filming.due,
+    }),
+    scenes,
+    meanwhile: meanwhile.map(found => MeanwhileView {
+      scene: found.scene.name,
+      delay_minutes: found.delay.seconds() / 60,
+    }),
+    chairs: shoot.actors.filter_map((name, actor) => {
+      job = try actor.job
+      ChairView { artist: crew[job.artist].name, job: chairs.view(shoot, name) }
+    }),
+    unstaffed: Department.all.filter(
+      department => not artists.any(artist => artist.departments.has(department))
+    ),
+  }
+}
