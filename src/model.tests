@@ -1,0 +1,265 @@
+// Plays generated days on the real shoot and on a slow model of the rules, which shares none of its
+// logic. There are three each of actors, looks, scenes and artists, so that they often collide.
+import ./actors { Outcome }
+import ./forecast
+import ./looks { Department, Look, Name, StepPlan }
+import ./queue { Artist }
+import ./shoots { Refusal, Scene, Shoot }
+
+type Three = Int where 0 <= it < 3
+
+// Bit i of `after` says whether a step follows the i-th one.
+data DrawnStep { department: Department, minutes: Three, removal: Three, after: u8, shared: Bool }
+
+type Event =
+  | design(Three, List<DrawnStep>)
+  | cast(Three, [Three?; 3])
+  | move_first(Three)
+  | ask(Three)
+  | end(Three, Outcome)
+  | work(Three)
+  | start(Three)
+  | wrap
+  | postpone
+
+// `key` is the same for two pieces if one can stand for the other.
+data Piece { plan: StepPlan, key: Text, is_spoiled: Bool = false }
+data Move { actor: Three, piece: Piece, is_removal: Bool }
+data Shot { name: Name, cast: [Three?; 3] }
+
+data Model {
+  looks: List<List<Piece>> = [[], [], []],
+  worn: List<List<Piece>> = [[], [], []],
+  chairs: List<Move?> = [none, none, none],
+  schedule: List<Shot> = [],
+  filming: Shot? = none,
+}
+
+fn Model.can_stay(self, actor: Three, piece: Piece, look: Three) -> Bool {
+  not piece.is_spoiled
+    and @looks[look].any(wanted => wanted.key == piece.key)
+    and @worn[actor].all(
+      under => not piece.plan.after.has(under.plan.name) or @can_stay(actor, under, look)
+    )
+}
+
+// All that's left to do before an actor wears a look.
+fn Model.to_do(self, actor: Three, look: Three) -> List<Move> {
+  staying = @worn[actor].filter(piece => @can_stay(actor, piece, look))
+  off = @worn[actor].filter(piece => not staying.has(piece))
+  on = @looks[look].filter(piece => not staying.any(kept => kept.key == piece.key))
+  off.map(piece => Move { actor, piece, is_removal: true })
+    + on.map(piece => Move { actor, piece, is_removal: false })
+}
+
+fn Move.has_to_follow(self, other: Move) -> Bool {
+  if @is_removal {
+    return other.is_removal and other.piece.plan.after.has(@piece.plan.name)
+  }
+
+  other.is_removal or @piece.plan.after.has(other.piece.plan.name)
+}
+
+fn Move.minutes(self) -> Int {
+  if @is_removal { @piece.plan.removal_minutes } else { @piece.plan.minutes }
+}
+
+fn Model.is_seated(self, actor: Three) -> Bool { @chairs.any(chair => chair?.actor == actor) }
+
+// The moves that an artist could make on the most urgent actor that they can help.
+fn Model.choices(self, artist: Artist) -> List<Move> {
+  var ranked = List<(Int, Int, List<Move>)>()
+  for actor in 0..3 {
+    if @is_seated(actor) or (@filming is some(shot) and shot.cast[actor] is not none) { continue }
+    at = @schedule.find_where(shot => shot.cast[actor] is not none) else continue
+    all = @to_do(actor, @schedule[at].cast[actor] else panic("they're in it"))
+    moves = all.filter(move => {
+      artist.departments.has(move.piece.plan.department)
+        and not all.any(other => move.has_to_follow(other))
+    })
+
+    if not moves.is_empty() { ranked.push((at, -all.sum(move => move.minutes()), moves)) }
+  }
+
+  ranked.sort_by(entry => (entry.0, entry.1))
+  if ranked.is_empty() { [] } else { ranked[0].2 }
+}
+
+fn Model.is_ready(self, shot: Shot) -> Bool {
+  every actor in 0..3 {
+    if shot.cast[actor] is some(look) { not @is_seated(actor) and @to_do(actor, look).is_empty() }
+  }
+}
+
+const now = Moment.epoch()
+
+const artists: List<Artist> = [
+  Artist { id: "0", departments: [:hair] },
+  Artist { id: "1", departments: [:makeup, :wardrobe] },
+  Artist { id: "2", departments: [:hair, :makeup, :wardrobe] },
+]
+
+data Day { shoot: Shoot = Shoot(), model: Model = Model {} }
+
+fn Day.design(edit self, look: Three, drawn: [DrawnStep]) {
+  var plans = List<StepPlan>()
+  for i, step in drawn.first_items(4) {
+    var after = List<Name>()
+    for j in 0..i {
+      if (step.after >> j) & 1 == 1 { after.push("{j}") }
+    }
+
+    DrawnStep { department, minutes, removal, shared, .. } = step
+    plans.push(StepPlan {
+      name: "{i}",
+      department,
+      minutes,
+      removal_minutes: removal,
+      after,
+      shared,
+    })
+  }
+
+  @shoot.put_look("{look}", Look("{look}", plans))
+  @model.looks[look] = plans.map(plan => Piece {
+    plan,
+    key: "{plan.name} {plan.department} {plan.after} {if plan.shared { -1 } else { look }}",
+  })
+}
+
+fn Day.cast(edit self, shot: Shot) {
+  if @model.filming?.name == shot.name { return }
+  var cast = Map<Name, Name>()
+  for actor, part in shot.cast {
+    if part is some(look) { cast["{actor}"] = "{look}" }
+  }
+
+  @shoot.put_scene(Scene { name: shot.name, minutes: 4, cast })
+
+  match @model.schedule.find_where(other => other.name == shot.name) {
+    some(at) => @model.schedule[at] = shot
+    none => @model.schedule.push(shot)
+  }
+}
+
+fn Day.ask(edit self, artist: Three) {
+  taken = queue.take_next(edit @shoot, artists[artist], "job", now)
+  if @model.chairs[artist] is none {
+    choices = @model.choices(artists[artist])
+    expect choices.is_empty() == (taken is none)
+    job = @shoot.actors[taken else return].job else panic("the actor is in a chair")
+    @model.chairs[artist] = choices.first_where(move => {
+      move.piece.plan.name == job.task.step.part.name
+        and move.is_removal == (job.task.direction is :take_off)
+        and job.due == now + 1m * move.minutes()
+    })
+  }
+
+  expect @model.chairs[artist] is some(move) and taken == "{move.actor}"
+}
+
+fn Day.end(edit self, artist: Three, outcome: Outcome) {
+  move = @model.chairs[artist].take() else return
+  @shoot.end_job("{move.actor}", outcome)
+  if outcome is :untouched { return }
+
+  edit worn = @model.worn[move.actor]
+  worn.retain(piece => piece.key != move.piece.key)
+  if outcome is :half_done or not move.is_removal {
+    worn.push(Piece { ..move.piece, is_spoiled: outcome is :half_done })
+  }
+}
+
+fn Day.apply(edit self, event: Event) {
+  match event {
+    :design(look, drawn) => @design(look, drawn)
+    :cast(scene, cast) => @cast(Shot { name: "{scene}", cast })
+    :move_first(scene) => {
+      @model.schedule.sort_by(shot => shot.name != "{scene}")
+      @shoot.reorder(@model.schedule.map(shot => shot.name))
+    }
+    :ask(artist) => @ask(artist)
+    :end(artist, outcome) => @end(artist, outcome)
+    :work(artist) => for _ in 0..5 {
+      @ask(artist)
+      @end(artist, :finished)
+    }
+    :start(at) => {
+      shot = @model.schedule.get(at) else return
+      if @model.filming is none and @model.is_ready(shot) {
+        @shoot.start_filming(shot.name, now)
+        @model.filming = shot
+      } else {
+        expect @shoot.start_filming(shot.name, now) fails Refusal(_)
+      }
+    }
+    :wrap => if @model.filming.take() is some(shot) {
+      @shoot.wrap(shot.name)
+      @model.schedule.retain(other => other.name != shot.name)
+    }
+    :postpone => if @model.filming.take() is some(shot) { @shoot.stop_filming(shot.name) }
+  }
+}
+
+data Script { looks: [List<DrawnStep>; 3], casts: [[Three?; 3]; 3], events: List<Event> }
+
+// Returns the shoot as the script leaves it.
+fn play(script: Script) -> Shoot {
+  var day = Day {}
+  for i in 0..3 { day.shoot.put_actor("{i}", none) }
+  for i in 0..3 { day.design(i, script.looks[i]) }
+  for i in 0..3 { day.cast(Shot { name: "{i}", cast: script.casts[i] }) }
+
+  for event in script.events {
+    day.apply(event)
+    expect day.shoot.schedule.map(scene => (scene.name, day.shoot.is_ready(scene, now)))
+      == day.model.schedule.map(shot => (shot.name, day.model.is_ready(shot)))
+  }
+
+  day.shoot
+}
+
+test "the queue and readiness agree with the model, however the plan changes" (
+  scripts: [Script; 20],
+) {
+  for script in scripts { _ = play(script) }
+}
+
+// Runs the real queue a minute at a time until every scene is shot, and returns when each started.
+fn live_through(take start: Shoot) -> Map<Name, Moment> {
+  var shoot = start, time = now, starts = Map<Name, Moment>()
+  while not shoot.schedule.is_empty() {
+    expect time < now + 24h
+    for name in shoot.actors.keys() {
+      if shoot.actors[name].job is some(job) and job.due <= time { shoot.end_job(name, :finished) }
+    }
+
+    if shoot.filming is some(filming) and filming.due <= time { shoot.wrap(filming.scene.name) }
+    if shoot.filming is none
+        and shoot.schedule.first() is some(scene)
+        and shoot.is_ready(scene, time) {
+      starts[scene.name] = time
+      shoot.start_filming(scene.name, time)
+    }
+
+    for artist in artists { _ = queue.take_next(edit shoot, artist, "job", time) }
+    if not shoot.actors.any((_, actor) => actor.job?.due == time) { time += 1m }
+  }
+
+  starts
+}
+
+test "every scene gets shot, at the time that was forecast" (cases: [(Script, [Three; 3]); 20]) {
+  for (script, lateness) in cases {
+    var shoot = play(script)
+    for actor, minutes in lateness { shoot.put_actor("{actor}", now + 2m * minutes) }
+    starts = forecast.start_times(shoot, artists, now, shoot.schedule.size)
+    expect starts == live_through(shoot)
+
+    first_start = starts.values().first()
+    found = forecast.meanwhile(shoot, artists, now, first_start) else continue
+    shoot.start_filming(found.scene.name, now)
+    planned = first_start else panic("a full crew can prepare any scene")
+    expect max(live_through(shoot).values()[0], planned) == planned + found.delay
+  }
+}
