@@ -3,7 +3,7 @@ import error
 import json { Json }
 import server/store
 
-pub type Name = Text where 1 <= it.char_count() <= 60
+pub type Name = Text where 1 <= it.size <= 80
 pub type Minutes = Int where 0 <= it <= 1_440
 
 pub type Department = hair | makeup | wardrobe

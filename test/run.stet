@@ -1,11 +1,26 @@
-// Checks the built server on real sockets and files.
+// Fills one production to every limit on the built server, and checks that it still answers, before
+// and after a kill.
 import exec
 import json { Json }
 import settings
 import web
 
 data Joined is Json { token: Text }
-data Founded is Json { id: Text }
+data WithId is Json { id: Text }
+data SceneView is Json { could_start: Moment? }
+data Board is Json { scenes: List<SceneView>, chairs: List<json.RawJson> }
+
+data Step is Json {
+  name: Text,
+  department: Text,
+  minutes: Int,
+  removal_minutes: Int,
+  after: List<Text>,
+}
+
+data LookPlan is Json { steps: List<Step> }
+data ScenePlan is Json { minutes: Int, cast: Map<Text, Text> }
+data Order is Json { scenes: List<Text> }
 
 // Starts the server, and waits until it says that it's ready.
 fn start() -> exec.Child {
@@ -16,11 +31,85 @@ fn start() -> exec.Child {
   server
 }
 
+fn sign_up(url: Url, member: Str) -> web.Client {
+  var api = web.Client { site: web.site(url) }
+  login = json.object().put("name", member).put("password", "a long password").finish()
+  api.auth = web.bearer_from_secret(api.post_json<Joined>("/join", login).token, url)
+  api
+}
+
+fn put(api: web.Client, path: Url, body: json.Whole) {
+  _ = api.request(path, web.Request { method: "PUT", body: :json(body) })
+}
+
+// The longest names, which differ only at their ends.
+fn name(number: Int) -> Text { number.zero_pad(80) }
+
+// Each of the 20 steps follows all of those above it.
+fn largest_look() -> LookPlan {
+  departments = ["hair", "makeup", "wardrobe"]
+  LookPlan {
+    steps: List.filled_by(20, i => Step {
+      name: name(i),
+      department: departments[i % 3],
+      minutes: 1 + i,
+      removal_minutes: 1,
+      after: List.filled_by(i, name),
+    }),
+  }
+}
+
+fn fill(boss: web.Client, id: Str) {
+  for i in 0..200 {
+    put(boss, "/productions/{id}/actors/{name(i)}", json.object().finish())
+  }
+
+  for i in 0..300 {
+    put(boss, "/productions/{id}/looks/{name(i)}", json.encode(largest_look()))
+  }
+
+  // Every appearance is in a new look.
+  for i in 0..100 {
+    cast = Map.of_pairs(List.filled_by(20, j => (name((i * 20 + j) % 200), name(i))))
+    put(boss, "/productions/{id}/scenes/{name(i)}", json.encode(ScenePlan { minutes: 30, cast }))
+  }
+
+  order = Order { scenes: List.filled_by(100, i => name(99 - i)) }
+  put(boss, "/productions/{id}/order", json.encode(order))
+}
+
+fn check_board(api: web.Client, id: Str) {
+  began = Clock.monotonic()
+  board = api.get_json<Board>("/productions/{id}/board")
+  Console.print("The board took {Clock.monotonic() - began}.")
+  if board.scenes.count(scene => scene.could_start is not none) != 100 {
+    panic("a scene has no time")
+  }
+
+  if board.chairs.size != 1 { panic("the job is lost") }
+}
+
 fn main() {
   url = settings.url("URL") else panic("URL isn't set")
-  var api = web.Client { site: web.site(url) }, server = start()
-  token = api.post_json<Joined>("/join", `{"name":"ann","password":"a long password"}`).token
-  api.auth = web.bearer_from_secret(copy token, url)
-  _ = api.post_json<Founded>("/productions", `{"title":"Dawn"}`)
+  var server = start()
+  (boss, artist) = (sign_up(url, "ann"), sign_up(url, "bo"))
+  id = boss.post_json<WithId>("/productions", `{"title":"Dawn"}`).id
+  put(
+    boss,
+    "/productions/{id}/crew/bo",
+    `{"role":"artist","departments":["hair","makeup","wardrobe"]}`,
+  )
+  fill(boss, id)
+  _ = boss.get("/productions/{id}/plan")
+
+  began = Clock.monotonic()
+  job = artist.post_json<WithId>("/productions/{id}/next", `{}`)
+  Console.print("Asking for an actor took {Clock.monotonic() - began}.")
+  check_board(boss, id)
+
+  _ = exec.stop(server, :kill, 0s)
+  server = start()
+  check_board(boss, id)
+  _ = artist.post("/productions/{id}/jobs/{job.id}/finish", :json(`{}`))
   if exec.stop(server, :term, 10s) is not :exited(0) { panic("the server didn't stop cleanly") }
 }
