@@ -289,6 +289,22 @@ test "the board follows a morning" with scenarios {
   })
 }
 
+test "a call time at either end of the calendar doesn't break the board" with scenarios {
+  call_time =
+    each("0000-01-01T00:00:00+23:59", "+019969-01-01T00:00:00Z", "9999-12-31T23:59:59-23:59")
+  with_server(() => {
+    unit = found("ann")
+    unit.plan()
+    _ = unit.hire("bo", all_rounder)
+    expect unit.put("actors/Ada", json.object().put("call_time", call_time).finish()).status()
+      == 204
+
+    kill()
+    start([])
+    expect unit.get("board").json_at("scenes.1.could_start") != "null"
+  })
+}
+
 // One production, with someone in each role. The next two tests find every route by themselves.
 fn set_up_customer(name: Str) -> Customer {
   unit = found(name)
