@@ -39,6 +39,14 @@ pub table BadLook      | message: error.Sentence {
 
 // A step can only follow those that are listed above it, which rules out a cycle.
 pub fn Look.new(name: Name, plans: [StepPlan]) -> Look {
+  // No order that the assistant director asked for is lost.
+  claim if succeeds {
+    result.steps.size == plans.size and every at, plan in plans {
+      result.steps[at].part.name == plan.name
+        and every earlier in plan.after { result.steps[at].part.after.has(earlier) }
+    }
+  }
+
   if plans.size > max_steps { fail BadLook.too_many_steps }
 
   var steps = List<Step>()

@@ -48,7 +48,13 @@ fn Layer.suits(self, look: Look) -> Bool {
 }
 
 // Whether this is the look, or some of it.
-pub fn Outfit.is_within(self, look: Look) -> Bool { @layers.all(layer => layer.suits(look)) }
+pub fn Outfit.is_within(self, look: Look) -> Bool {
+  claim result == every layer in @layers {
+    not layer.is_spoiled and any step in look.steps { step.part == layer.step.part }
+  }
+
+  @layers.all(layer => layer.suits(look))
+}
 
 pub fn Outfit.is_look(self, look: Look) -> Bool {
   @is_within(look) and look.steps.all(step => @layers.any(layer => layer.step.part == step.part))
