@@ -23,3 +23,22 @@
    left. They're never left idle while there's a job that they could start.
 6. Only a production's crew can see or change it, and only its assistant directors can change the plan.
 7. Work that was reported isn't lost in a crash, or counted twice if it's reported again.
+
+## Other rules
+
+- All that's in the way of a look comes off before any of it goes on.
+- Actors who tie are taken in order of name. If several of an actor's steps could start, the artist gets
+  the first that the look lists, or for a removal the last that went on.
+- An actor with no more scenes stays as they are until the new day, in case a scene is added.
+- Editing a look changes the work of everyone who wears it, but editing only its minutes redoes nothing.
+- One scene is filmed at a time. It can't be edited or removed meanwhile, and a new order doesn't take
+  its cast away.
+- A new day is refused while a job or a scene is under way. It keeps the schedule and the call times.
+- A look or an actor can't be removed while a scheduled scene needs it, nor an actor who is in a chair.
+- An artist with a job can't be dismissed or given another role. One with no departments is off duty.
+- An assistant director can hire any member by name, without asking. Nobody can change their own seat,
+  so there's always an assistant director.
+- A job never ends by itself. The forecast takes an overdue job or scene to end now, and supposes that
+  scenes are shot in order and that free artists ask at once, those with the fewest departments first.
+- A scene is suggested for meanwhile only while the camera is idle and the first scene isn't ready. It's
+  the earliest of those that seem to cost least. Its delay comes from a forecast, and is rounded down.
