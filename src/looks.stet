@@ -17,6 +17,15 @@ pub data Part { name: Name, department: Department, after: List<Name>, only_for:
 pub data Step { part: Part, minutes: Minutes, removal_minutes: Minutes }
 
 pub type Look { pub readonly steps: List<Step> }
+  // Each step has its own name, and only follows steps above it, so the look can always be put on.
+  // allow(slow-guard): a look has at most 20 steps
+  claim every at, step in @steps {
+    (every above in 0..at { @steps[above].part.name != step.part.name })
+      and every earlier in step.part.after {
+        any above in 0..at { @steps[above].part.name == earlier }
+      }
+  }
+
 pub Look is store.Row
 
 const max_steps = 20

@@ -13,6 +13,14 @@ pub type Outfit { pub readonly layers: List<Layer> = [] }
   claim every layer in @layers {
     every earlier in layer.step.part.after { @layers.any(under => under.step.part.name == earlier) }
   }
+  // No part is on twice, and none is under a part that it must follow.
+  // allow(slow-guard): an outfit never has more layers than one look has steps
+  claim every at, layer in @layers {
+    not layer.step.part.after.has(layer.step.part.name) and every under in 0..at {
+      @layers[under].step.part.name != layer.step.part.name
+        and not @layers[under].step.part.after.has(layer.step.part.name)
+    }
+  }
 
 pub Outfit is store.Row
 
