@@ -68,10 +68,39 @@ pub fn Outfit.is_look(self, look: Look) -> Bool {
   @is_within(look) and look.steps.all(step => @layers.any(layer => layer.step.part == step.part))
 }
 
+// Whether the layer at this position can be left on for a look: it's an unspoiled part of the look,
+// and so is everything that it went on over.
+pub spec fn can_stay(layers: [Layer], at: Int, look: Look) -> Bool {
+  decreases at
+
+  0 <= at < layers.size
+    and not layers[at].is_spoiled
+    and (any step in look.steps { step.part == layers[at].step.part })
+    and every under in 0..at {
+      if layers[at].step.part.after.has(layers[under].step.part.name) {
+        can_stay(layers, under, look)
+      }
+    }
+}
+
+// Whether this step is worn, and can't be left on for the look.
+pub spec fn Outfit.must_lose(self, step: Step, look: Look) -> Bool {
+  any at, layer in @layers { layer.step == step and not can_stay(@layers, at, look) }
+}
+
 // The layers that don't suit the look, and those that are on top of them.
 fn Outfit.in_the_way(self, look: Look) -> List<Step> {
+  claim every step in result { @must_lose(step, look) }
+  claim every at, layer in @layers { can_stay(@layers, at, look) or result.has(layer.step) }
+
   var found = List<Step>()
-  for layer in @layers {
+  for at, layer in @layers {
+    invariant every step in found {
+      any i in 0..at { @layers[i].step == step and not can_stay(@layers, i, look) }
+    }
+
+    invariant every i in 0..at { can_stay(@layers, i, look) or found.has(@layers[i].step) }
+
     is_on_top = found.any(under => layer.step.part.after.has(under.part.name))
     if is_on_top or not layer.suits(look) { found.push(layer.step) }
   }
@@ -86,6 +115,11 @@ pub fn Outfit.next_tasks(self, look: Look) -> List<Task> {
   claim if @is_look(look) { result.is_empty() }
   claim if @is_within(look) {
     every task in result { task.direction is :put_on }
+  }
+
+  // Nothing comes off that could have stayed on, whatever else is worn.
+  claim every task in result {
+    if task.direction is :take_off { @must_lose(task.step, look) }
   }
 
   tasks = if @is_within(look) {

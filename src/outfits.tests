@@ -55,6 +55,14 @@ test "a spoiled layer comes off and goes on again" {
   expect not outfit.is_look(ball()) and outfit.change_into(ball()) == "-updo +updo"
 }
 
+test "a spoiled or leftover layer doesn't cost the parts that are right" {
+  var outfit = Outfit {}
+  _ = outfit.change_into(ball())
+  extra = Task { direction: :put_on, step: Look("nun", [step("veil", :hair, 1)]).steps[0] }
+  if each(false, true) { outfit.spoil(extra) } else { outfit.complete(extra) }
+  expect outfit.change_into(ball()) == "-veil"
+}
+
 // Bit i of `after` says whether a step follows the i-th one.
 data DrawnStep { after: u8, shared: Bool }
 type Move = finish(u8) | abandon(u8)

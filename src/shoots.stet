@@ -56,6 +56,19 @@ pub type Shoot {
       }
     }
   }
+  // Whatever else an actor has on, a job only takes off what can't stay on for their first scene.
+  // One who has no more scenes gets no job.
+  claim every method {
+    every name, actor in @actors {
+      if actor.job is some(job) and (old @actors).get(name)?.job is none {
+        any at, scene in @schedule {
+          is_first_for(@schedule, at, name)
+            and (job.task.direction is :put_on
+              or actor.outfit.must_lose(job.task.step, @looks[scene.cast[name]]))
+        }
+      }
+    }
+  }
   // What an actor wears only changes in a chair, or overnight.
   claim every method except [start_new_day] {
     every name, was in old @actors {
