@@ -1,4 +1,6 @@
 // What an actor is wearing, and the work that it takes to change that into a look.
+part proofs/outfits
+
 import json { Json }
 import server/store
 import ./looks { Look, Minutes, Name, Step }
@@ -44,6 +46,15 @@ fn Outfit.covers(self, name: Name) -> Bool { @layers.any(layer => layer.step.par
 
 // Whether doing this task now keeps the required order.
 pub fn Outfit.allows(self, task: Task) -> Bool {
+  spec name = task.step.part.name
+  spec is_worn = any layer in @layers { layer.step.part.name == name }
+  claim result == match task.direction {
+    :put_on => not is_worn and every earlier in task.step.part.after {
+      any layer in @layers { layer.step.part.name == earlier }
+    }
+    :take_off => is_worn and every layer in @layers { not layer.step.part.after.has(name) }
+  }
+
   part = task.step.part
   match task.direction {
     :put_on => not @has(part.name) and part.after.all(earlier => @has(earlier))
@@ -88,10 +99,13 @@ pub spec fn Outfit.must_lose(self, step: Step, look: Look) -> Bool {
   any at, layer in @layers { layer.step == step and not can_stay(@layers, at, look) }
 }
 
+spec fn Outfit.steps_to_lose(self, look: Look) -> [Step] {
+  @layers.map(layer => layer.step).filter(step => @must_lose(step, look))
+}
+
 // The layers that don't suit the look, and those that are on top of them.
 fn Outfit.in_the_way(self, look: Look) -> List<Step> {
-  claim every step in result { @must_lose(step, look) }
-  claim every at, layer in @layers { can_stay(@layers, at, look) or result.has(layer.step) }
+  claim result == @steps_to_lose(look)
 
   var found = List<Step>()
   for at, layer in @layers {
@@ -100,6 +114,7 @@ fn Outfit.in_the_way(self, look: Look) -> List<Step> {
     }
 
     invariant every i in 0..at { can_stay(@layers, i, look) or found.has(@layers[i].step) }
+    invariant found == @layers[..at].map(below => below.step).filter(step => @must_lose(step, look))
 
     is_on_top = found.any(under => layer.step.part.after.has(under.part.name))
     if is_on_top or not layer.suits(look) { found.push(layer.step) }
@@ -108,11 +123,21 @@ fn Outfit.in_the_way(self, look: Look) -> List<Step> {
   found
 }
 
-// The tasks that could start now on the way to a look. Nothing goes on until all that's in the way
-// has come off.
+// Whether a task is on the way to a look, and in order now. Nothing goes on until all that's in the
+// way has come off.
+pub spec fn Outfit.could_start(self, task: Task, look: Look) -> Bool {
+  @allows(task) and match task.direction {
+    :put_on => @is_within(look) and look.steps.has(task.step)
+    :take_off => @must_lose(task.step, look)
+  }
+}
+
+// The tasks that could start now on the way to a look.
 pub fn Outfit.next_tasks(self, look: Look) -> List<Task> {
   claim every task in result { @allows(task) }
-  claim if @is_look(look) { result.is_empty() }
+
+  // There's always something to do, until the look is on.
+  claim result.is_empty() == @is_look(look)
   claim if @is_within(look) {
     every task in result { task.direction is :put_on }
   }
@@ -122,21 +147,72 @@ pub fn Outfit.next_tasks(self, look: Look) -> List<Task> {
     if task.direction is :take_off { @must_lose(task.step, look) }
   }
 
+  // Every task that could start is on offer, and no other.
+  claim every task: Task { result.has(task) == @could_start(task, look) }
+
+  // Steps go on in the look's order, and the last that went on is the first to come off.
+  claim result
+    == (if @is_within(look) {
+      look.steps.map(step => Task { direction: :put_on, step })
+    } else {
+      @steps_to_lose(look).reversed().map(step => Task { direction: :take_off, step })
+    }).filter(task => @allows(task))
+
   tasks = if @is_within(look) {
     look.steps.map(step => Task { direction: :put_on, step })
   } else {
     @in_the_way(look).reversed().map(step => Task { direction: :take_off, step })
   }
 
+  prove every task: Task {
+    if @could_start(task, look) { tasks.has(task) }
+  } by {
+    if task.direction is :take_off {
+      if @is_within(look) { all_can_stay(self, @layers.size, look) }
+      prove @steps_to_lose(look).has(task.step)
+      prove @steps_to_lose(look).reversed().has(task.step)
+    }
+  }
+
+  prove if not @is_look(look) {
+    any task in tasks { @allows(task) }
+  } by {
+    if @is_within(look) {
+      something_can_go_on(self, look)
+    } else {
+      something_can_come_off(self, look)
+    }
+  }
+
   tasks.filter(task => @allows(task))
+}
+
+// Whether this step of the look is on already, and can be left on.
+spec fn Outfit.keeps(self, step: Step, look: Look) -> Bool {
+  any at, layer in @layers { layer.step.part == step.part and can_stay(@layers, at, look) }
+}
+
+// The minutes to take off all that can't stay on, and to put on the rest of the look.
+pub spec fn Outfit.work_left(self, look: Look) -> Int {
+  @steps_to_lose(look).sum(step => step.removal_minutes)
+    + look.steps.filter(step => not @keeps(step, look)).sum(step => step.minutes)
 }
 
 // The minutes in a chair that are left before this is the look.
 pub fn Outfit.minutes_to(self, look: Look) -> Int {
+  claim result == @work_left(look)
+
   removed = @in_the_way(look)
   missing = look.steps.filter(step => {
     not @has(step.part.name) or removed.any(gone => gone.part.name == step.part.name)
   })
+
+  prove every step in look.steps {
+    @keeps(step, look)
+      == (@has(step.part.name) and not removed.any(gone => gone.part.name == step.part.name))
+  }
+
+  prove missing == look.steps.filter(step => not @keeps(step, look))
 
   removed.sum(step => step.removal_minutes) + missing.sum(step => step.minutes)
 }

@@ -31,6 +31,16 @@ test "a change takes layers off in reverse, and keeps what the looks share" {
   expect outfit.change_into(Look("bare", [])) == "-costume -base"
 }
 
+test "a removal starts with the last part that went on" {
+  var outfit = Outfit {}
+  loose = Look("spy", [step("wig", :hair, 1), step("scar", :makeup, 1), step("coat", :wardrobe, 1)])
+  for _ in 0..3 {
+    outfit.complete(outfit.next_tasks(loose).last() else panic("a step is left"))
+  }
+
+  expect outfit.change_into(Look("bare", [])) == "-wig -scar -coat"
+}
+
 test "a shared step is redone if what's under it has to change" {
   plans = [
     step("pullover", :wardrobe, 2),
