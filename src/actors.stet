@@ -1,6 +1,6 @@
 // One actor: when they arrive, what they're wearing, and whose chair they're in.
 import server/store
-import ./outfits { Outfit, Task }
+import ./outfits { Layer, Outfit, Task }
 
 // A task that an artist has under way, and when they expect to finish it.
 pub data Job { id: Text, artist: Text, task: Task, due: Moment }
@@ -23,7 +23,11 @@ pub fn Actor.new() -> Actor { Actor {} }
 pub fn Actor.call_at(edit self, time: Moment?) { @call_time = time }
 
 // An actor who has no call time is already here.
-pub fn Actor.is_here(self, now: Moment) -> Bool { (@call_time else now) <= now }
+pub fn Actor.is_here(self, now: Moment) -> Bool {
+  claim result == not (@call_time is some(time) and now < time)
+
+  (@call_time else now) <= now
+}
 
 pub fn Actor.sit(edit self, take job: Job) {
   proved require @job is none and @outfit.allows(job.task)
@@ -36,7 +40,24 @@ pub fn Actor.expect_at(edit self, due: Moment) {
   @job = Job { ..job, due }
 }
 
+// What an actor wears once a task has ended this way. Only the task's own part is affected.
+pub spec fn worn_after(layers: [Layer], task: Task, outcome: Outcome) -> [Layer] {
+  name = task.step.part.name
+  match (task.direction, outcome) {
+    (_, :untouched) => layers
+    (:put_on, :finished) => layers + [Layer { step: task.step, is_spoiled: false }]
+    (:put_on, :half_done) => layers + [Layer { step: task.step, is_spoiled: true }]
+    (:take_off, :finished) => layers.filter(layer => layer.step.part.name != name)
+    (:take_off, :half_done) => layers.map(layer => {
+      if layer.step.part.name == name { Layer { ..layer, is_spoiled: true } } else { layer }
+    })
+  }
+}
+
 pub fn Actor.stand(edit self, outcome: Outcome) {
+  claim (old @job) is some(was)
+    and @outfit.layers == worn_after(old @outfit.layers, was.task, outcome)
+
   job = @job else panic("the actor is in a chair")
   @job = none
   match outcome {

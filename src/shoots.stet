@@ -3,7 +3,7 @@
 // plan can't leave old work behind.
 import error
 import server/store
-import ./actors { Actor, Job, Outcome }
+import ./actors { Actor, Job, Outcome, worn_after }
 import ./looks { Look, Minutes, Name }
 import ./outfits { Task }
 
@@ -75,6 +75,23 @@ pub type Shoot {
       if was.job is none and @actors.get(name) is some(actor) { actor.outfit == was.outfit }
     }
   }
+  // Until a job is ended, it stays the same job, and its actor wears what they sat down in.
+  claim every method except [end_job] {
+    every name, was in old @actors {
+      if was.job is some(job) {
+        @actors.get(name) is some(actor)
+          and actor.outfit == was.outfit
+          and actor.job is some(still)
+          and still == Job { ..job, due: still.due }
+      }
+    }
+  }
+  // A call time stays until it's set again, even overnight.
+  claim every method except [put_actor] {
+    every name, was in old @actors {
+      if @actors.get(name) is some(actor) { actor.call_time == was.call_time }
+    }
+  }
 
 pub Shoot is store.Row
 
@@ -118,6 +135,19 @@ pub fn Shoot.remove_look(edit self, name: Name) {
 }
 
 pub fn Shoot.put_actor(edit self, name: Name, call_time: Moment?) {
+  claim if succeeds {
+    @actors.get(name) is some(actor) and actor.call_time == call_time
+  }
+
+  claim every other: Name {
+    other == name or @actors.get(other) == (old @actors).get(other)
+  }
+
+  // A new actor wears nothing.
+  claim if not (old @actors).has(name) and @actors.get(name) is some(actor) {
+    actor.outfit.layers.is_empty()
+  }
+
   if not @actors.has(name) and @actors.size >= max_actors { fail Refusal.full }
   @actors.get_or_insert(name, Actor()).call_at(call_time)
 }
@@ -204,7 +234,18 @@ pub fn Shoot.start_job(edit self, actor: Name, take job: Job, now: Moment) {
 
 pub fn Shoot.expect_job_at(edit self, actor: Name, due: Moment) { @actors[actor].expect_at(due) }
 
-pub fn Shoot.end_job(edit self, actor: Name, outcome: Outcome) { @actors[actor].stand(outcome) }
+pub fn Shoot.end_job(edit self, actor: Name, outcome: Outcome) {
+  claim (old @actors).get(actor) is some(was)
+    and was.job is some(job)
+    and @actors.get(actor) is some(after)
+    and after.job is none
+    and after.outfit.layers == worn_after(was.outfit.layers, job.task, outcome)
+  claim every other: Name {
+    other == actor or @actors.get(other) == (old @actors).get(other)
+  }
+
+  @actors[actor].stand(outcome)
+}
 
 // Every part of the look is on and unspoiled, and nothing else is on.
 spec fn wears(actor: Actor, look: Look) -> Bool {
@@ -266,6 +307,15 @@ pub fn Shoot.wrap(edit self, name: Name) {
 }
 
 pub fn Shoot.start_new_day(edit self) {
+  claim fails == ((old @filming) is not none or any _, was in old @actors { was.job is not none })
+  claim if fails { identical(self, old self) }
+  claim if succeeds {
+    every _, actor in @actors { actor.outfit.layers.is_empty() }
+  }
+
+  claim identical(self, Shoot { ..old self, actors: @actors })
+  claim every name: Name { @actors.has(name) == (old @actors).has(name) }
+
   if @filming is not none { fail Refusal.filming }
   if @actors.any((_, actor) => actor.job is not none) { fail Refusal.in_a_chair }
   for _, edit actor in @actors { actor.go_home() }

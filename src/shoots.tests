@@ -146,3 +146,10 @@ test "a new day waits for the chairs and the camera, and then everyone starts ag
   shoot.start_new_day()
   expect shoot.actors.all((_, actor) => actor.outfit.layers.is_empty()) and shoot.order() == "1 2"
 }
+
+test "a new day keeps the call times" {
+  var shoot = shoot_of([scene("1", [("Ada", "ball")])])
+  shoot.put_actor("Ada", dawn + 1h)
+  shoot.start_new_day()
+  expect not shoot.is_available("Ada", dawn + 59m) and shoot.is_available("Ada", dawn + 1h)
+}
