@@ -203,13 +203,32 @@ pub fn Shoot.first_scene(self, actor: Name) -> Size? {
 
 pub fn Shoot.look_in(self, scene: Scene, actor: Name) -> read Look { @looks[scene.cast[actor]] }
 
+// Whether this task could start now, on the way to the look for the actor's first scene.
+pub spec fn Shoot.calls_for(self, name: Name, task: Task) -> Bool {
+  @actors.get(name) is some(actor) and any at, scene in @schedule {
+    is_first_for(@schedule, at, name) and actor.outfit.could_start(task, @looks[scene.cast[name]])
+  }
+}
+
 // The tasks that would bring an actor closer to the look for their first scene.
 pub fn Shoot.useful_tasks(self, actor: Name) -> List<Task> {
+  claim every task: Task { result.has(task) == @calls_for(actor, task) }
+
   at = @first_scene(actor) else return []
   @actors[actor].outfit.next_tasks(@look_in(@schedule[at], actor))
 }
 
+// The actor has arrived, and isn't in a chair.
+spec fn is_free(actor: Actor, now: Moment) -> Bool {
+  actor.job is none and not (actor.call_time is some(time) and now < time)
+}
+
 pub fn Shoot.is_available(self, name: Name, now: Moment) -> Bool {
+  claim result
+    == (@actors.get(name) is some(actor)
+      and is_free(actor, now)
+      and not (@filming is some(filming) and filming.scene.cast.has(name)))
+
   @actors.get(name) is some(actor)
     and actor.job is none
     and actor.is_here(now)
@@ -218,6 +237,11 @@ pub fn Shoot.is_available(self, name: Name, now: Moment) -> Bool {
 
 // The actor who is in this artist's chair.
 pub fn Shoot.in_chair_of(self, artist: Str) -> Name? {
+  claim if result is some(name) { @actors.get(name)?.job?.artist == artist }
+  claim every name, actor in @actors {
+    if actor.job?.artist == artist { result == name }
+  }
+
   for name, actor in @actors {
     if actor.job is some(job) and job.artist == artist { return name }
   }
@@ -257,8 +281,19 @@ spec fn wears(actor: Actor, look: Look) -> Bool {
     }
 }
 
+spec fn Shoot.is_ready_in(self, name: Name, look_name: Name, now: Moment) -> Bool {
+  @actors.get(name) is some(actor)
+    and @looks.get(look_name) is some(look)
+    and is_free(actor, now)
+    and wears(actor, look)
+}
+
 // The actors who keep a scene from being ready.
 pub fn Shoot.waiting_for(self, scene: Scene, now: Moment) -> List<Name> {
+  claim every name: Name {
+    result.has(name) == (scene.cast.get(name) is some(look) and not @is_ready_in(name, look, now))
+  }
+
   scene.cast.keys().filter(name => not @is_ready_for(scene, name, now))
 }
 
@@ -268,13 +303,7 @@ fn Shoot.is_ready_for(self, scene: Scene, name: Name, now: Moment) -> Bool {
 }
 
 pub fn Shoot.is_ready(self, scene: Scene, now: Moment) -> Bool {
-  claim result == every name, look_name in scene.cast {
-    @actors.get(name) is some(actor)
-      and @looks.get(look_name) is some(look)
-      and actor.job is none
-      and actor.is_here(now)
-      and wears(actor, look)
-  }
+  claim result == every name, look in scene.cast { @is_ready_in(name, look, now) }
 
   scene.cast.all((name, _) => @is_ready_for(scene, name, now))
 }
@@ -288,6 +317,15 @@ pub fn Shoot.is_on_set(self, actor: Name) -> Bool {
 // Any ready scene may be filmed, even out of order.
 pub fn Shoot.start_filming(edit self, name: Name, now: Moment) {
   claim if succeeds { @filming is some(filming) and @is_ready(filming.scene, now) }
+  claim if succeeds {
+    @filming is some(filming) and filming.scene.name == name and @schedule.has(filming.scene)
+  }
+
+  // A ready scene is never refused while the camera is idle.
+  claim if (old @filming) is none
+      and @schedule.first_where(scene => scene.name == name) is some(scene) {
+    succeeds == (old self).is_ready(scene, now)
+  }
 
   scene = @schedule[@position(name)]
   if @filming is not none { fail Refusal.filming }
