@@ -15,6 +15,8 @@ pub fn need_of(shoot: Shoot, actor: Name, now: Moment) -> Need? {
     need.actor == actor
       and is_first_for(shoot.schedule, need.scene, actor)
       and need.tasks == shoot.useful_tasks(actor)
+      and need.minutes_left
+        == shoot.actors[actor].outfit.work_left(shoot.looks[shoot.schedule[need.scene].cast[actor]])
   }
 
   if not shoot.is_available(actor, now) { return none }
@@ -46,8 +48,9 @@ spec fn can_serve(departments: [Department], need: Need) -> Bool {
   any task in need.tasks { departments.has(task.step.part.department) }
 }
 
+// By the earlier scene, then the most work left, then the name.
 spec fn is_more_urgent(a: Need, b: Need) -> Bool {
-  a.scene < b.scene or (a.scene == b.scene and a.minutes_left > b.minutes_left)
+  (a.scene, b.minutes_left, a.actor) < (b.scene, a.minutes_left, b.actor)
 }
 
 // Returns the position of the need that an artist in these departments should serve.
@@ -72,9 +75,20 @@ pub fn Need.task_for(self, departments: [Department]) -> Task? {
 
 pub data Artist { id: Text, departments: List<Department> }
 
+// The job is the first of these tasks in the artist's departments, and is due when its step says.
+spec fn is_first_job(job: Job, tasks: [Task], artist: Artist, id: Str, now: Moment) -> Bool {
+  step = job.task.step
+  job.id == id
+    and job.artist == artist.id
+    and job.task == tasks.first_where(task => artist.departments.has(task.step.part.department))
+    and job.due
+      == now + 1m * if job.task.direction is :put_on { step.minutes } else { step.removal_minutes }
+}
+
 // Starts the job that `choose` found for this artist.
 pub fn serve(edit shoot: Shoot, need: Need, artist: Artist, job_id: Str, now: Moment) {
-  claim shoot.actors.get(need.actor)?.job?.artist == artist.id
+  claim shoot.actors.get(need.actor)?.job is some(job)
+    and is_first_job(job, need.tasks, artist, job_id, now)
 
   task = need.task_for(artist.departments) else panic("the artist can serve this need")
   due = now + 1m * task.minutes()
@@ -97,6 +111,27 @@ pub fn take_next(edit shoot: Shoot, artist: Artist, job_id: Str, now: Moment) ->
           and not is_more_urgent(need, served)
       }
     }
+  }
+
+  // A free artist is never left idle while there's a job that they could start.
+  claim every actor: Name {
+    every task: Task {
+      if (old shoot).is_available(actor, now)
+          and (old shoot).calls_for(actor, task)
+          and artist.departments.has(task.step.part.department) {
+        result is not none
+      }
+    }
+  }
+
+  claim if (old shoot).in_chair_of(artist.id) is none and result is some(actor) {
+    shoot.actors.get(actor)?.job is some(job)
+      and is_first_job(job, (old shoot).useful_tasks(actor), artist, job_id, now)
+  }
+
+  // Asking again, or in vain, changes nothing.
+  claim if result is none or (old shoot).in_chair_of(artist.id) is not none {
+    identical(shoot, old shoot)
   }
 
   if shoot.in_chair_of(artist.id) is some(actor) { return actor }

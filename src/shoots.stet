@@ -252,6 +252,7 @@ pub fn Shoot.in_chair_of(self, artist: Str) -> Name? {
 pub fn Shoot.start_job(edit self, actor: Name, take job: Job, now: Moment) {
   require @is_available(actor, now) and @in_chair_of(job.artist) is none
   require @useful_tasks(actor).has(job.task)
+  claim @actors.get(actor)?.job == job
 
   @actors[actor].sit(job)
 }
