@@ -41,6 +41,16 @@ fn show(caller: SignedIn<Text>, request: Request, production: Str) -> Board {
 }
 
 fn board(shoot: Shoot, crew: Map<Text, Seat>, now: Moment) -> Board {
+  // It shows every scene that's waiting to be filmed, in order, and whether it's ready.
+  spec waiting = shoot.schedule.filter(scene => shoot.filming?.scene.name != scene.name)
+  claim result.scenes.size == waiting.size and every at, shown in result.scenes {
+    shown.name == waiting[at].name and shown.is_ready == shoot.is_ready(waiting[at], now)
+  }
+
+  claim if result.meanwhile is some(shown) {
+    any scene in shoot.schedule { scene.name == shown.scene and shoot.is_ready(scene, now) }
+  }
+
   // The forecast has specialists ask first, which leaves all-rounders for what only they can do.
   var artists = crew.map((id, seat) => Artist { id, departments: seat.departments })
   artists.sort_by(artist => (artist.departments.size, crew[artist.id].name[..]))

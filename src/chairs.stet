@@ -6,7 +6,7 @@ import server/verbs { Verbs }
 import ./access { Viewer }
 import ./actors { Outcome }
 import ./looks { Department, Minutes, Name }
-import ./outfits { Direction }
+import ./outfits { Direction, Task }
 import ./queue { Artist }
 import ./shoot_store
 import ./shoots { Shoot }
@@ -34,6 +34,14 @@ pub JobView is Json { writes_null = true }
 
 // The job of an actor who is in a chair.
 pub fn view(shoot: Shoot, actor: Name) -> JobView {
+  // A job is needed while the plan calls for the same work on the same part, whatever its minutes.
+  claim shoot.actors.get(actor)?.job is some(job)
+    and result.is_needed == any task: Task {
+      shoot.calls_for(actor, task)
+        and task.direction == job.task.direction
+        and task.step.part == job.task.step.part
+    }
+
   job = shoot.actors[actor].job else panic("the actor is in a chair")
   (action, part) = (job.task.direction, job.task.step.part)
   JobView {
