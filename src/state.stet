@@ -3,6 +3,7 @@ import json { Json }
 import server/private_rows { Private }
 import server/saved_state { Tx }
 import server/store
+import ./edits
 import ./looks { Department }
 import ./shoots { Shoot }
 
@@ -87,6 +88,33 @@ pub State is saved_state.Stored {
     })
 
     tx.guard_rule("only its crew changes a shoot", by_crew)
+
+    plan_is_kept = shoots.all_changes(before.shoots, (id, old_row, new_row) => {
+      if before.is_in_charge(id, tx.user_id) { return true }
+      reader = private_rows.read_as(id)
+      old_row?.read(reader) is some(was)
+        and new_row?.read(reader) is some(now)
+        and edits.keeps_plan(was, now)
+    })
+
+    tx.guard_rule("only an assistant director changes the plan", plan_is_kept)
+
+    within_role = shoots.all_changes(before.shoots, (id, old_row, new_row) => {
+      if before.is_in_charge(id, tx.user_id) { return true }
+      reader = private_rows.read_as(id)
+      was = old_row?.read(reader) else return false
+      now = new_row?.read(reader) else return false
+      if before.crew.get((id, tx.user_id))?.role == :director {
+        now.actors == was.actors
+      } else {
+        now.filming == was.filming and edits.keeps_to_own_chair(was, now, tx.user_id)
+      }
+    })
+
+    tx.guard_rule(
+      "a director only works the camera, and an artist only their own chair",
+      within_role,
+    )
 
     tx.guard_rule(
       "a member founds a limited number of productions",

@@ -1,5 +1,7 @@
 // These tests break each rule in `State.rules` on purpose. The routes never do, so nothing else
 // would notice if a rule were weakened.
+import ./queue { Artist }
+import ./samples { ball, scene, shoot_of }
 
 fn found(edit state: State, id: Str, founder: Str) {
   state.productions.insert(id, Private(id, Production { title: "Dawn", founder }))
@@ -16,8 +18,13 @@ fn is_allowed(member: Str, make_edit: fn(edit State)) -> Bool {
   var before = State {}
   found(edit before, "p", "ann")
   seat(edit before, "p", "bo", :artist)
-  var after = copy before, tx = saved_state.fake_tx(member, Moment.epoch())
+  var after = copy before
   make_edit(edit after)
+  passes(before, after, member)
+}
+
+fn passes(before: State, after: State, member: Str) -> Bool {
+  var tx = saved_state.fake_tx(member, Moment.epoch())
   saved_state.run_rules(before, after, edit tx)
   tx.broken_rule is none
 }
@@ -39,10 +46,107 @@ test "only an assistant director changes a production or its crew" {
   expect is_allowed(member, state => state.productions.remove("p")) == (member == "ann")
 }
 
-test "only its crew changes a shoot" {
+const dawn = Moment.epoch()
+
+fn take_next(edit shoot: Shoot, artist: Str) {
+  expect queue.take_next(edit shoot, Artist { id: artist, departments: [:makeup] }, artist, dawn)
+    is not none
+}
+
+// Scene 0 is being filmed. Ada is in Bo's chair, and Ben is free and has his base on.
+fn busy_shoot() -> Shoot {
+  var shoot = shoot_of([
+    scene("0", []),
+    scene("1", [("Ada", "ball"), ("Ben", "street"), ("Cy", "street")]),
+    scene("2", []),
+  ])
+  shoot.put_look("spare", ball())
+  shoot.put_actor("Extra", none)
+  shoot.start_filming("0", dawn)
+  take_next(edit shoot, "bo")
+  take_next(edit shoot, "cy")
+  shoot.end_job("Ben", :finished)
+  shoot
+}
+
+// Those whom the rules let make this edit to a shoot. Ann is its assistant director, Bo and Cy are
+// artists, and Di is the director.
+fn who_may<E>(start: Shoot, make_edit: fn(edit Shoot) fails E) -> Text {
+  var before = State {}, shoot = copy start
+  found(edit before, "p", "ann")
+  seat(edit before, "p", "bo", :artist)
+  seat(edit before, "p", "cy", :artist)
+  seat(edit before, "p", "di", :director)
+  before.shoots.put("p", Private("p", start))
+
+  make_edit(edit shoot)
+  var after = copy before
+  after.shoots.put("p", Private("p", shoot))
+  ["ann", "bo", "cy", "di", "stranger"].filter(member => passes(before, after, member)).join(" ")
+}
+
+test "only an assistant director changes the plan" {
+  start = busy_shoot()
+  expect who_may(start, shoot => shoot.put_look("street", ball())) == "ann"
+  expect who_may(start, shoot => shoot.remove_look("spare")) == "ann"
+  expect who_may(start, shoot => shoot.put_actor("Zed", none)) == "ann"
+  expect who_may(start, shoot => shoot.put_actor("Ada", dawn)) == "ann"
+  expect who_may(start, shoot => shoot.remove_actor("Extra")) == "ann"
+  expect who_may(start, shoot => shoot.put_scene(scene("1", []))) == "ann"
+  expect who_may(start, shoot => shoot.remove_scene("2")) == "ann"
+  expect who_may(start, shoot => shoot.reorder(["0", "2", "1"])) == "ann"
+}
+
+test "only an assistant director adds or removes a shoot" {
   member = each("ann", "bo", "stranger")
   expect is_allowed(member, state => state.shoots.put("p", Private("p", Shoot())))
-    == (member != "stranger")
+    == (member == "ann")
+
+  var before = State {}
+  found(edit before, "p", "ann")
+  seat(edit before, "p", "bo", :artist)
+  before.shoots.put("p", Private("p", Shoot()))
+  var after = copy before
+  after.shoots.remove("p")
+  expect passes(before, after, member) == (member == "ann")
+}
+
+test "a director can wrap the scene that's being filmed, and drop no other" {
+  start = busy_shoot()
+  expect who_may(start, shoot => shoot.stop_filming("0")) == "ann di"
+  expect who_may(start, shoot => shoot.wrap("0")) == "ann di"
+  expect who_may(start, shoot => {
+    shoot.stop_filming("0")
+    shoot.remove_scene("2")
+  }) == "ann"
+
+  expect who_may(start, shoot => {
+    shoot.wrap("0")
+    shoot.remove_scene("2")
+  }) == "ann"
+
+  expect who_may(start, shoot => {
+    shoot.wrap("0")
+    shoot.reorder(["2", "1"])
+  }) == "ann"
+}
+
+test "an artist only works their own chair" {
+  start = busy_shoot()
+  expect who_may(start, shoot => take_next(edit shoot, "cy")) == "ann cy"
+  expect who_may(start, shoot => shoot.expect_job_at("Ada", dawn)) == "ann bo"
+  expect who_may(start, shoot => shoot.end_job("Ada", each(:finished, :untouched))) == "ann bo"
+  expect who_may(start, shoot => {
+    shoot.end_job("Ada", :untouched)
+    take_next(edit shoot, "cy")
+  }) == "ann"
+}
+
+test "only an assistant director sends everyone home" {
+  var start = busy_shoot()
+  start.stop_filming("0")
+  start.end_job("Ada", :finished)
+  expect who_may(start, shoot => shoot.start_new_day()) == "ann"
 }
 
 test "a crew has at most 100 members" {
