@@ -197,11 +197,26 @@ test "a job is ended once, by its artist or an assistant director, before its ar
     expect unit.report(cy, job, "finish").status() == 403
     expect unit.delete("crew/bo").text_at("error") == "in_a_chair"
     expect unit.put("crew/bo", `{"role":"director"}`).text_at("error") == "in_a_chair"
+    expect unit.put("crew/bo", `{"role":"assistant_director"}`).text_at("error") == "in_a_chair"
     expect unit.report(unit.boss, job, "finish").status() == 204
 
     second = unit.next(bo)
     expect unit.report(bo, job, "finish").status() == 404
     expect unit.next(bo).body == second.body
+  })
+}
+
+test "an artist who goes off duty can finish their job, and a busy production can be deleted"
+    with scenarios {
+  with_server(() => {
+    unit = found("ann")
+    unit.plan()
+    (bo, cy) = (unit.hire("bo", all_rounder), unit.hire("cy", all_rounder))
+    job = unit.next(bo)
+    expect describe(unit.next(cy)) == "Ben put_on coat"
+    expect unit.put("crew/bo", `{"role":"artist"}`).status() == 200
+    expect unit.report(bo, job, "finish").status() == 204 and unit.next(bo).status() == 204
+    expect unit.boss.delete(unit.path).status() == 204
   })
 }
 

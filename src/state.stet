@@ -116,6 +116,26 @@ pub State is saved_state.Stored {
       within_role,
     )
 
+    // This could be broken by starting a job or by changing a seat.
+    jobs_have_artists = shoots.all_changes(before.shoots, (id, old_row, new_row) => {
+      reader = private_rows.read_as(id)
+      now = new_row?.read(reader) else return true
+      was = old_row?.read(reader)
+      now.actors.all((name, actor) => {
+        job = actor.job else return true
+        was?.actors.get(name)?.job?.artist == job.artist
+          or crew.get((id, job.artist))?.role == :artist
+      })
+    })
+
+    artists_stay = crew.all_changes(before.crew, ((id, member), _, seat) => {
+      if seat?.role == :artist { return true }
+      shoot = shoots.get(id)?.read(private_rows.read_as(id)) else return true
+      shoot.actors.all((_, actor) => actor.job?.artist != member)
+    })
+
+    tx.guard_rule("every job belongs to an artist on the crew", jobs_have_artists and artists_stay)
+
     tx.guard_rule(
       "a member founds a limited number of productions",
       productions.count_by(it => it.founder, tx.user_id) <= max_productions,

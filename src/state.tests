@@ -69,16 +69,21 @@ fn busy_shoot() -> Shoot {
   shoot
 }
 
-// Those whom the rules let make this edit to a shoot. Ann is its assistant director, Bo and Cy are
-// artists, and Di is the director.
-fn who_may<E>(start: Shoot, make_edit: fn(edit Shoot) fails E) -> Text {
-  var before = State {}, shoot = copy start
-  found(edit before, "p", "ann")
-  seat(edit before, "p", "bo", :artist)
-  seat(edit before, "p", "cy", :artist)
-  seat(edit before, "p", "di", :director)
-  before.shoots.put("p", Private("p", start))
+// Ann is this shoot's assistant director, Bo and Cy are artists, and Di is the director.
+fn with_crew(shoot: Shoot) -> State {
+  var state = State {}
+  found(edit state, "p", "ann")
+  seat(edit state, "p", "bo", :artist)
+  seat(edit state, "p", "cy", :artist)
+  seat(edit state, "p", "di", :director)
+  state.shoots.put("p", Private("p", shoot))
+  state
+}
 
+// Those whom the rules let make this edit to a shoot.
+fn who_may<E>(start: Shoot, make_edit: fn(edit Shoot) fails E) -> Text {
+  before = with_crew(start)
+  var shoot = copy start
   make_edit(edit shoot)
   var after = copy before
   after.shoots.put("p", Private("p", shoot))
@@ -102,10 +107,7 @@ test "only an assistant director adds or removes a shoot" {
   expect is_allowed(member, state => state.shoots.put("p", Private("p", Shoot())))
     == (member == "ann")
 
-  var before = State {}
-  found(edit before, "p", "ann")
-  seat(edit before, "p", "bo", :artist)
-  before.shoots.put("p", Private("p", Shoot()))
+  before = with_crew(Shoot())
   var after = copy before
   after.shoots.remove("p")
   expect passes(before, after, member) == (member == "ann")
@@ -147,6 +149,21 @@ test "only an assistant director sends everyone home" {
   start.stop_filming("0")
   start.end_job("Ada", :finished)
   expect who_may(start, shoot => shoot.start_new_day()) == "ann"
+}
+
+test "a job is only given to an artist on the crew" {
+  member = each("ann", "di", "stranger")
+  expect who_may(busy_shoot(), shoot => take_next(edit shoot, member)) == ""
+}
+
+test "an artist keeps their seat for as long as they have a job" {
+  (member, role) = (each("bo", "cy"), each(Role.all))
+  before = with_crew(busy_shoot())
+  var moved = copy before, dismissed = copy before
+  seat(edit moved, "p", member, role)
+  dismissed.crew.remove(("p", member))
+  expect passes(before, moved, "ann") == (member == "cy" or role is :artist)
+  expect passes(before, dismissed, "ann") == (member == "cy")
 }
 
 test "a crew has at most 100 members" {
