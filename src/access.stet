@@ -3,6 +3,7 @@
 import error
 import server/http
 import server/private_rows { Reader }
+import server/saved_state { Tx }
 import ./actors { Job }
 import ./shoots { Shoot }
 import ./state { Production, Role, Seat, State }
@@ -23,19 +24,39 @@ claim every role: Role { may(role, :plan) == (role is :assistant_director) }
 // A member of one production's crew, who has been allowed what they asked to do.
 pub check Viewer { reader: Reader, pub readonly id: Text, pub readonly seat: Seat }
 
-// An outsider gets 404, as if there were no such production.
+// For a route that reads.
 pub fn admit(state: State, caller: http.SignedIn<Text>, production: Str, action: Action) -> Viewer {
   claim if succeeds { result.reader.owner == production }
   claim if succeeds {
     state.crew.get((production, caller.id)) is some(seat) and may(seat.role, action)
   }
 
-  seat = error.found(state.crew.get((production, caller.id)))
+  seat = seat_for(state, caller.id, production, action)
+  Viewer { reader: private_rows.read_as(production), id: caller.id, seat }
+}
+
+// For a route that writes. It admits the member whom the rules on the stored data will judge.
+pub fn admit_writer(state: State, tx: Tx, production: Str, action: Action) -> Viewer {
+  claim if succeeds {
+    result.reader.owner == production and result.id == tx.user_id
+  }
+
+  claim if succeeds {
+    state.crew.get((production, tx.user_id)) == result.seat and may(result.seat.role, action)
+  }
+
+  seat = seat_for(state, tx.user_id, production, action)
+  Viewer { reader: private_rows.read_as(production), id: tx.user_id, seat }
+}
+
+// An outsider gets 404, as if there were no such production.
+fn seat_for(state: State, member: Str, production: Str, action: Action) -> Seat {
+  seat = error.found(state.crew.get((production, member)))
   if not may(seat.role, action) {
     fail error.forbidden("your role can't do that", "not_allowed")
   }
 
-  Viewer { reader: private_rows.read_as(production), id: caller.id, seat }
+  seat
 }
 
 pub fn Viewer.production(self, state: State) -> Production {

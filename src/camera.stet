@@ -12,28 +12,28 @@ pub fn add_routes(edit router: http.Router<Text>) {
 }
 
 fn start(caller: SignedIn<Text>, request: Request, production: Str, scene: Name) -> Response {
-  shoot_store.change(caller, request, production, :film, (shoot, _, tx) => {
+  shoot_store.film(caller, request, production, (shoot, _, tx) => {
     shoot.start_filming(scene, tx.now)
     http.empty(204)
   })
 }
 
 fn wrap(caller: SignedIn<Text>, request: Request, production: Str, scene: Name) -> Response {
-  shoot_store.change(caller, request, production, :film, (shoot, _, _) => {
+  shoot_store.film(caller, request, production, (shoot, _, _) => {
     shoot.wrap(scene)
     http.empty(204)
   })
 }
 
 fn postpone(caller: SignedIn<Text>, request: Request, production: Str, scene: Name) -> Response {
-  shoot_store.change(caller, request, production, :film, (shoot, _, _) => {
+  shoot_store.film(caller, request, production, (shoot, _, _) => {
     shoot.stop_filming(scene)
     http.empty(204)
   })
 }
 
 fn start_new_day(caller: SignedIn<Text>, request: Request, production: Str) -> Response {
-  shoot_store.change(caller, request, production, :plan, (shoot, _, _) => {
+  shoot_store.plan(caller, request, production, (shoot, _, _) => {
     shoot.start_new_day()
     http.empty(204)
   })

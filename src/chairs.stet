@@ -58,7 +58,7 @@ pub fn view(shoot: Shoot, actor: Name) -> JobView {
 }
 
 fn next(caller: SignedIn<Text>, request: Request, production: Str) -> Response {
-  shoot_store.change(caller, request, production, :prepare, (shoot, viewer, tx) => {
+  shoot_store.prepare(caller, request, production, (shoot, viewer, tx) => {
     artist = Artist { id: viewer.id, departments: viewer.seat.departments }
     actor = queue.take_next(edit shoot, artist, tx.new_id(), tx.now) else return http.empty(204)
     http.json_of(200, view(shoot, actor))
@@ -67,6 +67,12 @@ fn next(caller: SignedIn<Text>, request: Request, production: Str) -> Response {
 
 // A report names its job, so one that's late or repeated can't be taken for the artist's next job.
 fn actor_in(shoot: Shoot, viewer: Viewer, job_id: Str) -> Name {
+  claim if succeeds {
+    shoot.actors.get(result)?.job is some(job)
+      and job.id == job_id
+      and (job.artist == viewer.id or viewer.seat.role is :assistant_director)
+  }
+
   for name, actor in shoot.actors {
     if actor.job is some(job) and job.id == job_id {
       viewer.check_may_report(job)
@@ -86,7 +92,7 @@ fn report_progress(
   job: Str,
   progress: Progress,
 ) -> Response {
-  shoot_store.change(caller, request, production, :report, (shoot, viewer, tx) => {
+  shoot_store.report(caller, request, production, (shoot, viewer, tx) => {
     actor = actor_in(shoot, viewer, job)
     shoot.expect_job_at(actor, tx.now + 1m * progress.minutes_left)
     http.json_of(200, view(shoot, actor))
@@ -117,7 +123,7 @@ fn end(
   job: Str,
   outcome: Outcome,
 ) -> Response {
-  shoot_store.change(caller, request, production, :report, (shoot, viewer, _) => {
+  shoot_store.report(caller, request, production, (shoot, viewer, _) => {
     shoot.end_job(actor_in(shoot, viewer, job), outcome)
     http.empty(204)
   })

@@ -44,7 +44,7 @@ fn assign(
   new: NewSeat,
 ) -> Response {
   database.write(request, caller, (state, tx) => {
-    viewer = access.admit(state, caller, production, :plan)
+    viewer = access.admit_writer(state, tx, production, :plan)
     member = error.found(tx.members.by_name(name))
     viewer.check_is_not(member.id)
     error.check(new.role is :artist or new.departments.is_empty(), "only an artist has departments")
@@ -60,7 +60,7 @@ fn assign(
 
 fn dismiss(caller: SignedIn<Text>, request: Request, production: Str, name: Str) -> Response {
   database.write(request, caller, (state, tx) => {
-    viewer = access.admit(state, caller, production, :plan)
+    viewer = access.admit_writer(state, tx, production, :plan)
     member = error.found(tx.members.by_name(name))
     viewer.check_is_not(member.id)
     if not state.crew.has((production, member.id)) { fail error.not_found() }

@@ -22,7 +22,7 @@ import ./state { database }
 
 // A private row is only read for a member of its production's crew, or by the rules on the stored
 // data, which show it to nobody.
-claim never uses private_rows.read_as except [access.admit, state.State.rules]
+claim never uses private_rows.read_as except [access.admit, access.admit_writer, state.State.rules]
 
 fn add_routes(edit router: http.Router<Text>) {
   accounts.add_routes(edit router)

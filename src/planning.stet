@@ -51,7 +51,7 @@ fn put_look(
   look: Name,
   plan: LookPlan,
 ) -> Response {
-  shoot_store.change(caller, request, production, :plan, (shoot, _, _) => {
+  shoot_store.plan(caller, request, production, (shoot, _, _) => {
     shoot.put_look(look, Look(look, plan.steps) catch BadLook(fault) {
       fail error.bad_request(fault.message, "bad_look")
     })
@@ -61,7 +61,7 @@ fn put_look(
 }
 
 fn remove_look(caller: SignedIn<Text>, request: Request, production: Str, look: Name) -> Response {
-  shoot_store.change(caller, request, production, :plan, (shoot, _, _) => {
+  shoot_store.plan(caller, request, production, (shoot, _, _) => {
     shoot.remove_look(look)
     http.empty(204)
   })
@@ -74,7 +74,7 @@ fn put_actor(
   actor: Name,
   plan: ActorPlan,
 ) -> Response {
-  shoot_store.change(caller, request, production, :plan, (shoot, _, _) => {
+  shoot_store.plan(caller, request, production, (shoot, _, _) => {
     shoot.put_actor(actor, plan.call_time)
     http.empty(204)
   })
@@ -86,7 +86,7 @@ fn remove_actor(
   production: Str,
   actor: Name,
 ) -> Response {
-  shoot_store.change(caller, request, production, :plan, (shoot, _, _) => {
+  shoot_store.plan(caller, request, production, (shoot, _, _) => {
     shoot.remove_actor(actor)
     http.empty(204)
   })
@@ -101,7 +101,7 @@ fn put_scene(
   scene: Name,
   plan: ScenePlan,
 ) -> Response {
-  shoot_store.change(caller, request, production, :plan, (shoot, _, _) => {
+  shoot_store.plan(caller, request, production, (shoot, _, _) => {
     shoot.put_scene(Scene { name: scene, minutes: plan.minutes, cast: plan.cast })
     http.empty(204)
   })
@@ -113,7 +113,7 @@ fn remove_scene(
   production: Str,
   scene: Name,
 ) -> Response {
-  shoot_store.change(caller, request, production, :plan, (shoot, _, _) => {
+  shoot_store.plan(caller, request, production, (shoot, _, _) => {
     shoot.remove_scene(scene)
     http.empty(204)
   })
@@ -122,7 +122,7 @@ fn remove_scene(
 data Order is Json { scenes: List<Name> }
 
 fn reorder(caller: SignedIn<Text>, request: Request, production: Str, order: Order) -> Response {
-  shoot_store.change(caller, request, production, :plan, (shoot, _, _) => {
+  shoot_store.plan(caller, request, production, (shoot, _, _) => {
     shoot.reorder(order.scenes)
     http.empty(204)
   })

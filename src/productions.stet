@@ -47,8 +47,8 @@ fn create(caller: SignedIn<Text>, request: Request, new: NewProduction) -> Respo
 }
 
 fn delete(caller: SignedIn<Text>, request: Request, production: Str) -> Response {
-  database.write(request, caller, (state, _) => {
-    _ = access.admit(state, caller, production, :plan)
+  database.write(request, caller, (state, tx) => {
+    _ = access.admit_writer(state, tx, production, :plan)
     state.remove_production(production)
     http.empty(204)
   })

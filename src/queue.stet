@@ -1,8 +1,9 @@
 // Which actor a free artist takes next.
 import ./actors { Job }
+import ./edits
 import ./looks { Department, Name }
 import ./outfits { Task }
-import ./shoots { Shoot, is_first_for }
+import ./shoots { Shoot, differs_only_in_chair, is_first_for }
 
 // An actor who is waiting for a chair. `scene` is the position of their first scene, and
 // `minutes_left` is all of the work before they're ready for it.
@@ -89,6 +90,8 @@ spec fn is_first_job(job: Job, tasks: [Task], artist: Artist, id: Str, now: Mome
 pub fn serve(edit shoot: Shoot, need: Need, artist: Artist, job_id: Str, now: Moment) {
   claim shoot.actors.get(need.actor)?.job is some(job)
     and is_first_job(job, need.tasks, artist, job_id, now)
+  claim differs_only_in_chair(old shoot, shoot, need.actor)
+  claim shoot.actors[need.actor].outfit == (old shoot).actors[need.actor].outfit
 
   task = need.task_for(artist.departments) else panic("the artist can serve this need")
   due = now + 1m * task.minutes()
@@ -128,6 +131,17 @@ pub fn take_next(edit shoot: Shoot, artist: Artist, job_id: Str, now: Moment) ->
     shoot.actors.get(actor)?.job is some(job)
       and is_first_job(job, (old shoot).useful_tasks(actor), artist, job_id, now)
   }
+
+  // They only take an actor who is available, and nothing changes but that actor's job.
+  claim if (old shoot).in_chair_of(artist.id) is none and result is some(actor) {
+    (old shoot).is_available(actor, now)
+      and differs_only_in_chair(old shoot, shoot, actor)
+      and shoot.actors[actor].outfit == (old shoot).actors[actor].outfit
+  }
+
+  // These are what the rules on the stored data ask of an artist.
+  claim edits.keeps_plan(old shoot, shoot) and edits.keeps_to_own_chair(old shoot, shoot, artist.id)
+  claim every busy in edits.newly_busy(old shoot, shoot) { busy == artist.id }
 
   // Asking again, or in vain, changes nothing.
   claim if result is none or (old shoot).in_chair_of(artist.id) is not none {

@@ -143,6 +143,8 @@ pub fn Shoot.put_actor(edit self, name: Name, call_time: Moment?) {
     other == name or @actors.get(other) == (old @actors).get(other)
   }
 
+  claim @actors.get(name)?.job == (old @actors).get(name)?.job
+
   // A new actor wears nothing.
   claim if not (old @actors).has(name) and @actors.get(name) is some(actor) {
     actor.outfit.layers.is_empty()
@@ -153,6 +155,8 @@ pub fn Shoot.put_actor(edit self, name: Name, call_time: Moment?) {
 }
 
 pub fn Shoot.remove_actor(edit self, name: Name) {
+  claim every other, actor in @actors { (old @actors).get(other) == actor }
+
   if not @actors.has(name) { fail Refusal.not_found }
   if @schedule.any(scene => scene.cast.has(name)) { fail Refusal.in_a_scene }
   if @actors[name].job is not none { fail Refusal.in_a_chair }
@@ -205,6 +209,8 @@ pub fn Shoot.look_in(self, scene: Scene, actor: Name) -> read Look { @looks[scen
 
 // Whether this task could start now, on the way to the look for the actor's first scene.
 pub spec fn Shoot.calls_for(self, name: Name, task: Task) -> Bool {
+  opaque
+
   @actors.get(name) is some(actor) and any at, scene in @schedule {
     is_first_for(@schedule, at, name) and actor.outfit.could_start(task, @looks[scene.cast[name]])
   }
@@ -249,15 +255,35 @@ pub fn Shoot.in_chair_of(self, artist: Str) -> Name? {
   none
 }
 
+// Nothing differs between two shoots but this actor's job and outfit.
+pub spec fn differs_only_in_chair(before: Shoot, after: Shoot, name: Name) -> Bool {
+  identical(after.looks, before.looks)
+    and identical(after.schedule, before.schedule)
+    and identical(after.filming, before.filming)
+    and before.actors.get(name) is some(was)
+    and after.actors.get(name) is some(actor)
+    and actor.call_time == was.call_time
+    and every other: Name {
+      other == name or after.actors.get(other) == before.actors.get(other)
+    }
+}
+
 pub fn Shoot.start_job(edit self, actor: Name, take job: Job, now: Moment) {
   require @is_available(actor, now) and @in_chair_of(job.artist) is none
   require @useful_tasks(actor).has(job.task)
-  claim @actors.get(actor)?.job == job
+  claim differs_only_in_chair(old self, self, actor) and @actors[actor].job == job
+  claim @actors[actor].outfit == (old @actors)[actor].outfit
 
   @actors[actor].sit(job)
 }
 
-pub fn Shoot.expect_job_at(edit self, actor: Name, due: Moment) { @actors[actor].expect_at(due) }
+pub fn Shoot.expect_job_at(edit self, actor: Name, due: Moment) {
+  claim differs_only_in_chair(old self, self, actor)
+  claim (old @actors)[actor].job is some(job) and @actors[actor].job == Job { ..job, due }
+  claim @actors[actor].job?.artist == (old @actors)[actor].job?.artist
+
+  @actors[actor].expect_at(due)
+}
 
 pub fn Shoot.end_job(edit self, actor: Name, outcome: Outcome) {
   claim (old @actors).get(actor) is some(was)
@@ -265,9 +291,7 @@ pub fn Shoot.end_job(edit self, actor: Name, outcome: Outcome) {
     and @actors.get(actor) is some(after)
     and after.job is none
     and after.outfit.layers == worn_after(was.outfit.layers, job.task, outcome)
-  claim every other: Name {
-    other == actor or @actors.get(other) == (old @actors).get(other)
-  }
+  claim differs_only_in_chair(old self, self, actor)
 
   @actors[actor].stand(outcome)
 }
@@ -341,6 +365,13 @@ pub fn Shoot.stop_filming(edit self, name: Name) {
 
 // The scene leaves the schedule, so its cast can change for their next ones.
 pub fn Shoot.wrap(edit self, name: Name) {
+  claim if succeeds {
+    (old @filming)?.scene.name == name
+      and @filming is none
+      and (old @schedule).find_where(scene => scene.name == name) is some(at)
+      and identical(@schedule, (old @schedule).without(at))
+  }
+
   @stop_filming(name)
   @remove_scene(name)
 }
@@ -349,7 +380,7 @@ pub fn Shoot.start_new_day(edit self) {
   claim fails == ((old @filming) is not none or any _, was in old @actors { was.job is not none })
   claim if fails { identical(self, old self) }
   claim if succeeds {
-    every _, actor in @actors { actor.outfit.layers.is_empty() }
+    every _, actor in @actors { actor.job is none and actor.outfit.layers.is_empty() }
   }
 
   claim identical(self, Shoot { ..old self, actors: @actors })

@@ -71,61 +71,63 @@ pub State is saved_state.Stored {
       row is none or row?.owner == id
     }) and shoots.all_changes(before.shoots, (id, _, row) => row is none or row?.owner == id)
 
-    tx.guard_rule("a row belongs to its production", own_rows)
+    kept_own_rows = tx.keeps_rule("a row belongs to its production", own_rows)
+    proved require kept_own_rows
 
     by_assistant_director = productions.all_changes(
       before.productions,
       (id, _, _) => before.is_in_charge(id, tx.user_id),
     ) and crew.all_changes(before.crew, ((id, _), _, _) => before.is_in_charge(id, tx.user_id))
 
-    tx.guard_rule(
+    kept_by_assistant_director = tx.keeps_rule(
       "only an assistant director changes a production or its crew",
       by_assistant_director,
     )
+    proved require kept_by_assistant_director
 
     by_crew = shoots.all_changes(before.shoots, (id, _, _) => {
       not before.productions.has(id) or before.crew.has((id, tx.user_id))
     })
 
-    tx.guard_rule("only its crew changes a shoot", by_crew)
+    kept_by_crew = tx.keeps_rule("only its crew changes a shoot", by_crew)
+    proved require kept_by_crew
 
     plan_is_kept = shoots.all_changes(before.shoots, (id, old_row, new_row) => {
       if before.is_in_charge(id, tx.user_id) { return true }
       reader = private_rows.read_as(id)
-      old_row?.read(reader) is some(was)
-        and new_row?.read(reader) is some(now)
-        and edits.keeps_plan(was, now)
+      old_row?.read(reader) is some(old_shoot)
+        and new_row?.read(reader) is some(new_shoot)
+        and edits.keeps_plan(old_shoot, new_shoot)
     })
 
-    tx.guard_rule("only an assistant director changes the plan", plan_is_kept)
+    kept_plan = tx.keeps_rule("only an assistant director changes the plan", plan_is_kept)
+    proved require kept_plan
 
     within_role = shoots.all_changes(before.shoots, (id, old_row, new_row) => {
       if before.is_in_charge(id, tx.user_id) { return true }
       reader = private_rows.read_as(id)
-      was = old_row?.read(reader) else return false
-      now = new_row?.read(reader) else return false
+      old_shoot = old_row?.read(reader) else return false
+      new_shoot = new_row?.read(reader) else return false
       if before.crew.get((id, tx.user_id))?.role == :director {
-        now.actors == was.actors
+        new_shoot.actors == old_shoot.actors
       } else {
-        now.filming == was.filming and edits.keeps_to_own_chair(was, now, tx.user_id)
+        edits.keeps_to_own_chair(old_shoot, new_shoot, tx.user_id)
       }
     })
 
-    tx.guard_rule(
+    kept_within_role = tx.keeps_rule(
       "a director only works the camera, and an artist only their own chair",
       within_role,
     )
+    proved require kept_within_role
 
     // This could be broken by starting a job or by changing a seat.
     jobs_have_artists = shoots.all_changes(before.shoots, (id, old_row, new_row) => {
       reader = private_rows.read_as(id)
-      now = new_row?.read(reader) else return true
-      was = old_row?.read(reader)
-      now.actors.all((name, actor) => {
-        job = actor.job else return true
-        was?.actors.get(name)?.job?.artist == job.artist
-          or crew.get((id, job.artist))?.role == :artist
-      })
+      new_shoot = new_row?.read(reader) else return true
+      old_shoot =
+        old_row?.read(reader) else return new_shoot.actors.all((_, actor) => actor.job is none)
+      edits.newly_busy(old_shoot, new_shoot).all(artist => crew.get((id, artist))?.role == :artist)
     })
 
     artists_stay = crew.all_changes(before.crew, ((id, member), _, seat) => {
@@ -134,7 +136,11 @@ pub State is saved_state.Stored {
       shoot.actors.all((_, actor) => actor.job?.artist != member)
     })
 
-    tx.guard_rule("every job belongs to an artist on the crew", jobs_have_artists and artists_stay)
+    kept_jobs = tx.keeps_rule(
+      "every job belongs to an artist on the crew",
+      jobs_have_artists and artists_stay,
+    )
+    proved require kept_jobs
 
     tx.guard_rule(
       "a member founds a limited number of productions",
