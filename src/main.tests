@@ -5,6 +5,7 @@ import time
 import server/access_test { Customer }
 import server/request_search
 import server/scenarios { Reply, TestClient, anonymous, as_user, kill, start, wait }
+import server/two_worlds
 
 fn with_server(scene: fn()) { scenarios.run(main, scene) }
 
@@ -317,6 +318,51 @@ test "a call time at either end of the calendar doesn't break the board" with sc
     kill()
     start([])
     expect unit.get("board").json_at("scenes.1.could_start") != "null"
+  })
+}
+
+// Sends the writes that two_worlds can't make up by itself.
+fn pry(outsider: TestClient, path: Str) {
+  unit = Unit { path, boss: outsider }
+  for step in ["start", "postpone", "wrap"] { expect unit.post("scenes/1/{step}").status() == 404 }
+  expect unit.put("order", `{"scenes":["2","1"]}`).status() == 404
+  expect unit.put("scenes/1", `{"minutes":1,"cast":{"Star":"ball"}}`).status() == 404
+  expect unit.delete("looks/ball").status() == 404 and unit.delete("actors/Star").status() == 404
+}
+
+test "an outsider can't tell that there's a production" with scenarios {
+  set_time_limit(2m)
+  two_worlds.run(with_server, worlds => {
+    (ann, rival) = (sign_up("ann"), found("eve"))
+    founded = worlds.secretly(
+      owner: ann,
+      outsiders: [rival.boss, anonymous()],
+      () => ann.post("/productions", `{"title":"Dawn"}`),
+    )
+
+    pry(rival.boss, "/productions/{founded.text_at("id")}")
+  })
+}
+
+test "a rival, or someone who was dismissed, can't tell what a production is doing" with scenarios {
+  set_time_limit(2m)
+  two_worlds.run(with_server, worlds => {
+    (unit, rival) = (found("ann"), found("eve"))
+    unit.plan()
+    rival.plan()
+
+    // Bo works for both productions, and Cy has left for the rival.
+    (bo, cy) = (unit.hire("bo", all_rounder), unit.hire("cy", all_rounder))
+    expect unit.delete("crew/cy").status() == 204
+    for name in ["bo", "cy"] { expect rival.put("crew/{name}", all_rounder).status() == 200 }
+
+    _ = worlds.secretly(owner: unit.boss, outsiders: [rival.boss, cy, anonymous()], () => {
+      _ = unit.put("actors/Star", "\{}")
+      unit.next(bo)
+    })
+
+    expect rival.next(cy).status() == 200
+    for outsider in [rival.boss, cy] { pry(outsider, unit.path) }
   })
 }
 
