@@ -56,6 +56,18 @@ pub fn Look.new(name: Name, plans: [StepPlan]) -> Look {
     }
   }
 
+  // Each step is the work that was planned, and only a shared one can pass for another look's.
+  claim if succeeds {
+    every at, plan in plans {
+      result.steps.get(at) is some(step)
+        and step.part.department == plan.department
+        and step.minutes == plan.minutes
+        and step.removal_minutes == plan.removal_minutes
+        and (if plan.shared { step.part.only_for is none } else { step.part.only_for == name })
+        and every earlier in step.part.after { plan.after.has(earlier) }
+    }
+  }
+
   if plans.size > max_steps { fail BadLook.too_many_steps }
 
   var steps = List<Step>()

@@ -372,6 +372,11 @@ fn set_up_customer(name: Str) -> Customer {
   director = unit.hire("{name}-director", `{"role":"director"}`)
   artist = unit.hire("{name}-artist", all_rounder)
   spare = unit.hire("{name}-spare", `{"role":"assistant_director"}`)
+  for department in ["makeup", "wardrobe"] {
+    seat = json.object().put("role", "artist").put("departments", [department]).finish()
+    _ = unit.hire("{name}-{department}", seat)
+  }
+
   unit.plan()
   for extra in 0..2 {
     expect unit.put("actors/{name}-extra{extra}", "\{}").status() == 204

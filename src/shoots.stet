@@ -191,6 +191,19 @@ pub fn Shoot.remove_scene(edit self, name: Name) {
 
 // The order has to be complete, so that one made from an old schedule can't drop a new scene.
 pub fn Shoot.reorder(edit self, order: [Name]) {
+  // A complete order is never refused. No scene is lost or altered, and they end up as it lists
+  // them.
+  claim succeeds
+    == (order.size == old @schedule.size and every scene in old @schedule { order.has(scene.name) })
+  claim is_permutation(old @schedule, @schedule)
+  claim if succeeds {
+    every at in 1..@schedule.size {
+      order.find(@schedule[at - 1].name) is some(above)
+        and order.find(@schedule[at].name) is some(below)
+        and above <= below
+    }
+  }
+
   if order.size != @schedule.size or not @schedule.all(scene => order.has(scene.name)) {
     fail Refusal.wrong_scenes
   }
