@@ -169,7 +169,6 @@ pub fn Outfit.next_tasks(self, look: Look) -> List<Task> {
   } by {
     if task.direction is :take_off {
       if @is_within(look) { all_can_stay(self, @layers.size, look) }
-      prove @steps_to_lose(look).has(task.step)
       prove @steps_to_lose(look).reversed().has(task.step)
     }
   }

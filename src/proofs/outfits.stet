@@ -10,11 +10,8 @@ proof fn something_can_come_off(outfit: Outfit, look: Look) {
   }
 
   layers = outfit.layers
-  prove any at in 0..layers.size { not can_stay(layers, at, look) }
   top = last_to_lose(layers, layers.size, look)
-  prove top >= 0
   prove every other in layers { not other.step.part.after.has(layers[top].step.part.name) }
-  prove outfit.must_lose(layers[top].step, look)
 }
 
 // The position of the last layer before `end` that can't stay on, or -1.
@@ -46,8 +43,5 @@ proof fn all_can_stay(outfit: Outfit, end: Int, look: Look) {
   decreases end
   claim every at in 0..end { can_stay(outfit.layers, at, look) }
 
-  if end > 0 {
-    all_can_stay(outfit, end - 1, look)
-    prove can_stay(outfit.layers, end - 1, look)
-  }
+  if end > 0 { all_can_stay(outfit, end - 1, look) }
 }
