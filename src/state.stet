@@ -67,11 +67,9 @@ pub State is saved_state.Stored {
     // A new table won't compile until it's listed here.
     State { productions, shoots, crew } = after
 
-    own_rows = productions.all_changes(before.productions, (id, _, row) => {
-      row is none or row?.owner == id
-    }) and shoots.all_changes(before.shoots, (id, _, row) => row is none or row?.owner == id)
-
-    kept_own_rows = tx.keeps_rule("a row belongs to its production", own_rows)
+    own_rows =
+      productions.all_changes(before.productions, (id, _, row) => row is none or row?.owner == id)
+    kept_own_rows = tx.keeps_rule("a production's row belongs to it", own_rows)
     proved require kept_own_rows
 
     by_assistant_director = productions.all_changes(
@@ -85,50 +83,42 @@ pub State is saved_state.Stored {
     )
     proved require kept_by_assistant_director
 
-    by_crew = shoots.all_changes(before.shoots, (id, _, _) => {
-      not before.productions.has(id) or before.crew.has((id, tx.user_id))
-    })
-
-    kept_by_crew = tx.keeps_rule("only its crew changes a shoot", by_crew)
-    proved require kept_by_crew
-
-    plan_is_kept = shoots.all_changes(before.shoots, (id, old_row, new_row) => {
-      if before.is_in_charge(id, tx.user_id) { return true }
-      reader = private_rows.read_as(id)
-      old_row?.read(reader) is some(old_shoot)
-        and new_row?.read(reader) is some(new_shoot)
-        and edits.keeps_plan(old_shoot, new_shoot)
-    })
-
-    kept_plan = tx.keeps_rule("only an assistant director changes the plan", plan_is_kept)
-    proved require kept_plan
-
+    // Each walk of `shoots` decodes the changed rows again, which takes some 7 ms for the largest.
+    // So the rules about them share two walks.
     within_role = shoots.all_changes(before.shoots, (id, old_row, new_row) => {
       if before.is_in_charge(id, tx.user_id) { return true }
+      seat = before.crew.get((id, tx.user_id)) else return false
       reader = private_rows.read_as(id)
       old_shoot = old_row?.read(reader) else return false
       new_shoot = new_row?.read(reader) else return false
-      if before.crew.get((id, tx.user_id))?.role == :director {
+      if not edits.keeps_plan(old_shoot, new_shoot) { return false }
+
+      // A director only works the camera, and an artist only their own chair.
+      if seat.role is :director {
         new_shoot.actors == old_shoot.actors
       } else {
         edits.keeps_to_own_chair(old_shoot, new_shoot, tx.user_id)
       }
     })
 
-    kept_within_role = tx.keeps_rule(
-      "a director only works the camera, and an artist only their own chair",
-      within_role,
-    )
+    kept_within_role =
+      tx.keeps_rule("only its crew changes a shoot, each within their role", within_role)
     proved require kept_within_role
 
-    // This could be broken by starting a job or by changing a seat.
-    jobs_have_artists = shoots.all_changes(before.shoots, (id, old_row, new_row) => {
+    own_shoots = shoots.all_changes(before.shoots, (id, old_row, new_row) => {
+      row = new_row else return true
       reader = private_rows.read_as(id)
-      new_shoot = new_row?.read(reader) else return true
+      new_shoot = row.read(reader) else return false
       old_shoot =
         old_row?.read(reader) else return new_shoot.actors.all((_, actor) => actor.job is none)
       edits.newly_busy(old_shoot, new_shoot).all(artist => crew.get((id, artist))?.role == :artist)
     })
+
+    kept_own_shoots = tx.keeps_rule(
+      "a shoot belongs to its production, and its jobs go to that crew's artists",
+      own_shoots,
+    )
+    proved require kept_own_shoots
 
     artists_stay = crew.all_changes(before.crew, ((id, member), _, seat) => {
       if seat?.role == :artist { return true }
@@ -136,11 +126,8 @@ pub State is saved_state.Stored {
       shoot.actors.all((_, actor) => actor.job?.artist != member)
     })
 
-    kept_jobs = tx.keeps_rule(
-      "every job belongs to an artist on the crew",
-      jobs_have_artists and artists_stay,
-    )
-    proved require kept_jobs
+    kept_artists_stay = tx.keeps_rule("an artist who has a job keeps their seat", artists_stay)
+    proved require kept_artists_stay
 
     tx.guard_rule(
       "a member founds a limited number of productions",
