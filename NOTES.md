@@ -22,6 +22,8 @@
 5. A free artist gets the actor whose scene comes first, and among those the one with the most work
    left. They're never left idle while there's a job that they could start.
 6. Only a production's crew can see or change it, and only its assistant directors can change the plan.
+   A director only works the camera, and an artist only their own chair. Every job belongs to an artist
+   on the crew.
 7. Work that was reported isn't lost in a crash, or counted twice if it's reported again.
 
 ## Other rules

@@ -73,21 +73,44 @@ scenes with 2,000 appearances. With all of those actors, looks and scenes, the b
 Proved, for every plan and every order of events:
 - An actor has one chair, isn't moved from it to another artist's, and isn't in it while being filmed.
   An artist has one actor.
-- No part is ever worn without the parts that it must follow, and a look keeps each `after` that it was
-  given.
-- A scene counts as ready exactly when its cast are all here, out of their chairs, and wearing their
-  whole looks and nothing else. Only such a scene starts, or is suggested for meanwhile.
-- An actor who wears only their first scene's look, or part of it, unspoiled, is never sent to have any
-  of it taken off. What they wear changes only in a chair, or on a new day. This rests on a check that
-  also runs as each job starts.
-- If any available actor has a task on offer in a free artist's departments, the artist gets an actor.
-  They pass over nobody with such a task whose scene is earlier, or who has more work left for the same
-  scene. Adding up that work, offering every task that could start, and picking the step are only tested.
-- A production's title and plan are only read for a member of its crew.
+- A look is built from just the steps, minutes and order that it was given. No part is ever worn twice,
+  or without the parts that it must follow underneath it.
+- What an actor wears changes only when their job ends, or on a new day. A job changes only its own
+  part, which goes on or comes off if it's finished, is spoiled if it's half done, and is otherwise
+  left as it was. A new day clears every outfit, and keeps the schedule and the call times.
+- When a removal is handed out, its part is spoiled, or isn't in the look for the actor's first scene,
+  or went on over such a part. That holds whatever else they wear. It rests on a check that also runs
+  as each job starts. If the plan changes afterwards, the job goes on, and `is_needed` says whether
+  the plan still calls for it.
+- A scene counts as ready, on the board too, exactly when its cast have all arrived, are out of their
+  chairs, and wear their whole looks and nothing else. Only such a scene starts or is suggested for
+  meanwhile, and it isn't refused while the camera is idle.
+- Every task that could start is on offer, and there's always one until the look is on. If an available
+  actor has one in a free artist's departments, the artist gets an actor: the one whose scene is
+  earliest, then with the most minutes of work left, then by name. They get the first such step that
+  the look lists, or for a removal the last that went on.
+- A new order that names each scene once is accepted and followed, and loses no scene.
+- A production's title and plan are only read for a member of its crew, or by the rules below.
 
-Checked on every save: only its crew changes a production, and only an AD changes the crew.
+Proved for every route, and checked again on every save:
+- Only its crew changes a production, and only an AD changes its crew or its plan.
+- Of the rest, a director can only start, postpone or wrap filming, and an artist can only change the
+  job and the outfit of the actor in their own chair.
+- A job only goes to an artist on the crew, who stays one until it ends.
 
-Only tested: that a change of look takes off no more than it must, and always gets there (against a
-separate model); the forecast and the delay (against a day that's played out); which scene is
-suggested; which role may use each route; the JSON of each reply; artists asking at once; crashes and
-retries; and the built server at its largest plan.
+Where the proofs stop: they're about calls that return, so they don't rule out a panic, which would
+fail that request and save nothing. They trust Stet's store and its sign-in. That a route passes on the
+right values, such as the time, the artist's departments or how a job ended, is only tested.
+
+Only checked at run time: the limits on a member's productions and on a crew's size.
+
+Only tested:
+- That a change of look ends, in the minutes that were promised. The queue is also compared with a
+  separate model.
+- The forecast and the delay (against a day that's played out), who asks first in it, the delay's
+  rounding, and which ready scene is suggested.
+- That an edit to the plan is saved as it was sent, and the limits on a plan's size.
+- That each role is let into its own routes, and the status and JSON of each reply.
+- That no reply tells an outsider that a production exists, or what it's doing. How long a reply takes
+  isn't tested.
+- Artists asking at once, crashes and retries, and the built server at its largest plan.
