@@ -167,6 +167,21 @@ test "an artist prepares the first scene first, and a new order brings a change 
   })
 }
 
+test "marking a step as shared, or taking that back, doesn't redo a look that's on" with scenarios {
+  with_server(() => {
+    unit = found("ann")
+    unit.plan()
+    bo = unit.hire("bo", all_rounder)
+    _ = unit.work(bo)
+
+    for look in [ball.replace(`"name":"gown"`, `"name":"gown","shared":true`), copy ball] {
+      expect unit.put("looks/ball", look).status() == 204
+      expect unit.work(bo).is_empty()
+      expect unit.get("board").json_at("scenes.0.is_ready") == "true"
+    }
+  })
+}
+
 test "an artist learns that a removal is no longer needed, and can hand it back" with scenarios {
   started = each(false, true)
   with_server(() => {
@@ -302,6 +317,20 @@ test "the board follows a morning" with scenarios {
     rolling = unit.get("board")
     expect rolling.text_at("filming.scene") == "3" and rolling.int_at("scenes.size") == 2
     expect minutes_until(rolling, "scenes.0.could_start") == 15
+  })
+}
+
+test "the board uses a removal's corrected minutes for someone who already wears it"
+    with scenarios {
+  with_server(() => {
+    unit = found("ann")
+    unit.plan()
+    _ = unit.work(unit.hire("bo", all_rounder))
+    slow_to_remove = ball.replace(`"removal_minutes":5`, `"removal_minutes":45`)
+    expect unit.put("looks/ball", slow_to_remove).status() == 204
+
+    // Scene 1 takes 60. Then two steps come off, and the coat takes 5.
+    expect minutes_until(unit.get("board"), "scenes.1.could_start") == 60 + 45 + 45 + 5
   })
 }
 
