@@ -11,8 +11,12 @@ type Three = Int where 0 <= it < 3
 // Bit i of `after` says whether a step follows the i-th one.
 data DrawnStep { department: Department, minutes: Three, removal: Three, after: u8, shared: Bool }
 
+// An edit that leaves a step's name, department and order alone.
+data Touch { minutes: Three, removal: Three, shared: Bool }
+
 type Event =
   | design(Three, List<DrawnStep>)
+  | retouch(Three, [Touch; 4])
   | cast(Three, [Three?; 3])
   | move_first(Three)
   | ask(Three)
@@ -22,24 +26,33 @@ type Event =
   | wrap
   | postpone
 
-// `key` is the same for two pieces if one can stand for the other.
-data Piece { plan: StepPlan, key: Text, is_spoiled: Bool = false }
+// What an artist puts on. Its minutes, and whether it's shared, are looked up in the latest plan.
+data Shape { name: Name, department: Department, after: List<Name> }
+data Piece { shape: Shape, made_for: Three, is_spoiled: Bool = false }
 data Move { actor: Three, piece: Piece, is_removal: Bool }
 data Shot { name: Name, cast: [Three?; 3] }
 
 data Model {
   looks: List<List<Piece>> = [[], [], []],
+  plans: Map<(Three, Shape), StepPlan> = Map(),
   worn: List<List<Piece>> = [[], [], []],
   chairs: List<Move?> = [none, none, none],
   schedule: List<Shot> = [],
   filming: Shot? = none,
 }
 
+fn Model.plan(self, piece: Piece) -> read StepPlan { @plans[(piece.made_for, piece.shape)] }
+
+// Whether one piece can stand for the other.
+fn Model.is_same(self, a: Piece, b: Piece) -> Bool {
+  a.shape == b.shape and (a.made_for == b.made_for or (@plan(a).shared and @plan(b).shared))
+}
+
 fn Model.can_stay(self, actor: Three, piece: Piece, look: Three) -> Bool {
   not piece.is_spoiled
-    and @looks[look].any(wanted => wanted.key == piece.key)
+    and @looks[look].any(wanted => @is_same(wanted, piece))
     and @worn[actor].all(
-      under => not piece.plan.after.has(under.plan.name) or @can_stay(actor, under, look)
+      under => not piece.shape.after.has(under.shape.name) or @can_stay(actor, under, look)
     )
 }
 
@@ -47,21 +60,21 @@ fn Model.can_stay(self, actor: Three, piece: Piece, look: Three) -> Bool {
 fn Model.to_do(self, actor: Three, look: Three) -> List<Move> {
   staying = @worn[actor].filter(piece => @can_stay(actor, piece, look))
   off = @worn[actor].filter(piece => not staying.has(piece))
-  on = @looks[look].filter(piece => not staying.any(kept => kept.key == piece.key))
+  on = @looks[look].filter(piece => not staying.any(kept => @is_same(kept, piece)))
   off.map(piece => Move { actor, piece, is_removal: true })
     + on.map(piece => Move { actor, piece, is_removal: false })
 }
 
 fn Move.has_to_follow(self, other: Move) -> Bool {
   if @is_removal {
-    return other.is_removal and other.piece.plan.after.has(@piece.plan.name)
+    return other.is_removal and other.piece.shape.after.has(@piece.shape.name)
   }
 
-  other.is_removal or @piece.plan.after.has(other.piece.plan.name)
+  other.is_removal or @piece.shape.after.has(other.piece.shape.name)
 }
 
-fn Move.minutes(self) -> Int {
-  if @is_removal { @piece.plan.removal_minutes } else { @piece.plan.minutes }
+fn Model.minutes(self, move: Move) -> Int {
+  if move.is_removal { @plan(move.piece).removal_minutes } else { @plan(move.piece).minutes }
 }
 
 fn Model.is_seated(self, actor: Three) -> Bool { @chairs.any(chair => chair?.actor == actor) }
@@ -74,11 +87,11 @@ fn Model.choices(self, artist: Artist) -> List<Move> {
     at = @schedule.find_where(shot => shot.cast[actor] is not none) else continue
     all = @to_do(actor, @schedule[at].cast[actor] else panic("they're in it"))
     moves = all.filter(move => {
-      artist.departments.has(move.piece.plan.department)
+      artist.departments.has(move.piece.shape.department)
         and not all.any(other => move.has_to_follow(other))
     })
 
-    if not moves.is_empty() { ranked.push((at, -all.sum(move => move.minutes()), moves)) }
+    if not moves.is_empty() { ranked.push((at, -all.sum(move => @minutes(move)), moves)) }
   }
 
   ranked.sort_by(entry => (entry.0, entry.1))
@@ -120,11 +133,27 @@ fn Day.design(edit self, look: Three, drawn: [DrawnStep]) {
     })
   }
 
+  @put_look(look, plans)
+}
+
+fn Day.retouch(edit self, look: Three, touches: [Touch; 4]) {
+  var plans = @model.looks[look].map(piece => copy @model.plan(piece))
+  for i, edit plan in plans {
+    Touch { minutes, removal, shared } = touches[i]
+    plan = StepPlan { ..plan, minutes, removal_minutes: removal, shared }
+  }
+
+  @put_look(look, plans)
+}
+
+fn Day.put_look(edit self, look: Three, plans: [StepPlan]) {
   @shoot.put_look("{look}", Look("{look}", plans))
-  @model.looks[look] = plans.map(plan => Piece {
-    plan,
-    key: "{plan.name} {plan.department} {plan.after} {if plan.shared { -1 } else { look }}",
-  })
+  @model.looks[look].clear()
+  for plan in plans {
+    shape = Shape { name: plan.name, department: plan.department, after: plan.after }
+    @model.looks[look].push(Piece { shape, made_for: look })
+    @model.plans[(look, shape)] = plan
+  }
 }
 
 fn Day.cast(edit self, shot: Shot) {
@@ -149,9 +178,9 @@ fn Day.ask(edit self, artist: Three) {
     expect choices.is_empty() == (taken is none)
     job = @shoot.actors[taken else return].job else panic("the actor is in a chair")
     @model.chairs[artist] = choices.first_where(move => {
-      move.piece.plan.name == job.task.step.part.name
+      move.piece.shape.name == job.task.step.part.name
         and move.is_removal == (job.task.direction is :take_off)
-        and job.due == now + 1m * move.minutes()
+        and job.due == now + 1m * @model.minutes(move)
     })
   }
 
@@ -164,7 +193,7 @@ fn Day.end(edit self, artist: Three, outcome: Outcome) {
   if outcome is :untouched { return }
 
   edit worn = @model.worn[move.actor]
-  worn.retain(piece => piece.key != move.piece.key)
+  worn.retain(piece => piece.shape != move.piece.shape)
   if outcome is :half_done or not move.is_removal {
     worn.push(Piece { ..move.piece, is_spoiled: outcome is :half_done })
   }
@@ -173,6 +202,7 @@ fn Day.end(edit self, artist: Three, outcome: Outcome) {
 fn Day.apply(edit self, event: Event) {
   match event {
     :design(look, drawn) => @design(look, drawn)
+    :retouch(look, touches) => @retouch(look, touches)
     :cast(scene, cast) => @cast(Shot { name: "{scene}", cast })
     :move_first(scene) => {
       @model.schedule.sort_by(shot => shot.name != "{scene}")
