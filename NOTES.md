@@ -32,7 +32,11 @@
 - Actors who tie are taken in order of name. If several of an actor's steps could start, the artist gets
   the first that the look lists, or for a removal the last that went on.
 - An actor with no more scenes stays as they are until the new day, in case a scene is added.
-- Editing a look changes the work of everyone who wears it, but editing only its minutes redoes nothing.
+- Editing a step's name, department or `after` has it redone on everyone who wears it.
+- Editing a step's minutes or `shared` applies at once to everyone who had it put on for that look, and
+  redoes nothing for that look. A job that's under way keeps its due time.
+- A shared step that stays on belongs to the look that it went on for. It comes off in that look's
+  minutes, and is redone for another look if either of the two stops sharing it.
 - One scene is filmed at a time. It can't be edited or removed meanwhile, and a new order doesn't take
   its cast away.
 - A new day is refused while a job or a scene is under way. It keeps the schedule and the call times.

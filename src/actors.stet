@@ -1,5 +1,6 @@
 // One actor: when they arrive, what they're wearing, and whose chair they're in.
 import server/store
+import ./looks { Look }
 import ./outfits { Layer, Outfit, Task }
 
 // A task that an artist has under way, and when they expect to finish it.
@@ -65,6 +66,25 @@ pub fn Actor.stand(edit self, outcome: Outcome) {
     :half_done => @outfit.spoil(job.task)
     :untouched => {}
   }
+}
+
+// Brings the steps that are worn or under way up to date with an edit to their look.
+pub fn Actor.follow(edit self, look: Look) {
+  claim has_followed(old self, self, look)
+
+  @outfit.follow(look)
+  if edit @job is some(job) { job.task.step = look.latest(job.task.step) }
+}
+
+// Nothing went on or came off, and the job goes on as it was. Each step is now the look's version.
+pub spec fn has_followed(was: Actor, actor: Actor, look: Look) -> Bool {
+  actor.call_time == was.call_time
+    and actor.outfit.layers
+      == was.outfit.layers.map(layer => Layer { ..layer, step: look.latest(layer.step) })
+    and actor.job == was.job.map(job => Job {
+      ..job,
+      task: Task { ..job.task, step: look.latest(job.task.step) },
+    })
 }
 
 pub fn Actor.go_home(edit self) {

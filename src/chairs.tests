@@ -25,6 +25,17 @@ test "a job for one look's costume isn't needed for another's, unless it's share
   expect view(shoot, "Ada").is_needed == shared
 }
 
+test "a job is still needed if its step becomes shared, or stops being" {
+  shared = each(false, true)
+  costume = step("costume", :wardrobe, 10)
+  var shoot = dressing_for_spy(StepPlan { ..costume, shared })
+  shoot.put_look("spy", Look("spy", [StepPlan { ..costume, shared: not shared }]))
+  expect view(shoot, "Ada").is_needed
+
+  shoot.end_job("Ada", :finished)
+  expect shoot.is_ready(shoot.schedule[0], Moment.epoch())
+}
+
 test "a job is still needed if only its minutes are edited, but not once its scene is gone" {
   var shoot = dressing_for_spy(step("costume", :wardrobe, 10))
   shoot.put_look("spy", Look("spy", [step("costume", :wardrobe, 25)]))

@@ -14,7 +14,20 @@ pub Department is Json
 // `only_for` keeps one look's "costume" from passing for another's.
 pub data Part { name: Name, department: Department, after: List<Name>, only_for: Name? }
 
-pub data Step { part: Part, minutes: Minutes, removal_minutes: Minutes }
+// A shared part names no look, so `shared_by` says whose step this is.
+pub data Step { part: Part, minutes: Minutes, removal_minutes: Minutes, shared_by: Name? = none }
+
+// The look that this is a step of. Only a shared step from an early release doesn't know.
+pub fn Step.look(self) -> Name? { @part.only_for else @shared_by }
+
+// Whether these are one step of one look, perhaps with its minutes or its sharing edited.
+pub fn Step.is_version_of(self, other: Step) -> Bool {
+  @look() is not none
+    and @look() == other.look()
+    and @part.name == other.part.name
+    and @part.department == other.part.department
+    and @part.after == other.part.after
+}
 
 pub type Look { pub readonly steps: List<Step> }
   // Each step has its own name, and only follows steps above it, so the look can always be put on.
@@ -60,6 +73,7 @@ pub fn Look.new(name: Name, plans: [StepPlan]) -> Look {
   claim if succeeds {
     every at, plan in plans {
       result.steps.get(at) is some(step)
+        and step.look() == name
         and step.part.department == plan.department
         and step.minutes == plan.minutes
         and step.removal_minutes == plan.removal_minutes
@@ -80,11 +94,28 @@ pub fn Look.new(name: Name, plans: [StepPlan]) -> Look {
     var after = plan.after.sorted()
     after.dedup()
     only_for: Name? = if plan.shared { none } else { name }
+    shared_by: Name? = if plan.shared { name } else { none }
     part = Part { name: plan.name, department: plan.department, after, only_for }
-    steps.push(Step { part, minutes: plan.minutes, removal_minutes: plan.removal_minutes })
+    steps.push(Step {
+      part,
+      minutes: plan.minutes,
+      removal_minutes: plan.removal_minutes,
+      shared_by,
+    })
   }
 
   Look { steps }
+}
+
+// This look's version of a step, or the step as it is if the look has none.
+pub fn Look.latest(self, step: Step) -> Step {
+  claim every own in @steps {
+    if own.is_version_of(step) { result == own }
+  }
+
+  claim result == step or (@steps.has(result) and result.is_version_of(step))
+
+  @steps.first_where(own => own.is_version_of(step)) else step
 }
 
 pub fn Look.plans(self) -> List<StepPlan> {

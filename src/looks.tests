@@ -18,11 +18,19 @@ test "a look has up to 20 steps, each with its own name" {
 test "two looks have a part in common only if it's marked as shared" {
   shared = each(false, true)
   wig = StepPlan { ..step("wig", :hair, 10), shared }
-  expect (Look("spy", [wig]).steps == Look("nun", [wig]).steps) == shared
+  expect (Look("spy", [wig]).steps[0].part == Look("nun", [wig]).steps[0].part) == shared
 }
 
 test "the order in which earlier steps are named doesn't matter" {
   (a, b) = (step("a", :hair, 1), step("b", :hair, 1))
   expect Look("spy", [a, b, step("c", :hair, 1, ["b", "a", "b"])]).steps
     == Look("spy", [a, b, step("c", :hair, 1, ["a", "b"])]).steps
+}
+
+test "a step that was saved before `shared_by` follows its look only if it names it" {
+  shared = each(false, true)
+  wig = StepPlan { ..step("wig", :hair, 10), shared }
+  saved = Step { ..Look("spy", [wig]).steps[0], shared_by: none }
+  edited = Look("spy", [StepPlan { ..wig, removal_minutes: 45 }])
+  expect edited.latest(saved) == if shared { saved } else { edited.steps[0] }
 }

@@ -216,6 +216,13 @@ pub fn Outfit.minutes_to(self, look: Look) -> Int {
   removed.sum(step => step.removal_minutes) + missing.sum(step => step.minutes)
 }
 
+// Brings the layers that went on for a look up to date with an edit to it.
+pub fn Outfit.follow(edit self, look: Look) {
+  claim @layers == (old @layers).map(layer => Layer { ..layer, step: look.latest(layer.step) })
+
+  @layers = @layers.map(layer => Layer { ..layer, step: look.latest(layer.step) })
+}
+
 pub fn Outfit.complete(edit self, task: Task) {
   proved require @allows(task)
 

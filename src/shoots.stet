@@ -3,7 +3,7 @@
 // plan can't leave old work behind.
 import error
 import server/store
-import ./actors { Actor, Job, Outcome, worn_after }
+import ./actors { Actor, Job, Outcome, has_followed, worn_after }
 import ./looks { Look, Minutes, Name }
 import ./outfits { Task }
 
@@ -69,14 +69,15 @@ pub type Shoot {
       }
     }
   }
-  // What an actor wears only changes in a chair, or overnight.
-  claim every method except [start_new_day] {
+  // What an actor wears only changes in a chair, or overnight. An edit to a look only
+  // changes how it's described, as put_look's claim says.
+  claim every method except [put_look, start_new_day] {
     every name, was in old @actors {
       if was.job is none and @actors.get(name) is some(actor) { actor.outfit == was.outfit }
     }
   }
   // Until a job is ended, it stays the same job, and its actor wears what they sat down in.
-  claim every method except [end_job] {
+  claim every method except [end_job, put_look] {
     every name, was in old @actors {
       if was.job is some(job) {
         @actors.get(name) is some(actor)
@@ -123,8 +124,19 @@ pub table Refusal | status: u16 | code: error.Sentence | message: error.Sentence
 
 pub fn Refusal.to_error(self) -> error.Error { error.new(@status, @message, @code) }
 
+// Actors keep copies of their steps, since a step can be dropped from its look while it's worn.
 pub fn Shoot.put_look(edit self, name: Name, take look: Look) {
+  claim if fails { identical(self, old self) }
+  claim if succeeds {
+    @looks.get(name) == look and every actor, was in old @actors {
+      @actors.get(actor) is some(after) and has_followed(was, after, look)
+    }
+  }
+
+  claim every other, actor in @actors { actor.job?.artist == (old @actors).get(other)?.job?.artist }
+
   if not @looks.has(name) and @looks.size >= max_looks { fail Refusal.full }
+  for _, edit actor in @actors { actor.follow(look) }
   @looks[name] = look
 }
 
