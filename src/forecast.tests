@@ -1,4 +1,5 @@
-import ./samples { scene, shoot_of, specialists }
+import ./looks { Look, StepPlan }
+import ./samples { scene, shoot_of, specialists, step }
 
 const dawn = Moment.epoch()
 
@@ -91,4 +92,15 @@ test "nothing is suggested if the first scene is ready, no other is, or the came
   var shoot = street_ready([unready, ready, scene("empty", [])])
   shoot.start_filming("ready", dawn)
   expect suggestion(shoot) == "nothing"
+}
+
+test "a scene that keeps an awaited actor is suggested if there's time to spare for them" {
+  // Ada takes an hour, and Ben only has his coat to take off once he's back.
+  his = Scene { ..scene("his", [("Ben", "street")]), minutes: 40 }
+  long = Scene { ..scene("long", [("Cy", "street")]), minutes: 90 }
+  var shoot = street_ready([his, long])
+  shoot.put_look("home", Look("home", [StepPlan { ..step("base", :makeup, 20), shared: true }]))
+  shoot.put_scene(scene("1", [("Ada", "ball"), ("Ben", "home")]))
+  shoot.reorder(["1", "his", "long"])
+  expect suggestion(shoot) == "his+0"
 }
