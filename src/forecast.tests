@@ -104,3 +104,35 @@ test "a scene that keeps an awaited actor is suggested if there's time to spare 
   shoot.reorder(["1", "his", "long"])
   expect suggestion(shoot) == "his+0"
 }
+
+data DrawnScene { minutes: u8, has_ben: Bool, has_cy: Bool }
+
+test "no ready scene costs less than the suggested one, and no earlier one costs the same" (
+  drawn: List<DrawnScene>,
+  ada_is_late_by: u8,
+) {
+  var shoot = street_ready([])
+  shoot.put_actor("Ada", dawn + 1m * ada_is_late_by)
+  shoot.put_scene(scene("1", [("Ada", "ball"), ("Ben", "ball"), ("Cy", each("ball", "street"))]))
+  for i, wanted in drawn.first_items(10) {
+    var ready = Scene { ..scene("ready {i}", []), minutes: wanted.minutes }
+    if wanted.has_ben { ready.cast["Ben"] = "street" }
+    if wanted.has_cy { ready.cast["Cy"] = "street" }
+    shoot.put_scene(ready)
+  }
+
+  artists = each(specialists(), [Artist { id: "all", departments: copy Department.all }])
+  planned = start_times(shoot, artists, dawn, 1)["1"]
+  var expected = "nothing", least = Int.max_value()
+  for ready in shoot.schedule[1..] {
+    var trial = copy shoot
+    trial.start_filming(ready.name, dawn)
+    delay = max((start_times(trial, artists, dawn, 1)["1"] - planned).seconds() / 60, 0)
+    if delay < least {
+      least = delay
+      expected = "{ready.name}+{delay}"
+    }
+  }
+
+  expect suggestion(shoot, artists) == expected
+}
