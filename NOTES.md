@@ -47,4 +47,5 @@
 - A job never ends by itself. The forecast takes an overdue job or scene to end now, and supposes that
   scenes are shot in order and that free artists ask at once, those with the fewest departments first.
 - A scene is suggested for meanwhile only while the camera is idle and the first scene isn't ready. It's
-  the earliest of those that seem to cost least. Its delay comes from a forecast, and is rounded down.
+  the earliest of those that cost least. At most ten are forecast, likeliest first, so with more ready
+  scenes than that a cheaper one can be missed. The delay is rounded down.

@@ -104,6 +104,9 @@ pub fn start_times(
 // A ready scene to shoot out of order, and how much later the first scene would then start.
 pub data Meanwhile { scene: Scene, delay: Duration }
 
+// Each scene that's tried takes a forecast, which may be a tenth of the board's own.
+const max_trials = 10
+
 // Suggests a scene while the camera is idle and the first scene isn't ready. `first_start` is that
 // scene's forecast, or none if it has none.
 pub fn meanwhile(shoot: Shoot, artists: [Artist], now: Moment, first_start: Moment?) -> Meanwhile? {
@@ -116,14 +119,34 @@ pub fn meanwhile(shoot: Shoot, artists: [Artist], now: Moment, first_start: Mome
   ready = shoot.schedule.filter(scene => shoot.is_ready(scene, now))
   start = first_start else return Meanwhile { scene: try ready.first(), delay: 0s }
 
-  // A forecast for each ready scene would be too slow, so they're ranked by an estimate.
+  // The likeliest are tried first. A scene that keeps an awaited actor may cost its whole length.
   awaited = shoot.waiting_for(first, now)
-  best = try ready.min_by(scene => {
-    length = 1m * scene.minutes
-    if awaited.any(actor => scene.cast.has(actor)) { length } else { max(now + length - start, 0s) }
+  ranked = List.filled_by(ready.size, at => at).sorted_by(at => {
+    scene = ready[at]
+    keeps_awaited = awaited.any(actor => scene.cast.has(actor))
+    if keeps_awaited { 1m * scene.minutes } else { overrun(scene, now, start) }
   })
 
-  Meanwhile { scene: best, delay: max(start_after(shoot, best.name, artists, now) - start, 0s) }
+  // The least delay so far, and its scene's position, which breaks a tie.
+  var best: (Duration, Int)? = none, trials = 0
+  for at in ranked {
+    if best is some(leader) and leader < (overrun(ready[at], now, start), at) { continue }
+    if trials == max_trials { break }
+
+    trials += 1
+
+    // allow(repeated-copy): each trial plays out its own copy
+    cost = (max(start_after(shoot, ready[at].name, artists, now) - start, 0s), at)
+    if best is none or (best is some(leader) and cost < leader) { best = cost }
+  }
+
+  (delay, at) = try best
+  Meanwhile { scene: ready[at], delay }
+}
+
+// How long past `start` a scene would keep the camera, which is the least that it could cost.
+fn overrun(scene: Scene, now: Moment, start: Moment) -> Duration {
+  max(now + 1m * scene.minutes - start, 0s)
 }
 
 // When the first scene could start, if this other one were shot now.

@@ -136,3 +136,12 @@ test "no ready scene costs less than the suggested one, and no earlier one costs
 
   expect suggestion(shoot, artists) == expected
 }
+
+test "scenes that can't be the cheapest don't use up the forecasts" {
+  long = List.filled_by(30, i => Scene { ..scene("long {i}", []), minutes: 70 })
+  his = Scene { ..scene("his", [("Ben", "street")]), minutes: 15 }
+  var shoot = street_ready([scene("1", [])] + long + [his])
+  shoot.put_look("bare", Look("bare", []))
+  shoot.put_scene(scene("1", [("Ada", "ball"), ("Ben", "bare")]))
+  expect suggestion(shoot) == "his+0"
+}
