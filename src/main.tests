@@ -95,6 +95,18 @@ test "a production is founded once for each idempotency key, even across a crash
   })
 }
 
+test "an artist's repeat gets its first reply, even if another production has hired them since"
+    with scenarios {
+  with_server(() => {
+    (unit, rival) = (found("ann"), found("eve"))
+    unit.plan()
+    bo = unit.hire("bo", all_rounder).with_header("idempotency-key", "k")
+    job = unit.next(bo)
+    expect rival.put("crew/bo", all_rounder).status() == 200
+    expect unit.next(bo).body == job.body
+  })
+}
+
 test "a member sees a production only while they're on its crew" with scenarios {
   with_server(() => {
     unit = found("ann")
