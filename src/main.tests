@@ -107,6 +107,45 @@ test "an artist's repeat gets its first reply, even if another production has hi
   })
 }
 
+type CrewChange = hire | promote | dismiss | close
+
+// Makes the change to Bo's place. It may be refused, as when there's no seat to dismiss them from.
+fn Unit.change_crew(self, change: CrewChange) {
+  _ = match change {
+    :hire => @put("crew/bo", all_rounder)
+    :promote => @put("crew/bo", `{"role":"director"}`)
+    :dismiss => @delete("crew/bo")
+    :close => @boss.delete(@path)
+  }
+}
+
+test "a repeat gets its first reply just while its caller is on that production's crew" (
+  changes: List<(Bool, CrewChange)>,
+) with scenarios {
+  set_time_limit(2m)
+  with_server(() => {
+    (unit, rival) = (found("ann"), found("eve"))
+    unit.plan()
+    bo = unit.hire("bo", all_rounder)
+    (asking, hiring) =
+      (bo.with_header("idempotency-key", "a"), bo.with_header("idempotency-key", "b"))
+    job = unit.next(asking)
+    expect unit.report(bo, job, "finish").status() == 204
+    expect unit.put("crew/bo", `{"role":"assistant_director"}`).status() == 200
+    seat = hiring.put("{unit.path}/crew/eve", all_rounder)
+
+    for (is_by_rival, change) in changes.first_items(6) {
+      if is_by_rival { rival.change_crew(change) } else { unit.change_crew(change) }
+      repeats = [unit.next(asking), hiring.put("{unit.path}/crew/eve", all_rounder)]
+      if bo.get("{unit.path}/crew").status() == 200 {
+        expect repeats[0].body == job.body and repeats[1].body == seat.body
+      } else {
+        expect repeats.all(reply => reply.status() == 404)
+      }
+    }
+  })
+}
+
 test "a member sees a production only while they're on its crew" with scenarios {
   with_server(() => {
     unit = found("ann")
