@@ -64,7 +64,7 @@ the `chairs`. `meanwhile` is a ready scene, with the `delay_minutes` that it wou
 `could_start` is null from the first scene that needs an `unstaffed` department.
 
 An error is `{"error": code, "message": text}`. A write that repeats an `Idempotency-Key` header gets
-its first reply. A name has up to 80 bytes and no slash, and minutes run from 0 to 1,440. A member can
+its first reply, or 404 if its caller is no longer on that crew. A name has up to 80 bytes and no slash, and minutes run from 0 to 1,440. A member can
 found 50 productions. Each has room for 100 crew, 200 actors, 300 looks of 20 steps, and 100 scheduled
 scenes with 2,000 appearances. With all of those actors, looks and scenes, the board takes about 1.5 s,
 or 2.5 s if it has many ready scenes to compare.

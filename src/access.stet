@@ -6,7 +6,7 @@ import server/private_rows { Reader }
 import server/saved_state { Tx }
 import ./actors { Job }
 import ./shoots { Shoot }
-import ./state { Production, Role, Seat, State }
+import ./state { database, Production, Role, Seat, State }
 
 pub type Action = watch | plan | film | prepare | report
 
@@ -47,6 +47,12 @@ pub fn admit_writer(state: State, tx: Tx, production: Str, action: Action) -> Vi
 
   seat = seat_for(state, tx.user_id, production, action)
   Viewer { reader: private_rows.read_as(production), id: tx.user_id, seat }
+}
+
+// Call this before a write. One that repeats an idempotency key gets its first reply without being
+// admitted again, and only the crew may see that.
+pub fn check_is_on_crew(caller: http.SignedIn<Text>, production: Str) {
+  _ = seat_for(database.state(), caller.id, production, :watch)
 }
 
 // An outsider gets 404, as if there were no such production.

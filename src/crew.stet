@@ -43,6 +43,7 @@ fn assign(
   name: Str,
   new: NewSeat,
 ) -> Response {
+  access.check_is_on_crew(caller, production)
   database.write(request, caller, (state, tx) => {
     viewer = access.admit_writer(state, tx, production, :plan)
     member = error.found(tx.members.by_name(name))
@@ -53,12 +54,12 @@ fn assign(
     departments = Department.all.filter(department => new.departments.has(department))
     seat = Seat { name: member.name, role: new.role, departments }
     state.crew.put((production, member.id), seat)
-    tx.withhold_stored_responses(member.id)
     http.json_of(200, view(seat))
   })
 }
 
 fn dismiss(caller: SignedIn<Text>, request: Request, production: Str, name: Str) -> Response {
+  access.check_is_on_crew(caller, production)
   database.write(request, caller, (state, tx) => {
     viewer = access.admit_writer(state, tx, production, :plan)
     member = error.found(tx.members.by_name(name))
@@ -67,7 +68,6 @@ fn dismiss(caller: SignedIn<Text>, request: Request, production: Str, name: Str)
     check_chair_is_empty(viewer.shoot(state), member.id)
 
     state.crew.remove((production, member.id))
-    tx.withhold_stored_responses(member.id)
     http.empty(204)
   })
 }

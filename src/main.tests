@@ -165,7 +165,8 @@ test "a production keeps an assistant director until it's deleted" with scenario
     unit = found("ann")
     expect unit.put("crew/ann", `{"role":"director"}`).text_at("error") == "own_seat"
     expect unit.delete("crew/ANN").text_at("error") == "own_seat"
-    expect unit.boss.delete(unit.path).status() == 204
+    closing = unit.boss.with_header("idempotency-key", "k")
+    for _ in 0..2 { expect closing.delete(unit.path).status() == 204 }
     expect unit.boss.get("/productions").int_at("productions.size") == 0
   })
 }

@@ -46,6 +46,7 @@ fn create(caller: SignedIn<Text>, request: Request, new: NewProduction) -> Respo
   })
 }
 
+// A repeat gets its empty reply, though by then there's no crew to be on.
 fn delete(caller: SignedIn<Text>, request: Request, production: Str) -> Response {
   database.write(request, caller, (state, tx) => {
     _ = access.admit_writer(state, tx, production, :plan)

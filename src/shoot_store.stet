@@ -20,6 +20,7 @@ pub fn plan(
   production: Str,
   make_edit: pure fn(edit Shoot, Viewer, edit Tx) -> Response fails Refusal | error.Error,
 ) -> Response {
+  access.check_is_on_crew(caller, production)
   database.write(request, caller, (state, tx) => {
     change(edit state, edit tx, production, :plan, make_edit)
   })
@@ -31,6 +32,7 @@ pub fn film(
   production: Str,
   make_edit: pure fn(edit Shoot, Viewer, edit Tx) -> Response fails Refusal | error.Error,
 ) -> Response {
+  access.check_is_on_crew(caller, production)
   database.write(request, caller, (state, tx) => {
     change(edit state, edit tx, production, :film, make_edit)
   })
@@ -42,6 +44,7 @@ pub fn prepare(
   production: Str,
   make_edit: pure fn(edit Shoot, Viewer, edit Tx) -> Response fails Refusal | error.Error,
 ) -> Response {
+  access.check_is_on_crew(caller, production)
   database.write(request, caller, (state, tx) => {
     change(edit state, edit tx, production, :prepare, make_edit)
   })
@@ -53,6 +56,7 @@ pub fn report(
   production: Str,
   make_edit: pure fn(edit Shoot, Viewer, edit Tx) -> Response fails Refusal | error.Error,
 ) -> Response {
+  access.check_is_on_crew(caller, production)
   database.write(request, caller, (state, tx) => {
     change(edit state, edit tx, production, :report, make_edit)
   })
