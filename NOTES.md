@@ -5,11 +5,23 @@
 - **What if the order changes while a look is already coming off?** A new order is never refused.
   The rule against removing a look is applied when a job is handed out. A job that's under way stays
   with its artist, but shows that it's no longer needed, so they can hand it back. If they finish it,
-  just that part is put on again.
+  just that part is put on again. They only see this if they ask, and a finished removal can cost the
+  first scene hours. The alternative is to refuse that order until the job has ended.
 - **Does "earlier scheduled" protect a look that only a later scene needs?** No. An actor is always
   prepared for the first scene that they're still in, even if that undoes a later scene's look.
 - **What happens overnight?** The assistant director starts a new day, which records that everyone
-  went home and wears nothing. That's the one way to lose a look that the next scene needs.
+  went home and wears nothing. That's the one way to lose a look that the next scene needs. Yesterday's
+  call times are kept, so everyone counts as here until they're given new ones. The alternative is to
+  count nobody as here until then.
+- **Should editing a step's `after` redo it?** It does, even if the edit only drops an order, and the
+  actor was ready. The alternative is to keep a part whose order would still have been allowed.
+- **What if an actor or an artist goes missing?** An artist who hands a job back gets the same actor
+  again, until an assistant director moves that actor's call time. A job that's abandoned holds its actor
+  until an assistant director ends it, and meanwhile the forecast has it end now. Nothing flags either.
+- **Should a member have to agree to be hired?** They don't, and they can't leave, so a stranger can
+  fill their list of productions. A founder who is dismissed still has it counted among their 50.
+- **Should anyone be able to join?** They can, and each member can fill 50 productions with several MB
+  each, all held in memory. A server that's open to the public needs invitations or a smaller quota.
 
 ## Rules that must always hold
 

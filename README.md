@@ -64,10 +64,11 @@ the `chairs`. `meanwhile` is a ready scene, with the `delay_minutes` that it wou
 `could_start` is null from the first scene that needs an `unstaffed` department.
 
 An error is `{"error": code, "message": text}`. A write that repeats an `Idempotency-Key` header gets
-its first reply, or 404 if its caller is no longer on that crew. A name has up to 80 bytes and no slash, and minutes run from 0 to 1,440. A member can
-found 50 productions. Each has room for 100 crew, 200 actors, 300 looks of 20 steps, and 100 scheduled
-scenes with 2,000 appearances. With all of those actors, looks and scenes, the board takes about 1.5 s,
-or 2.5 s if it has many ready scenes to compare.
+its first reply, or 404 if its caller is no longer on that crew. A body has up to 64 KiB. A name has
+up to 80 bytes, and no slash unless it's a step's. Minutes run from 0 to 1,440. A member can found 50
+productions. Each has room for 100 crew, 200 actors, 300 looks of 20 steps, and 100 scheduled scenes
+with 2,000 appearances. With all of those actors, looks and scenes, the board takes about 1.5 s, or
+2.5 s if it has many ready scenes to compare.
 
 ## What's proved, and what's tested
 
@@ -76,9 +77,11 @@ Proved, for every plan and every order of events:
   An artist has one actor.
 - A look is built from just the steps, minutes and order that it was given. No part is ever worn twice,
   or without the parts that it must follow underneath it.
-- What an actor wears changes only when their job ends, or on a new day. A job changes only its own
+- A part goes on or comes off only when a job ends, or on a new day. A job changes only its own
   part, which goes on or comes off if it's finished, is spoiled if it's half done, and is otherwise
   left as it was. A new day clears every outfit, and keeps the schedule and the call times.
+- Saving a look updates the minutes and sharing of its steps that are worn or under way, and changes
+  nothing else about any actor. Which steps count as that look's is only tested.
 - When a removal is handed out, its part is spoiled, or isn't in the look for the actor's first scene,
   or went on over such a part. That holds whatever else they wear. It rests on a check that also runs
   as each job starts. If the plan changes afterwards, the job goes on, and `is_needed` says whether
@@ -114,4 +117,5 @@ Only tested:
 - That each role is let into its own routes, and the status and JSON of each reply.
 - That no reply tells an outsider that a production exists, or what it's doing. How long a reply takes
   isn't tested.
-- Artists asking at once, crashes and retries, and the built server at its largest plan.
+- Artists asking at once, crashes and retries, who gets a repeated write's first reply, and the built
+  server at its largest plan.
