@@ -6,6 +6,8 @@ import server/access_test { Customer }
 import server/request_search
 import server/scenarios { Reply, TestClient, anonymous, as_user, kill, start, wait }
 import server/two_worlds
+import ./looks { StepPlan }
+import ./samples { step }
 
 fn with_server(scene: fn()) { scenarios.run(main, scene) }
 
@@ -383,6 +385,44 @@ test "the board uses a removal's corrected minutes for someone who already wears
 
     // Scene 1 takes 60. Then two steps come off, and the coat takes 5.
     expect minutes_until(unit.get("board"), "scenes.1.could_start") == 60 + 45 + 45 + 5
+  })
+}
+
+fn Unit.put_look(self, name: Str, steps: [StepPlan]) {
+  expect @put("looks/{name}", json.object().put("steps", steps).finish()).status() == 204
+}
+
+fn base() -> StepPlan { step("base", :makeup, 10) }
+fn mask() -> StepPlan { step("mask", :makeup, 180) }
+fn mask_after_base() -> StepPlan { step("mask", :makeup, 180, ["base"]) }
+
+// A production in which Ada is alone in scene 1, in a look with these steps, and its artist Bo.
+fn found_ghoul(steps: [StepPlan]) -> (Unit, TestClient) {
+  unit = found("ann")
+  unit.put_look("ghoul", steps)
+  expect unit.put("actors/Ada", "\{}").status() == 204
+  expect unit.put("scenes/1", `{"minutes":60,"cast":{"Ada":"ghoul"}}`).status() == 204
+  (unit, unit.hire("bo", all_rounder))
+}
+
+// Whether each scene on the board is ready.
+fn Unit.readiness(self) -> List<Bool> {
+  board = @get("board")
+  List.filled_by(board.int_at("scenes.size"), i => board.json_at("scenes.{i}.is_ready") == "true")
+}
+
+fn Unit.minutes_to_first_scene(self) -> Int { minutes_until(@get("board"), "scenes.0.could_start") }
+
+test "a step that's redone for a new order comes off in its corrected minutes" with scenarios {
+  with_server(() => {
+    (unit, bo) = found_ghoul([mask(), base()])
+    expect unit.work(bo) == ["Ada put_on mask", "Ada put_on base"]
+    unit.put_look("ghoul", [base(), StepPlan { ..mask_after_base(), removal_minutes: 90 }])
+    expect unit.readiness() == [false] and unit.minutes_to_first_scene() == 270
+
+    expect describe(unit.next(bo)) == "Ada take_off mask"
+    expect minutes_until(unit.get("board"), "chairs.0.job.due") == 90
+    expect unit.work(bo) == ["Ada take_off mask", "Ada put_on mask"]
   })
 }
 
