@@ -118,6 +118,19 @@ pub fn Look.latest(self, step: Step) -> Step {
   @steps.first_where(own => own.is_version_of(step)) else step
 }
 
+// If a step was made for this look, and the look still has one of that name and department, they
+// have the same minutes and sharing.
+pub spec fn Look.has_reached(self, step: Step) -> Bool {
+  every own in @steps {
+    if step.look() is not none
+        and (own.look(), own.part.name, own.part.department)
+          == (step.look(), step.part.name, step.part.department) {
+      (own.minutes, own.removal_minutes, own.part.only_for)
+        == (step.minutes, step.removal_minutes, step.part.only_for)
+    }
+  }
+}
+
 pub fn Look.plans(self) -> List<StepPlan> {
   @steps.map(step => StepPlan {
     name: step.part.name,

@@ -11,8 +11,8 @@ type Three = Int where 0 <= it < 3
 // Bit i of `after` says whether a step follows the i-th one.
 data DrawnStep { department: Department, minutes: Three, removal: Three, after: u8, shared: Bool }
 
-// An edit that leaves a step's name, department and order alone.
-data Touch { minutes: Three, removal: Three, shared: Bool }
+// An edit that leaves a step's name and department alone, and its order unless `after` is given.
+data Touch { minutes: Three, removal: Three, shared: Bool, after: u8? }
 
 type Event =
   | design(Three, List<DrawnStep>)
@@ -34,14 +34,16 @@ data Shot { name: Name, cast: [Three?; 3] }
 
 data Model {
   looks: List<List<Piece>> = [[], [], []],
-  plans: Map<(Three, Shape), StepPlan> = Map(),
+  plans: Map<(Three, Name, Department), StepPlan> = Map(),
   worn: List<List<Piece>> = [[], [], []],
   chairs: List<Move?> = [none, none, none],
   schedule: List<Shot> = [],
   filming: Shot? = none,
 }
 
-fn Model.plan(self, piece: Piece) -> read StepPlan { @plans[(piece.made_for, piece.shape)] }
+fn Model.plan(self, piece: Piece) -> read StepPlan {
+  @plans[(piece.made_for, piece.shape.name, piece.shape.department)]
+}
 
 // Whether one piece can stand for the other.
 fn Model.is_same(self, a: Piece, b: Piece) -> Bool {
@@ -114,21 +116,26 @@ const artists: List<Artist> = [
 
 data Day { shoot: Shoot = Shoot(), model: Model = Model {} }
 
+// The names of the steps above the i-th whose bits are set.
+fn names_above(i: Int, bits: u8) -> List<Name> {
+  var names = List<Name>()
+  for j in 0..i {
+    if (bits >> j) & 1 == 1 { names.push("{j}") }
+  }
+
+  names
+}
+
 fn Day.design(edit self, look: Three, drawn: [DrawnStep]) {
   var plans = List<StepPlan>()
   for i, step in drawn.first_items(4) {
-    var after = List<Name>()
-    for j in 0..i {
-      if (step.after >> j) & 1 == 1 { after.push("{j}") }
-    }
-
-    DrawnStep { department, minutes, removal, shared, .. } = step
+    DrawnStep { department, minutes, removal, after, shared } = step
     plans.push(StepPlan {
       name: "{i}",
       department,
       minutes,
       removal_minutes: removal,
-      after,
+      after: names_above(i, after),
       shared,
     })
   }
@@ -139,8 +146,9 @@ fn Day.design(edit self, look: Three, drawn: [DrawnStep]) {
 fn Day.retouch(edit self, look: Three, touches: [Touch; 4]) {
   var plans = @model.looks[look].map(piece => copy @model.plan(piece))
   for i, edit plan in plans {
-    Touch { minutes, removal, shared } = touches[i]
+    Touch { minutes, removal, shared, after } = touches[i]
     plan = StepPlan { ..plan, minutes, removal_minutes: removal, shared }
+    if after is some(bits) { plan.after = names_above(i, bits) }
   }
 
   @put_look(look, plans)
@@ -152,7 +160,7 @@ fn Day.put_look(edit self, look: Three, plans: [StepPlan]) {
   for plan in plans {
     shape = Shape { name: plan.name, department: plan.department, after: plan.after }
     @model.looks[look].push(Piece { shape, made_for: look })
-    @model.plans[(look, shape)] = plan
+    @model.plans[(look, plan.name, plan.department)] = plan
   }
 }
 

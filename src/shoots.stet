@@ -133,6 +133,14 @@ pub fn Shoot.put_look(edit self, name: Name, take look: Look) {
     }
   }
 
+  // Nobody is left with the look's old minutes or sharing, whatever else the edit changes.
+  claim if succeeds {
+    every _, actor in @actors {
+      (every layer in actor.outfit.layers { look.has_reached(layer.step) })
+        and if actor.job is some(job) { look.has_reached(job.task.step) }
+    }
+  }
+
   claim every other, actor in @actors { actor.job?.artist == (old @actors).get(other)?.job?.artist }
 
   if not @looks.has(name) and @looks.size >= max_looks { fail Refusal.full }
