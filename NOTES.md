@@ -45,8 +45,8 @@
   the first that the look lists, or for a removal the last that went on.
 - An actor with no more scenes stays as they are until the new day, in case a scene is added.
 - Editing a step's name, department or `after` has it redone on everyone who wears it.
-- Editing a step's minutes or `shared` applies at once to everyone who had it put on for that look, and
-  redoes nothing for that look. A job that's under way keeps its due time.
+- Editing a step's minutes or `shared` applies at once to everyone who had it put on for that look,
+  whatever happens to its `after`, and redoes nothing for that look. A job that's under way keeps its due time.
 - A shared step that stays on belongs to the look that it went on for. It comes off in that look's
   minutes, and is redone for another look if either of the two stops sharing it.
 - One scene is filmed at a time. It can't be edited or removed meanwhile, and a new order doesn't take

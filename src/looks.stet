@@ -20,13 +20,12 @@ pub data Step { part: Part, minutes: Minutes, removal_minutes: Minutes, shared_b
 // The look that this is a step of. Only a shared step from an early release doesn't know.
 pub fn Step.look(self) -> Name? { @part.only_for else @shared_by }
 
-// Whether these are one step of one look, perhaps with its minutes or its sharing edited.
+// Whether these are one step of one look, perhaps with its minutes, sharing or order edited.
 pub fn Step.is_version_of(self, other: Step) -> Bool {
   @look() is not none
     and @look() == other.look()
     and @part.name == other.part.name
     and @part.department == other.part.department
-    and @part.after == other.part.after
 }
 
 pub type Look { pub readonly steps: List<Step> }
@@ -107,15 +106,17 @@ pub fn Look.new(name: Name, plans: [StepPlan]) -> Look {
   Look { steps }
 }
 
-// This look's version of a step, or the step as it is if the look has none.
+// This look's version of a step, or the step as it is if the look has none. It keeps the order that
+// it was put on under.
 pub fn Look.latest(self, step: Step) -> Step {
-  claim every own in @steps {
-    if own.is_version_of(step) { result == own }
-  }
+  claim @has_reached(result) and result.part.after == step.part.after
+  claim result == step
+    or (result.is_version_of(step) and @steps.any(own => own.is_version_of(step)))
 
-  claim result == step or (@steps.has(result) and result.is_version_of(step))
+  version = @steps.first_where(own => own.is_version_of(step)) else return step
 
-  @steps.first_where(own => own.is_version_of(step)) else step
+  // allow(repeated-copy): a step follows at most 19 others
+  Step { ..version, part: Part { ..version.part, after: step.part.after } }
 }
 
 // If a step was made for this look, and the look still has one of that name and department, they
