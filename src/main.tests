@@ -426,6 +426,73 @@ test "a step that's redone for a new order comes off in its corrected minutes" w
   })
 }
 
+test "dropping an order redoes nothing, but the step still comes off first" with scenarios {
+  with_server(() => {
+    (unit, bo) = found_ghoul([base(), mask_after_base()])
+    _ = unit.work(bo)
+    unit.put_look("ghoul", [base(), mask()])
+    expect unit.readiness() == [true] and unit.next(bo).status() == 204
+
+    kill()
+    start([])
+    expect unit.readiness() == [true] and unit.next(bo).status() == 204
+
+    unit.put_look("ghoul", [mask()])
+    expect unit.minutes_to_first_scene() == 190
+    expect unit.work(bo) == ["Ada take_off mask", "Ada take_off base", "Ada put_on mask"]
+  })
+}
+
+test "a job goes on as it was if its order is dropped" with scenarios {
+  with_server(() => {
+    (unit, bo) = found_ghoul([base(), mask_after_base()])
+    expect unit.report(bo, unit.next(bo), "finish").status() == 204
+    job = unit.next(bo)
+    wait(20m)
+    unit.put_look("ghoul", [base(), mask()])
+    expect unit.get("board").json_at("chairs.0.job") == job.body
+    expect describe(job) == "Ada put_on mask" and job.json_at("is_needed") == "true"
+
+    expect unit.report(bo, job, "finish").status() == 204
+    expect unit.readiness() == [true]
+  })
+}
+
+fn all_shared(steps: [StepPlan]) -> List<StepPlan> {
+  steps.map(plan => StepPlan { ..plan, shared: true })
+}
+
+// Scene 2 has Ada as a wraith, which shares both of the ghoul's steps, but not their order.
+fn found_ghoul_and_wraith() -> (Unit, TestClient) {
+  (unit, bo) = found_ghoul(all_shared([base(), mask_after_base()]))
+  unit.put_look("wraith", all_shared([base(), mask()]))
+  expect unit.put("scenes/2", `{"minutes":60,"cast":{"Ada":"wraith"}}`).status() == 204
+  (unit, bo)
+}
+
+test "a shared step stays on for a look that asks for fewer orders" with scenarios {
+  with_server(() => {
+    (unit, bo) = found_ghoul_and_wraith()
+    _ = unit.work(bo)
+    expect unit.readiness() == [true, true]
+    unit.put_look("ghoul", all_shared([base(), mask()]))
+    expect unit.readiness() == [true, true]
+  })
+}
+
+test "a shared step is redone for a look that asks for more orders" with scenarios {
+  with_server(() => {
+    (unit, bo) = found_ghoul_and_wraith()
+    expect unit.put("order", `{"scenes":["2","1"]}`).status() == 204
+    expect unit.work(bo) == ["Ada put_on base", "Ada put_on mask"]
+    expect unit.readiness() == [true, false]
+
+    for what in ["start", "wrap"] { expect unit.post("scenes/2/{what}").status() == 204 }
+    expect unit.minutes_to_first_scene() == 185
+    expect unit.work(bo) == ["Ada take_off mask", "Ada put_on mask"]
+  })
+}
+
 test "a call time at either end of the calendar doesn't break the board" with scenarios {
   call_time =
     each("0000-01-01T00:00:00+23:59", "+019969-01-01T00:00:00Z", "9999-12-31T23:59:59-23:59")
