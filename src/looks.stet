@@ -14,6 +14,12 @@ pub Department is Json
 // `only_for` keeps one look's "costume" from passing for another's.
 pub data Part { name: Name, department: Department, after: List<Name>, only_for: Name? }
 
+// A worn part counts for a look's part that asks for the orders that it's bound by, or fewer.
+pub spec fn Part.counts_for(self, wanted: Part) -> Bool {
+  (@name, @department, @only_for) == (wanted.name, wanted.department, wanted.only_for)
+    and every earlier in wanted.after { @after.has(earlier) }
+}
+
 // A shared part names no look, so `shared_by` says whose step this is.
 pub data Step { part: Part, minutes: Minutes, removal_minutes: Minutes, shared_by: Name? = none }
 
@@ -130,6 +136,14 @@ pub spec fn Look.has_reached(self, step: Step) -> Bool {
         == (step.minutes, step.removal_minutes, step.part.only_for)
     }
   }
+}
+
+// This look has the same parts as it had before an edit, and no order that it didn't have.
+pub spec fn Look.only_drops_orders_of(self, was: Look) -> Bool {
+  (every before in was.steps { any own in @steps { own.part.name == before.part.name } })
+    and every own in @steps {
+      any before in was.steps { before.look() == own.look() and before.part.counts_for(own.part) }
+    }
 }
 
 pub fn Look.plans(self) -> List<StepPlan> {

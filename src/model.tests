@@ -1,6 +1,7 @@
 // Plays generated days on the real shoot and on a slow model of the rules, which shares none of its
 // logic. There are three each of actors, looks, scenes and artists, so that they often collide.
 import ./actors { Outcome }
+import ./chairs
 import ./forecast
 import ./looks { Department, Look, Name, StepPlan }
 import ./queue { Artist }
@@ -27,6 +28,7 @@ type Event =
   | postpone
 
 // What an artist puts on. Its minutes, and whether it's shared, are looked up in the latest plan.
+// Once it's in a chair, its `after` has the orders that it's bound by.
 data Shape { name: Name, department: Department, after: List<Name> }
 data Piece { shape: Shape, made_for: Three, is_spoiled: Bool = false }
 data Move { actor: Three, piece: Piece, is_removal: Bool }
@@ -45,14 +47,16 @@ fn Model.plan(self, piece: Piece) -> read StepPlan {
   @plans[(piece.made_for, piece.shape.name, piece.shape.department)]
 }
 
-// Whether one piece can stand for the other.
-fn Model.is_same(self, a: Piece, b: Piece) -> Bool {
-  a.shape == b.shape and (a.made_for == b.made_for or (@plan(a).shared and @plan(b).shared))
+// Whether a piece that's worn, or going on, will do for one that a look asks for.
+fn Model.will_do(self, piece: Piece, wanted: Piece) -> Bool {
+  (piece.shape.name, piece.shape.department) == (wanted.shape.name, wanted.shape.department)
+    and (piece.made_for == wanted.made_for or (@plan(piece).shared and @plan(wanted).shared))
+    and Set.of(piece.shape.after).has_all(Set.of(wanted.shape.after))
 }
 
 fn Model.can_stay(self, actor: Three, piece: Piece, look: Three) -> Bool {
   not piece.is_spoiled
-    and @looks[look].any(wanted => @is_same(wanted, piece))
+    and @looks[look].any(wanted => @will_do(piece, wanted))
     and @worn[actor].all(
       under => not piece.shape.after.has(under.shape.name) or @can_stay(actor, under, look)
     )
@@ -62,7 +66,7 @@ fn Model.can_stay(self, actor: Three, piece: Piece, look: Three) -> Bool {
 fn Model.to_do(self, actor: Three, look: Three) -> List<Move> {
   staying = @worn[actor].filter(piece => @can_stay(actor, piece, look))
   off = @worn[actor].filter(piece => not staying.has(piece))
-  on = @looks[look].filter(piece => not staying.any(kept => @is_same(kept, piece)))
+  on = @looks[look].filter(piece => not staying.any(kept => @will_do(kept, piece)))
   off.map(piece => Move { actor, piece, is_removal: true })
     + on.map(piece => Move { actor, piece, is_removal: false })
 }
@@ -98,6 +102,17 @@ fn Model.choices(self, artist: Artist) -> List<Move> {
 
   ranked.sort_by(entry => (entry.0, entry.1))
   if ranked.is_empty() { [] } else { ranked[0].2 }
+}
+
+// Whether the actor's first scene calls for this move, and nothing else has to be done before it.
+fn Model.needs(self, move: Move) -> Bool {
+  look = @schedule.filter_map(shot => shot.cast[move.actor]).first() else return false
+  all = @to_do(move.actor, look)
+  all.any(wanted => {
+    wanted.is_removal == move.is_removal
+      and @will_do(move.piece, wanted.piece)
+      and not all.any(other => wanted.has_to_follow(other))
+  })
 }
 
 fn Model.is_ready(self, shot: Shot) -> Bool {
@@ -252,6 +267,11 @@ fn play(script: Script) -> Shoot {
     day.apply(event)
     expect day.shoot.schedule.map(scene => (scene.name, day.shoot.is_ready(scene, now)))
       == day.model.schedule.map(shot => (shot.name, day.model.is_ready(shot)))
+
+    for chair in day.model.chairs {
+      move = chair else continue
+      expect chairs.view(day.shoot, "{move.actor}").is_needed == day.model.needs(move)
+    }
   }
 
   day.shoot

@@ -76,6 +76,18 @@ pub fn Outfit.is_within(self, look: Look) -> Bool {
 }
 
 pub fn Outfit.is_look(self, look: Look) -> Bool {
+  // Each step went on later than all those that the look has it follow.
+  claim if result {
+    every step in look.steps {
+      every earlier in step.part.after {
+        any at, layer in @layers {
+          layer.step.part.name == step.part.name
+            and any under in 0..at { @layers[under].step.part.name == earlier }
+        }
+      }
+    }
+  }
+
   @is_within(look) and look.steps.all(step => @layers.any(layer => layer.step.part == step.part))
 }
 

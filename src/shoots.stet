@@ -141,6 +141,19 @@ pub fn Shoot.put_look(edit self, name: Name, take look: Look) {
     }
   }
 
+  // Dropping orders takes nobody out of a look that they wear, whether it's this one or another.
+  // Only an earlier release can have left a worn step that the last edit didn't reach.
+  claim if succeeds and (old @looks).get(name) is some(was) and look.only_drops_orders_of(was) {
+    every actor, before in old @actors {
+      every other, wanted in old @looks {
+        if wears(before, wanted)
+            and every layer in before.outfit.layers { was.has_reached(layer.step) } {
+          wears(@actors[actor], @looks[other])
+        }
+      }
+    }
+  }
+
   claim every other, actor in @actors { actor.job?.artist == (old @actors).get(other)?.job?.artist }
 
   if not @looks.has(name) and @looks.size >= max_looks { fail Refusal.full }
@@ -332,10 +345,10 @@ pub fn Shoot.end_job(edit self, actor: Name, outcome: Outcome) {
 // Every part of the look is on and unspoiled, and nothing else is on.
 spec fn wears(actor: Actor, look: Look) -> Bool {
   (every step in look.steps {
-    any layer in actor.outfit.layers { layer.step.part == step.part }
+    any layer in actor.outfit.layers { layer.step.part.counts_for(step.part) }
   })
     and every layer in actor.outfit.layers {
-      not layer.is_spoiled and any step in look.steps { layer.step.part == step.part }
+      not layer.is_spoiled and any step in look.steps { layer.step.part.counts_for(step.part) }
     }
 }
 
