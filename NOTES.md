@@ -13,8 +13,6 @@
   went home and wears nothing. That's the one way to lose a look that the next scene needs. Yesterday's
   call times are kept, so everyone counts as here until they're given new ones. The alternative is to
   count nobody as here until then.
-- **Should editing a step's `after` redo it?** It does, even if the edit only drops an order, and the
-  actor was ready. The alternative is to keep a part whose order would still have been allowed.
 - **What if an actor or an artist goes missing?** An artist who hands a job back gets the same actor
   again, until an assistant director moves that actor's call time. A job that's abandoned holds its actor
   until an assistant director ends it, and meanwhile the forecast has it end now. Nothing flags either.
@@ -29,7 +27,8 @@
    one actor at a time.
 2. No step of a look is done before the steps that it must follow, and nothing is pulled off from
    under a step that followed it.
-3. A scene is called ready only when everyone in it wears the right look, whole, and nothing else.
+3. A scene is called ready only when everyone in it wears the right look, whole, and nothing else, and
+   its steps went on in an order that the look allows.
 4. Nobody's look is taken off while an earlier scheduled scene still needs it.
 5. A free artist gets the actor whose scene comes first, and among those the one with the most work
    left. They're never left idle while there's a job that they could start.
@@ -37,6 +36,8 @@
    A director only works the camera, and an artist only their own chair. Every job belongs to an artist
    on the crew.
 7. Work that was reported isn't lost in a crash, or counted twice if it's reported again.
+8. Dropping an order from a look never makes a ready scene unready, whichever look a shared step first
+   went on for.
 
 ## Other rules
 
@@ -44,7 +45,11 @@
 - Actors who tie are taken in order of name. If several of an actor's steps could start, the artist gets
   the first that the look lists, or for a removal the last that went on.
 - An actor with no more scenes stays as they are until the new day, in case a scene is added.
-- Editing a step's name, department or `after` has it redone on everyone who wears it.
+- Editing a step's name or department, or adding an order, has it redone on everyone who wears it.
+- A step that's worn or going on is bound by every order that it was put on under. It counts for its
+  look, or for another that shares it, while that look's `after` asks for those orders or fewer.
+- A step comes off before each step that it's bound to follow, even if its look has dropped that order.
+  So it's redone if one of those has to come off.
 - Editing a step's minutes or `shared` applies at once to everyone who had it put on for that look,
   whatever happens to its `after`, and redoes nothing for that look. A job that's under way keeps its due time.
 - A shared step that stays on belongs to the look that it went on for. It comes off in that look's

@@ -34,12 +34,12 @@ pub JobView is Json { writes_null = true }
 
 // The job of an actor who is in a chair.
 pub fn view(shoot: Shoot, actor: Name) -> JobView {
-  // A job is needed while the plan calls for the same work on the same part, whatever its minutes.
+  // A job is needed while the plan calls for the same work on a part that it counts for.
   claim shoot.actors.get(actor)?.job is some(job)
     and result.is_needed == any task: Task {
       shoot.calls_for(actor, task)
         and task.direction == job.task.direction
-        and task.step.part == job.task.step.part
+        and job.task.step.part.counts_for(task.step.part)
     }
 
   job = shoot.actors[actor].job else panic("the actor is in a chair")
@@ -53,7 +53,7 @@ pub fn view(shoot: Shoot, actor: Name) -> JobView {
     department: part.department,
     due: job.due,
     is_needed: shoot.useful_tasks(actor)
-      .any(task => task.direction == action and task.step.part == part),
+      .any(task => task.direction == action and part.suits(task.step.part)),
   }
 }
 

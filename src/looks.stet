@@ -10,14 +10,25 @@ pub type Department = hair | makeup | wardrobe
 pub Department is Json
 
 // One thing that an actor wears, such as a wig. It goes on after the parts that `after` names, and
-// comes off before them. Two looks have a part in common only if all of these fields match, so
-// `only_for` keeps one look's "costume" from passing for another's.
+// comes off before them. Once it's worn or going on, `after` has the orders that it's bound by,
+// which its look may since have dropped. `only_for` keeps one look's "costume" from passing for
+// another's.
 pub data Part { name: Name, department: Department, after: List<Name>, only_for: Name? }
 
 // A worn part counts for a look's part that asks for the orders that it's bound by, or fewer.
 pub spec fn Part.counts_for(self, wanted: Part) -> Bool {
   (@name, @department, @only_for) == (wanted.name, wanted.department, wanted.only_for)
     and every earlier in wanted.after { @after.has(earlier) }
+}
+
+pub fn Part.suits(self, wanted: Part) -> Bool {
+  claim result == @counts_for(wanted)
+
+  @name == wanted.name
+    and @department == wanted.department
+    and @only_for == wanted.only_for
+    // The orders are usually the same, and that's much quicker to test.
+    and (@after == wanted.after or wanted.after.all(earlier => @after.has(earlier)))
 }
 
 // A shared part names no look, so `shared_by` says whose step this is.
@@ -140,9 +151,13 @@ pub spec fn Look.has_reached(self, step: Step) -> Bool {
 
 // This look has the same parts as it had before an edit, and no order that it didn't have.
 pub spec fn Look.only_drops_orders_of(self, was: Look) -> Bool {
-  (every before in was.steps { any own in @steps { own.part.name == before.part.name } })
+  (every before in was.steps {
+    any own in @steps { own.part.name == before.part.name }
+  })
     and every own in @steps {
-      any before in was.steps { before.look() == own.look() and before.part.counts_for(own.part) }
+      any before in was.steps {
+        before.look() == own.look() and before.part.counts_for(own.part)
+      }
     }
 }
 

@@ -63,13 +63,13 @@ pub fn Outfit.allows(self, task: Task) -> Bool {
 }
 
 fn Layer.suits(self, look: Look) -> Bool {
-  not @is_spoiled and look.steps.any(step => step.part == @step.part)
+  not @is_spoiled and look.steps.any(step => @step.part.suits(step.part))
 }
 
 // Whether this is the look, or some of it.
 pub fn Outfit.is_within(self, look: Look) -> Bool {
   claim result == every layer in @layers {
-    not layer.is_spoiled and any step in look.steps { step.part == layer.step.part }
+    not layer.is_spoiled and any step in look.steps { layer.step.part.counts_for(step.part) }
   }
 
   @layers.all(layer => layer.suits(look))
@@ -88,7 +88,8 @@ pub fn Outfit.is_look(self, look: Look) -> Bool {
     }
   }
 
-  @is_within(look) and look.steps.all(step => @layers.any(layer => layer.step.part == step.part))
+  @is_within(look)
+    and look.steps.all(step => @layers.any(layer => layer.step.part.suits(step.part)))
 }
 
 // Whether the layer at this position can be left on for a look: it's an unspoiled part of the look,
@@ -98,7 +99,7 @@ pub spec fn can_stay(layers: [Layer], at: Int, look: Look) -> Bool {
 
   0 <= at < layers.size
     and not layers[at].is_spoiled
-    and (any step in look.steps { step.part == layers[at].step.part })
+    and (any step in look.steps { layers[at].step.part.counts_for(step.part) })
     and every under in 0..at {
       if layers[at].step.part.after.has(layers[under].step.part.name) {
         can_stay(layers, under, look)
@@ -200,7 +201,9 @@ pub fn Outfit.next_tasks(self, look: Look) -> List<Task> {
 
 // Whether this step of the look is on already, and can be left on.
 spec fn Outfit.keeps(self, step: Step, look: Look) -> Bool {
-  any at, layer in @layers { layer.step.part == step.part and can_stay(@layers, at, look) }
+  any at, layer in @layers {
+    layer.step.part.counts_for(step.part) and can_stay(@layers, at, look)
+  }
 }
 
 // The minutes to take off all that can't stay on, and to put on the rest of the look.

@@ -29,8 +29,9 @@ proof fn something_can_go_on(outfit: Outfit, look: Look) {
   require outfit.is_within(look) and not outfit.is_look(look)
   claim any step in look.steps { outfit.allows(Task { direction: :put_on, step }) }
 
-  first =
-    look.steps.find_where(step => not outfit.layers.any(layer => layer.step.part == step.part))
+  first = look.steps.find_where(
+    step => not outfit.layers.any(layer => layer.step.part.counts_for(step.part))
+  )
   prove first is not none
   if first is some(at) {
     prove every layer in outfit.layers { layer.step.part.name != look.steps[at].part.name }
