@@ -458,6 +458,71 @@ test "a job goes on as it was if its order is dropped" with scenarios {
   })
 }
 
+test "adding an order that was kept anyway redoes nothing" with scenarios {
+  is_finished = each(true, false)
+  with_server(() => {
+    (unit, bo) = found_ghoul([base(), mask()])
+    expect unit.report(bo, unit.next(bo), "finish").status() == 204
+    job = unit.next(bo)
+    if is_finished { expect unit.report(bo, job, "finish").status() == 204 }
+
+    unit.put_look("ghoul", [base(), mask_after_base()])
+    if not is_finished {
+      expect unit.next(bo).body == job.body and job.json_at("is_needed") == "true"
+      expect unit.report(bo, job, "finish").status() == 204
+    }
+
+    expect unit.readiness() == [true] and unit.next(bo).status() == 204
+  })
+}
+
+// Puts first a new scene that has Ada in a look with no steps.
+fn Unit.strip_first(self) {
+  @put_look("bare", [])
+  expect @put("scenes/0", `{"minutes":60,"cast":{"Ada":"bare"}}`).status() == 204
+  expect @put("order", `{"scenes":["0","1"]}`).status() == 204
+}
+
+test "an added order that was kept still binds the step once it's dropped again" with scenarios {
+  with_server(() => {
+    vest = StepPlan { ..base(), department: :wardrobe }
+    (unit, bo) = found_ghoul([vest, mask()])
+    expect unit.work(bo) == ["Ada put_on base", "Ada put_on mask"]
+    unit.put_look("ghoul", [vest, mask_after_base()])
+    unit.put_look("ghoul", [vest, mask()])
+    unit.strip_first()
+
+    cy = unit.hire("cy", `{"role":"artist","departments":["wardrobe"]}`)
+    expect unit.next(cy).status() == 204
+    job = unit.next(bo)
+    expect describe(job) == "Ada take_off mask" and unit.next(cy).status() == 204
+    expect unit.report(bo, job, "finish").status() == 204
+    expect describe(unit.next(cy)) == "Ada take_off base"
+  })
+}
+
+test "an added order isn't kept if the step that it names is coming off" with scenarios {
+  is_handed_back = each(true, false)
+  with_server(() => {
+    vest = StepPlan { ..base(), department: :wardrobe }
+    (unit, bo) = found_ghoul([vest, mask()])
+    _ = unit.work(bo)
+    unit.strip_first()
+    cy = unit.hire("cy", `{"role":"artist","departments":["wardrobe"]}`)
+    job = unit.next(cy)
+    expect describe(job) == "Ada take_off base" and unit.delete("scenes/0").status() == 204
+
+    unit.put_look("ghoul", [vest, mask_after_base()])
+    if is_handed_back {
+      expect unit.report(cy, job, "hand-back", `{"started":false}`).status() == 204
+      expect unit.work(bo) == ["Ada take_off mask", "Ada put_on mask"]
+    } else {
+      expect unit.report(cy, job, "finish").status() == 204
+      expect unit.work(bo) == ["Ada take_off mask", "Ada put_on base", "Ada put_on mask"]
+    }
+  })
+}
+
 fn all_shared(steps: [StepPlan]) -> List<StepPlan> {
   steps.map(plan => StepPlan { ..plan, shared: true })
 }
