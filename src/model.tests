@@ -18,6 +18,7 @@ data Touch { minutes: Three, removal: Three, shared: Bool, after: u8? }
 type Event =
   | design(Three, List<DrawnStep>)
   | retouch(Three, [Touch; 4])
+  | rearrange(Three, is_reversed: Bool, [u8; 4])
   | cast(Three, [Three?; 3])
   | move_first(Three)
   | ask(Three)
@@ -28,9 +29,10 @@ type Event =
   | postpone
 
 // What an artist puts on. Its minutes, and whether it's shared, are looked up in the latest plan.
-// Once it's in a chair, its `after` has the orders that it's bound by.
+// Once it's in a chair, its `after` has the orders that it's bound by, and `turn` says when it went
+// on.
 data Shape { name: Name, department: Department, after: List<Name> }
-data Piece { shape: Shape, made_for: Three, is_spoiled: Bool = false }
+data Piece { shape: Shape, made_for: Three, is_spoiled: Bool = false, turn: Int = 0 }
 data Move { actor: Three, piece: Piece, is_removal: Bool }
 data Shot { name: Name, cast: [Three?; 3] }
 
@@ -41,6 +43,7 @@ data Model {
   chairs: List<Move?> = [none, none, none],
   schedule: List<Shot> = [],
   filming: Shot? = none,
+  turns: Int = 0,
 }
 
 fn Model.plan(self, piece: Piece) -> read StepPlan {
@@ -115,6 +118,33 @@ fn Model.needs(self, move: Move) -> Bool {
   })
 }
 
+fn Piece.is_made_from(self, look: Three, plan: StepPlan) -> Bool {
+  (@made_for, @shape.name, @shape.department) == (look, plan.name, plan.department)
+}
+
+// An edit has a look's step follow `earlier`, which it didn't before.
+fn Model.add_order(edit self, look: Three, plan: StepPlan, earlier: Name) {
+  for actor in 0..3 {
+    since = @worn[actor].first_where(piece => piece.shape.name == earlier)?.turn else continue
+    if @chairs.any(chair => {
+      chair is some(move) and move.actor == actor and move.piece.shape.name == earlier
+    }) {
+      continue
+    }
+
+    for edit piece in @worn[actor] {
+      if piece.is_made_from(look, plan) and since < piece.turn { piece.shape.after.push(earlier) }
+    }
+
+    for edit chair in @chairs {
+      if edit chair is some(move) and move.actor == actor {
+        edit piece = move.piece
+        if piece.is_made_from(look, plan) and since < piece.turn { piece.shape.after.push(earlier) }
+      }
+    }
+  }
+}
+
 fn Model.is_ready(self, shot: Shot) -> Bool {
   every actor in 0..3 {
     if shot.cast[actor] is some(look) { not @is_seated(actor) and @to_do(actor, look).is_empty() }
@@ -131,11 +161,11 @@ const artists: List<Artist> = [
 
 data Day { shoot: Shoot = Shoot(), model: Model = Model {} }
 
-// The names of the steps above the i-th whose bits are set.
-fn names_above(i: Int, bits: u8) -> List<Name> {
+// The names of the steps whose bits are set.
+fn names_of(above: [StepPlan], bits: u8) -> List<Name> {
   var names = List<Name>()
-  for j in 0..i {
-    if (bits >> j) & 1 == 1 { names.push("{j}") }
+  for i, plan in above {
+    if (bits >> i) & 1 == 1 { names.push(plan.name) }
   }
 
   names
@@ -150,7 +180,7 @@ fn Day.design(edit self, look: Three, drawn: [DrawnStep]) {
       department,
       minutes,
       removal_minutes: removal,
-      after: names_above(i, after),
+      after: names_of(plans, after),
       shared,
     })
   }
@@ -160,17 +190,35 @@ fn Day.design(edit self, look: Three, drawn: [DrawnStep]) {
 
 fn Day.retouch(edit self, look: Three, touches: [Touch; 4]) {
   var plans = @model.looks[look].map(piece => copy @model.plan(piece))
-  for i, edit plan in plans {
+  for i in 0..plans.size {
     Touch { minutes, removal, shared, after } = touches[i]
-    plan = StepPlan { ..plan, minutes, removal_minutes: removal, shared }
-    if after is some(bits) { plan.after = names_above(i, bits) }
+    plans[i] = StepPlan { ..plans[i], minutes, removal_minutes: removal, shared }
+    if after is some(bits) { plans[i].after = names_of(plans[..i], bits) }
   }
 
   @put_look(look, plans)
 }
 
+// Changes nothing but the orders, which may now run the other way.
+fn Day.rearrange(edit self, look: Three, is_reversed: Bool, afters: [u8; 4]) {
+  var plans = @model.looks[look].map(piece => copy @model.plan(piece))
+  if is_reversed { plans.reverse() }
+  for i in 0..plans.size { plans[i].after = names_of(plans[..i], afters[i]) }
+  @put_look(look, plans)
+}
+
 fn Day.put_look(edit self, look: Three, plans: [StepPlan]) {
   @shoot.put_look("{look}", Look("{look}", plans))
+  for plan in plans {
+    for earlier in plan.after {
+      is_old = @model.looks[look].any(piece => {
+        piece.is_made_from(look, plan) and piece.shape.after.has(earlier)
+      })
+
+      if not is_old { @model.add_order(look, plan, earlier) }
+    }
+  }
+
   @model.looks[look].clear()
   for plan in plans {
     shape = Shape { name: plan.name, department: plan.department, after: plan.after }
@@ -205,6 +253,11 @@ fn Day.ask(edit self, artist: Three) {
         and move.is_removal == (job.task.direction is :take_off)
         and job.due == now + 1m * @model.minutes(move)
     })
+
+    @model.turns += 1
+    if edit @model.chairs[artist] is some(move) and not move.is_removal {
+      move.piece.turn = @model.turns
+    }
   }
 
   expect @model.chairs[artist] is some(move) and taken == "{move.actor}"
@@ -226,6 +279,7 @@ fn Day.apply(edit self, event: Event) {
   match event {
     :design(look, drawn) => @design(look, drawn)
     :retouch(look, touches) => @retouch(look, touches)
+    :rearrange(look, is_reversed, afters) => @rearrange(look, is_reversed, afters)
     :cast(scene, cast) => @cast(Shot { name: "{scene}", cast })
     :move_first(scene) => {
       @model.schedule.sort_by(shot => shot.name != "{scene}")
