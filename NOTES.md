@@ -45,9 +45,12 @@
 - Actors who tie are taken in order of name. If several of an actor's steps could start, the artist gets
   the first that the look lists, or for a removal the last that went on.
 - An actor with no more scenes stays as they are until the new day, in case a scene is added.
-- Editing a step's name or department, or adding an order, has it redone on everyone who wears it.
+- Editing a step's name or department has it redone on everyone who wears it.
 - A step that's worn or going on is bound by every order that it was put on under. It counts for its
   look, or for another that shares it, while that look's `after` asks for those orders or fewer.
+- If an edit adds an order to a step that's worn or going on for that look, it counts as kept if the part
+  that it names went on earlier, is still on, and isn't being taken off by an artist just then. It binds
+  the step from then on. Any other added order has the step redone, even if that removal is handed back.
 - A step comes off before each step that it's bound to follow, even if its look has dropped that order.
   So it's redone if one of those has to come off.
 - Editing a step's minutes or `shared` applies at once to everyone who had it put on for that look,

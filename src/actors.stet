@@ -1,6 +1,6 @@
 // One actor: when they arrive, what they're wearing, and whose chair they're in.
 import server/store
-import ./looks { Look }
+import ./looks { Name, Revision }
 import ./outfits { Layer, Outfit, Task }
 
 // A task that an artist has under way, and when they expect to finish it.
@@ -68,22 +68,40 @@ pub fn Actor.stand(edit self, outcome: Outcome) {
   }
 }
 
-// Brings the steps that are worn or under way up to date with an edit to their look.
-pub fn Actor.follow(edit self, look: Look) {
-  claim has_followed(old self, self, look)
-
-  @outfit.follow(look)
-  if edit @job is some(job) { job.task.step = look.latest(job.task.step) }
+// The part that an artist is removing.
+fn Actor.coming_off(self) -> Name? {
+  task = try @job?.task
+  if task.direction is :take_off { task.step.part.name } else { none }
 }
 
-// Nothing went on or came off, and the job goes on as it was. Each step is now the look's version.
-pub spec fn has_followed(was: Actor, actor: Actor, look: Look) -> Bool {
+// Brings the steps that are worn or under way up to date with an edit to their look.
+pub fn Actor.follow(edit self, revision: Revision) {
+  claim has_followed(old self, self, revision)
+
+  coming_off = @coming_off()
+  if edit @job is some(job) {
+    job.task.step = @outfit.revised(job.task.step, revision, coming_off)
+  }
+
+  @outfit.follow(revision, coming_off)
+}
+
+// Nothing went on or came off, and the job goes on as it was. Each step has been revised.
+pub spec fn has_followed(was: Actor, actor: Actor, revision: Revision) -> Bool {
+  coming_off = if was.job?.task.direction == :take_off {
+    was.job?.task.step.part.name
+  } else {
+    none
+  }
+
   actor.call_time == was.call_time
-    and actor.outfit.layers
-      == was.outfit.layers.map(layer => Layer { ..layer, step: look.latest(layer.step) })
+    and actor.outfit.layers == was.outfit.layers.map(layer => Layer {
+      ..layer,
+      step: was.outfit.revised(layer.step, revision, coming_off),
+    })
     and actor.job == was.job.map(job => Job {
       ..job,
-      task: Task { ..job.task, step: look.latest(job.task.step) },
+      task: Task { ..job.task, step: was.outfit.revised(job.task.step, revision, coming_off) },
     })
 }
 

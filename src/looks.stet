@@ -123,6 +123,16 @@ pub fn Look.new(name: Name, plans: [StepPlan]) -> Look {
   Look { steps }
 }
 
+fn Look.version_of(self, step: Step) -> read Step? {
+  claim every own in @steps {
+    if own.is_version_of(step) { result == own }
+  }
+
+  claim if result is some(own) { @steps.has(own) and own.is_version_of(step) }
+
+  @steps.first_where(own => own.is_version_of(step))
+}
+
 // This look's version of a step, or the step as it is if the look has none. It keeps the order that
 // it was put on under.
 pub fn Look.latest(self, step: Step) -> Step {
@@ -130,10 +140,30 @@ pub fn Look.latest(self, step: Step) -> Step {
   claim result == step
     or (result.is_version_of(step) and @steps.any(own => own.is_version_of(step)))
 
-  version = @steps.first_where(own => own.is_version_of(step)) else return step
+  version = @version_of(step) else return step
 
   // allow(repeated-copy): a step follows at most 19 others
   Step { ..version, part: Part { ..version.part, after: step.part.after } }
+}
+
+// A look as it's being saved, and the one that it replaces.
+pub data Revision { look: Look, was: Look? }
+
+spec fn Look.has_order(self, step: Step, earlier: Name) -> Bool {
+  any own in @steps { own.is_version_of(step) and own.part.after.has(earlier) }
+}
+
+pub spec fn Revision.adds_order(self, step: Step, earlier: Name) -> Bool {
+  @look.has_order(step, earlier) and not (@was is some(was) and was.has_order(step, earlier))
+}
+
+// The steps that the look now has this one follow, and didn't before.
+pub fn Revision.added_orders(self, step: Step) -> List<Name> {
+  claim every earlier: Name { result.has(earlier) == @adds_order(step, earlier) }
+
+  version = @look.version_of(step) else return []
+  before = @was?.version_of(step) else return version.part.after
+  version.part.after.filter(earlier => not before.part.after.has(earlier))
 }
 
 // If a step was made for this look, and the look still has one of that name and department, they

@@ -3,7 +3,7 @@ part proofs/outfits
 
 import json { Json }
 import server/store
-import ./looks { Look, Minutes, Name, Step }
+import ./looks { Look, Minutes, Name, Part, Revision, Step }
 
 // A layer is spoiled if work on it was abandoned halfway. It then has to come off.
 pub data Layer { step: Step, is_spoiled: Bool }
@@ -231,11 +231,48 @@ pub fn Outfit.minutes_to(self, look: Look) -> Int {
   removed.sum(step => step.removal_minutes) + missing.sum(step => step.minutes)
 }
 
-// Brings the layers that went on for a look up to date with an edit to it.
-pub fn Outfit.follow(edit self, look: Look) {
-  claim @layers == (old @layers).map(layer => Layer { ..layer, step: look.latest(layer.step) })
+// Whether `earlier` is on, and `later` either went on afterwards or isn't on yet.
+spec fn Outfit.went_on_before(self, earlier: Name, later: Name) -> Bool {
+  any at, layer in @layers {
+    layer.step.part.name == earlier and every i in 0..=at { @layers[i].step.part.name != later }
+  }
+}
 
-  @layers = @layers.map(layer => Layer { ..layer, step: look.latest(layer.step) })
+// What a step that's worn or going on becomes when a look is saved. `coming_off` names the part
+// that an artist is removing.
+pub fn Outfit.revised(self, step: Step, revision: Revision, coming_off: Name?) -> Step {
+  // It loses no order, and gains just those that the edit adds and that were kept anyway.
+  claim every earlier: Name {
+    result.part.after.has(earlier)
+      == (step.part.after.has(earlier)
+        or (revision.adds_order(step, earlier)
+          and @went_on_before(earlier, step.part.name)
+          and earlier != coming_off))
+  }
+
+  claim Step { ..result, part: Part { ..result.part, after: step.part.after } }
+    == revision.look.latest(step)
+
+  under =
+    @layers[..@layers.find_where(layer => layer.step.part.name == step.part.name) else @layers.size]
+  kept = revision.added_orders(step).filter(earlier => {
+    earlier != coming_off and under.any(layer => layer.step.part.name == earlier)
+  })
+
+  var latest = revision.look.latest(step)
+  latest.part.after.extend(kept.filter(earlier => not step.part.after.has(earlier)))
+  latest
+}
+
+// Brings the layers that went on for a look up to date with an edit to it.
+pub fn Outfit.follow(edit self, revision: Revision, coming_off: Name?) {
+  claim @layers == (old @layers).map(layer => Layer {
+    ..layer,
+    step: (old self).revised(layer.step, revision, coming_off),
+  })
+
+  @layers =
+    @layers.map(layer => Layer { ..layer, step: @revised(layer.step, revision, coming_off) })
 }
 
 pub fn Outfit.complete(edit self, task: Task) {

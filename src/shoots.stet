@@ -4,7 +4,7 @@
 import error
 import server/store
 import ./actors { Actor, Job, Outcome, has_followed, worn_after }
-import ./looks { Look, Minutes, Name }
+import ./looks { Look, Minutes, Name, Revision }
 import ./outfits { Task }
 
 // The cast gives each actor's look.
@@ -129,7 +129,8 @@ pub fn Shoot.put_look(edit self, name: Name, take look: Look) {
   claim if fails { identical(self, old self) }
   claim if succeeds {
     @looks.get(name) == look and every actor, was in old @actors {
-      @actors.get(actor) is some(after) and has_followed(was, after, look)
+      @actors.get(actor) is some(after)
+        and has_followed(was, after, Revision { look, was: (old @looks).get(name) })
     }
   }
 
@@ -157,7 +158,8 @@ pub fn Shoot.put_look(edit self, name: Name, take look: Look) {
   claim every other, actor in @actors { actor.job?.artist == (old @actors).get(other)?.job?.artist }
 
   if not @looks.has(name) and @looks.size >= max_looks { fail Refusal.full }
-  for _, edit actor in @actors { actor.follow(look) }
+  revision = Revision { look, was: @looks.get(name) }
+  for _, edit actor in @actors { actor.follow(revision) }
   @looks[name] = look
 }
 

@@ -1,4 +1,5 @@
-import ./samples { ball, scene, shoot_of }
+import ./looks { StepPlan }
+import ./samples { ball, scene, shoot_of, step }
 
 fn Shoot.order(self) -> Text { @schedule.map(planned => planned.name).join(" ") }
 
@@ -152,4 +153,69 @@ test "a new day keeps the call times" {
   shoot.put_actor("Ada", dawn + 1h)
   shoot.start_new_day()
   expect not shoot.is_available("Ada", dawn + 59m) and shoot.is_available("Ada", dawn + 1h)
+}
+
+// The steps cap, base and mask, which go on in that order, and have these orders.
+fn ghoul(name: Name, base_after: [Name], mask_after: [Name], shared: Bool = true) -> Look {
+  plans = [
+    step("cap", :hair, 1),
+    step("base", :makeup, 10, base_after),
+    step("mask", :makeup, 180, mask_after),
+  ]
+  Look(name, plans.map(plan => StepPlan { ..plan, shared }))
+}
+
+// Ada is ready for scene 1 as a ghoul. Scene 2 has her as a wraith, which shares its steps.
+fn ready_ghoul() -> Shoot {
+  var shoot = shoot_of([])
+  shoot.put_look("ghoul", ghoul("ghoul", [], []))
+  shoot.put_look("wraith", ghoul("wraith", [], []))
+  shoot.put_scene(scene("1", [("Ada", "ghoul")]))
+  shoot.put_scene(scene("2", [("Ada", "wraith")]))
+  shoot.prepare("Ada")
+  shoot
+}
+
+fn Shoot.readiness(self) -> List<Bool> { @schedule.map(planned => @is_ready(planned, dawn)) }
+
+test "an added order only counts as kept if the edit is to the look that the step went on for" {
+  var shoot = ready_ghoul()
+  shoot.put_look("wraith", ghoul("wraith", [], ["base"]))
+  expect shoot.readiness() == [true, false]
+  shoot.put_look("ghoul", ghoul("ghoul", [], ["base"]))
+  expect shoot.readiness() == [true, true]
+  shoot.put_look("ghoul", ghoul("ghoul", [], []))
+  expect shoot.readiness() == [true, true]
+}
+
+test "an edit to sharing reaches a step whose order changes too" {
+  var shoot = ready_ghoul()
+  shoot.put_look("ghoul", ghoul("ghoul", [], ["base"], shared: false))
+  expect shoot.readiness() == [true, false]
+  shoot.put_look("ghoul", ghoul("ghoul", ["cap"], []))
+  expect shoot.readiness() == [true, true]
+}
+
+test "each order that an edit adds is judged by itself" {
+  var shoot = ready_ghoul()
+  plans = [
+    step("cap", :hair, 1),
+    step("mask", :makeup, 180),
+    step("base", :makeup, 10, ["cap", "mask"]),
+  ]
+  shoot.put_look("ghoul", Look("ghoul", plans))
+  expect shoot.actors["Ada"].outfit.minutes_to(shoot.looks["ghoul"]) == 5 + 10
+  expect shoot.actors["Ada"].outfit.layers.map(layer => layer.step.part.after) == [[], ["cap"], []]
+}
+
+test "an order that wasn't kept when it was added stays so if the look is saved again" {
+  var shoot = ready_ghoul()
+  shoot.put_look("ghoul", Look("ghoul", [step("cap", :hair, 1), step("mask", :makeup, 180)]))
+  shoot.seat("Ada")
+  expect shoot.actors["Ada"].job?.task.step.part.name == "base"
+
+  shoot.put_look("ghoul", ghoul("ghoul", [], ["base"]))
+  shoot.end_job("Ada", :untouched)
+  shoot.put_look("ghoul", ghoul("ghoul", [], ["base"]))
+  expect shoot.readiness() == [false, true]
 }
