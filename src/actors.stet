@@ -95,14 +95,13 @@ pub spec fn has_followed(was: Actor, actor: Actor, revision: Revision) -> Bool {
   }
 
   actor.call_time == was.call_time
-    and actor.outfit.layers == was.outfit.layers.map(layer => Layer {
-      ..layer,
-      step: was.outfit.revised(layer.step, revision, coming_off),
-    })
-    and actor.job == was.job.map(job => Job {
-      ..job,
-      task: Task { ..job.task, step: was.outfit.revised(job.task.step, revision, coming_off) },
-    })
+    and actor.outfit.has_followed(was.outfit, revision, coming_off)
+    and match was.job {
+      none => actor.job is none
+      some(job) => actor.job is some(still)
+        and still == Job { ..job, task: Task { ..job.task, step: still.task.step } }
+        and was.outfit.revises(job.task.step, still.task.step, revision, coming_off)
+    }
 }
 
 pub fn Actor.go_home(edit self) {

@@ -238,25 +238,32 @@ spec fn Outfit.went_on_before(self, earlier: Name, later: Name) -> Bool {
   }
 }
 
-// What a step that's worn or going on becomes when a look is saved. `coming_off` names the part
-// that an artist is removing.
+// What saving a look makes of a step that's worn or going on. It takes the look's minutes and
+// sharing, loses no order, and gains just those that the edit adds and that were kept anyway.
+// `coming_off` names the part that an artist is removing.
+pub spec fn Outfit.revises(
+  self,
+  was: Step,
+  step: Step,
+  revision: Revision,
+  coming_off: Name?,
+) -> Bool {
+  Step { ..step, part: Part { ..step.part, after: was.part.after } } == revision.look.latest(was)
+    and every earlier: Name {
+      step.part.after.has(earlier)
+        == (was.part.after.has(earlier)
+          or (revision.adds_order(was, earlier)
+            and @went_on_before(earlier, was.part.name)
+            and earlier != coming_off))
+    }
+}
+
 pub fn Outfit.revised(self, step: Step, revision: Revision, coming_off: Name?) -> Step {
-  // It loses no order, and gains just those that the edit adds and that were kept anyway.
-  claim every earlier: Name {
-    result.part.after.has(earlier)
-      == (step.part.after.has(earlier)
-        or (revision.adds_order(step, earlier)
-          and @went_on_before(earlier, step.part.name)
-          and earlier != coming_off))
-  }
+  claim @revises(step, result, revision, coming_off)
 
-  claim Step { ..result, part: Part { ..result.part, after: step.part.after } }
-    == revision.look.latest(step)
-
-  under =
-    @layers[..@layers.find_where(layer => layer.step.part.name == step.part.name) else @layers.size]
+  position = @layers.find_where(layer => layer.step.part.name == step.part.name) else @layers.size
   kept = revision.added_orders(step).filter(earlier => {
-    earlier != coming_off and under.any(layer => layer.step.part.name == earlier)
+    earlier != coming_off and @layers[..position].any(under => under.step.part.name == earlier)
   })
 
   var latest = revision.look.latest(step)
@@ -264,12 +271,21 @@ pub fn Outfit.revised(self, step: Step, revision: Revision, coming_off: Name?) -
   latest
 }
 
+// Nothing went on or came off, and each layer's step has been revised.
+pub spec fn Outfit.has_followed(self, was: Outfit, revision: Revision, coming_off: Name?) -> Bool {
+  @layers.size == was.layers.size and every at, layer in @layers {
+    layer.is_spoiled == was.layers[at].is_spoiled
+      and was.revises(was.layers[at].step, layer.step, revision, coming_off)
+  }
+}
+
 // Brings the layers that went on for a look up to date with an edit to it.
 pub fn Outfit.follow(edit self, revision: Revision, coming_off: Name?) {
-  claim @layers == (old @layers).map(layer => Layer {
-    ..layer,
-    step: (old self).revised(layer.step, revision, coming_off),
-  })
+  claim @has_followed(old self, revision, coming_off)
+
+  // A job that was in order still is.
+  claim if coming_off is some(name) and not (old self).covers(name) { not @covers(name) }
+  claim every name: Name { @has(name) == (old self).has(name) }
 
   @layers =
     @layers.map(layer => Layer { ..layer, step: @revised(layer.step, revision, coming_off) })

@@ -1,6 +1,8 @@
 // A production's looks, actors and shooting order. Nothing here stores what work is to be done.
 // That's worked out from what each actor wears and what their first scene needs, so a change of
 // plan can't leave old work behind.
+part proofs/shoots
+
 import error
 import server/store
 import ./actors { Actor, Job, Outcome, has_followed, worn_after }
@@ -161,6 +163,12 @@ pub fn Shoot.put_look(edit self, name: Name, take look: Look) {
   revision = Revision { look, was: @looks.get(name) }
   for _, edit actor in @actors { actor.follow(revision) }
   @looks[name] = look
+
+  prove every actor, before in old @actors {
+    is_kept_dressed(before, @actors[actor], revision)
+  } by {
+    stays_dressed(before, @actors[actor], revision)
+  }
 }
 
 pub fn Shoot.remove_look(edit self, name: Name) {
