@@ -109,6 +109,68 @@ test "an artist's repeat gets its first reply, even if another production has hi
   })
 }
 
+test "nobody who was dismissed gets an old reply, whichever kind of write they repeat"
+    with scenarios {
+  with_server(() => {
+    unit = found("ann")
+    unit.plan()
+    expect unit.put("scenes/3", `{"minutes":5,"cast":{}}`).status() == 204
+    (bo, di) = (unit.hire("bo", all_rounder), unit.hire("di", `{"role":"assistant_director"}`))
+    _ = unit.hire("ed", `{"role":"director"}`)
+    job = "jobs/{unit.next(bo).text_at("id")}"
+
+    writes = [
+      (bo, "POST", "{job}/progress", `{"minutes_left":3}`),
+      (bo, "POST", "{job}/finish", ""),
+      (di, "PUT", "actors/Cy", `{}`),
+      (di, "POST", "scenes/3/start", ""),
+      (di, "DELETE", "crew/ed", ""),
+    ].map(((member, method, path, body)) => {
+      member.with_header("idempotency-key", path).new_request(method, "{unit.path}/{path}", body)
+    })
+
+    for _ in 0..2 {
+      expect writes.map(write => write.send().status()) == [200, 204, 204, 204, 204]
+    }
+
+    for name in ["bo", "di"] { expect unit.delete("crew/{name}").status() == 204 }
+    for write in writes {
+      reply = write.send()
+      expect reply.status() == 404 and reply.text_at("error") == "not_found"
+    }
+  })
+}
+
+// Each route that writes takes one of these. Add one if a new route takes none of them.
+const bodies: List<Text> = [
+  `{}`,
+  `{"role":"director"}`,
+  `{"steps":[]}`,
+  `{"minutes":1,"cast":{}}`,
+  `{"scenes":[]}`,
+  `{"minutes_left":1}`,
+  `{"started":false}`,
+]
+
+// A route that looked up the key first would answer 409, since it was used for another write.
+test "every write to a production but its deletion checks the crew before the idempotency key"
+    with scenarios {
+  with_server(() => {
+    unit = found("ann")
+    di = unit.hire("di", `{"role":"assistant_director"}`).with_header("idempotency-key", "k")
+    expect di.put("{unit.path}/actors/Ada", `{}`).status() == 204
+    expect unit.delete("crew/di").status() == 204
+
+    for (method, pattern) in scenarios.served_routes() {
+      rest = pattern.strip_prefix("/productions/:production") else continue
+      if method == "GET" or (method == "DELETE" and rest == "") { continue }
+      path = scenarios.fill_in_path("{unit.path}{rest}", ["x"])[0]
+      statuses = bodies.map(body => di.call(method, path, body).status())
+      expect statuses.has(404) and statuses.all(status => status is 400 | 404)
+    }
+  })
+}
+
 type CrewChange = hire | promote | dismiss | close
 
 // Makes the change to Bo's place. It may be refused, as when there's no seat to dismiss them from.
