@@ -141,6 +141,23 @@ test "nobody who was dismissed gets an old reply, whichever kind of write they r
   })
 }
 
+test "a founder who has left the crew doesn't get the reply to their founding again"
+    with scenarios {
+  is_deleted = each(false, true)
+  with_server(() => {
+    ann = sign_up("ann")
+    founding = ann.with_header("idempotency-key", "k")
+      .new_request("POST", "/productions", `{"title":"Dawn"}`)
+    unit = Unit { path: "/productions/{founding.send().text_at("id")}", boss: ann }
+    di = unit.hire("di", `{"role":"assistant_director"}`)
+    expect di.delete(if is_deleted { unit.path } else { "{unit.path}/crew/ann" }).status() == 204
+
+    repeat = founding.send()
+    expect repeat.status() == 404 and repeat.text_at("error") == "not_found"
+    expect ann.get("/productions").int_at("productions.size") == 0
+  })
+}
+
 // Each route that writes takes one of these. Add one if a new route takes none of them.
 const bodies: List<Text> = [
   `{}`,
