@@ -24,6 +24,14 @@ import ./state { database }
 // data, which show it to nobody.
 claim never uses private_rows.read_as except [access.admit, access.admit_writer, state.State.rules]
 
+// A repeated write skips the checks inside it, so its old reply is only sent to someone who was
+// found on the crew. The exception is the empty reply to deleting a production.
+claim before http.route_answers(_, _, answer) inside http.run_route {
+  if answer is :passed(_) and any saved_state.Database.write returned reply { reply.is_repeat } {
+    access.check_is_on_crew returned _ or productions.delete returned _
+  }
+}
+
 fn add_routes(edit router: http.Router<Text>) {
   accounts.add_routes(edit router)
   productions.add_routes(edit router)
