@@ -38,6 +38,8 @@
 7. Work that was reported isn't lost in a crash, or counted twice if it's reported again.
 8. Dropping an order from a look never makes a ready scene unready, whichever look a shared step first
    went on for.
+9. Nobody who has left a crew gets an old reply from that production, not even to their founding of it,
+   except to their own deleting of it.
 
 ## Other rules
 

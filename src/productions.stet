@@ -36,7 +36,7 @@ fn list(caller: SignedIn<Text>, request: Request, wanted: Wanted) -> Productions
 data NewProduction is Json { title: Title }
 
 fn create(caller: SignedIn<Text>, request: Request, new: NewProduction) -> Response {
-  database.write(request, caller, (state, tx) => {
+  response = database.write(request, caller, (state, tx) => {
     id = tx.new_id()
     founder = tx.members.get(tx.user_id) else panic("a signed-in caller is a member")
     state.productions.insert(id, Private(id, Production { title: new.title, founder: tx.user_id }))
@@ -44,6 +44,18 @@ fn create(caller: SignedIn<Text>, request: Request, new: NewProduction) -> Respo
     state.crew.insert((id, tx.user_id), Seat { name: founder.name, role: :assistant_director })
     Created(ProductionView { id, title: new.title, role: :assistant_director }).respond()
   })
+
+  // A repeat only names its production in the first reply, so this check has to follow the write.
+  if response.is_repeat {
+    body = response.bytes() else panic("the first reply has a body")
+    founded = json.decode<ProductionView>(body) catch _ {
+      panic("the first reply was a production")
+    }
+
+    access.check_is_on_crew(caller, founded.id)
+  }
+
+  response
 }
 
 // A repeat gets its empty reply, though by then there's no crew to be on.
