@@ -2,24 +2,7 @@
 
 ## Open questions about the spec
 
-- **What if the order changes while a look is already coming off?** A new order is never refused.
-  The rule against removing a look is applied when a job is handed out. A job that's under way stays
-  with its artist, but shows that it's no longer needed, so they can hand it back. If they finish it,
-  just that part is put on again. They only see this if they ask, and a finished removal can cost the
-  first scene hours. The alternative is to refuse that order until the job has ended.
-- **Does "earlier scheduled" protect a look that only a later scene needs?** No. An actor is always
-  prepared for the first scene that they're still in, even if that undoes a later scene's look.
-- **What happens overnight?** The assistant director starts a new day, which records that everyone
-  went home and wears nothing. That's the one way to lose a look that the next scene needs. Yesterday's
-  call times are kept, so everyone counts as here until they're given new ones. The alternative is to
-  count nobody as here until then.
-- **What if an actor or an artist goes missing?** An artist who hands a job back gets the same actor
-  again, until an assistant director moves that actor's call time. A job that's abandoned holds its actor
-  until an assistant director ends it, and meanwhile the forecast has it end now. Nothing flags either.
-- **Should a member have to agree to be hired?** They don't, and they can't leave, so a stranger can
-  fill their list of productions. A founder who is dismissed still has it counted among their 50.
-- **Should anyone be able to join?** They can, and each member can fill 50 productions with several MB
-  each, all held in memory. A server that's open to the public needs invitations or a smaller quota.
+None.
 
 ## Rules that must always hold
 
@@ -43,6 +26,11 @@
 
 ## Other rules
 
+- An actor is always prepared for the first scene that they're still in, even if that undoes a later
+  scene's look.
+- A new shooting order is never refused for work that's under way, since rule 4 is applied when a job is
+  handed out. The job stays with its artist, and shows that it's no longer needed if they ask, so they
+  can hand it back. If they finish a removal, just that part is put on again.
 - All that's in the way of a look comes off before any of it goes on.
 - Actors who tie are taken in order of name. If several of an actor's steps could start, the artist gets
   the first that the look lists, or for a removal the last that went on.
@@ -61,11 +49,17 @@
   minutes, and is redone for another look if either of the two stops sharing it.
 - One scene is filmed at a time. It can't be edited or removed meanwhile, and a new order doesn't take
   its cast away.
-- A new day is refused while a job or a scene is under way. It keeps the schedule and the call times.
+- A new day records that everyone went home and wears nothing, which is the one way to lose a look that
+  the next scene needs. It's refused while a job or a scene is under way. It keeps the schedule and the
+  call times, so everyone counts as here until they're given new ones.
 - A look or an actor can't be removed while a scheduled scene needs it, nor an actor who is in a chair.
 - An artist with a job can't be dismissed or given another role. One with no departments is off duty.
-- An assistant director can hire any member by name, without asking. Nobody can change their own seat,
-  so there's always an assistant director.
+- Anyone can join, and an assistant director can hire any member by name, without asking. Nobody can
+  change their own seat or leave, so there's always an assistant director.
+- A founder who is dismissed still has that production counted among their 50.
+- An artist who hands a job back gets the same actor again, until an assistant director moves that actor's
+  call time. An abandoned job holds its actor until an assistant director ends it. Nothing flags a missing
+  actor or an abandoned job.
 - A job never ends by itself. The forecast takes an overdue job or scene to end now, and supposes that
   scenes are shot in order and that free artists ask at once, those with the fewest departments first.
 - A scene is suggested for meanwhile only while the camera is idle and the first scene isn't ready. It's
