@@ -9,7 +9,7 @@ None.
 1. An actor is never in two chairs at once, or in a chair while they're being filmed. An artist has
    one actor at a time.
 2. No step of a look is done before the steps that it must follow, and nothing is pulled off from
-   under a step that followed it.
+   under a step that had to follow it.
 3. A scene is called ready only when everyone in it wears the right look, whole, and nothing else, and
    its steps went on in an order that the look allows.
 4. Nobody's look is taken off while an earlier scheduled scene still needs it.
@@ -44,9 +44,12 @@ None.
 - A step comes off before each step that it's bound to follow, even if its look has dropped that order.
   So it's redone if one of those has to come off.
 - Editing a step's minutes or `shared` applies at once to everyone who had it put on for that look,
-  whatever happens to its `after`, and redoes nothing for that look. A job that's under way keeps its due time.
+  whatever happens to its `after`, and redoes nothing for that look. A job that's under way keeps its
+  due time.
 - A shared step that stays on belongs to the look that it went on for. It comes off in that look's
   minutes, and is redone for another look if either of the two stops sharing it.
+- A worn step that missed an edit under an earlier release is updated when its look is next saved. A
+  shared one from before steps recorded their look gets no edits, so an added order has it redone.
 - One scene is filmed at a time. It can't be edited or removed meanwhile, and a new order doesn't take
   its cast away.
 - A new day records that everyone went home and wears nothing, which is the one way to lose a look that
@@ -57,9 +60,9 @@ None.
 - Anyone can join, and an assistant director can hire any member by name, without asking. Nobody can
   change their own seat or leave, so there's always an assistant director.
 - A founder who is dismissed still has that production counted among their 50.
-- An artist who hands a job back gets the same actor again, until an assistant director moves that actor's
-  call time. An abandoned job holds its actor until an assistant director ends it. Nothing flags a missing
-  actor or an abandoned job.
+- An artist who hands a job back gets the same actor again, until an assistant director moves that
+  actor's call time. An abandoned job holds its actor until an assistant director ends it. Nothing
+  flags a missing actor or an abandoned job.
 - A job never ends by itself. The forecast takes an overdue job or scene to end now, and supposes that
   scenes are shot in order and that free artists ask at once, those with the fewest departments first.
 - A scene is suggested for meanwhile only while the camera is idle and the first scene isn't ready. It's

@@ -60,19 +60,23 @@ call $ann GET $film/board                    # Scene 12A could start in 30 minut
 
 A **step** has a `name`, a `department` (`hair`, `makeup` or `wardrobe`), `minutes` and
 `removal_minutes`. Its `after` names steps above it that must go on first, and so come off last. With
-`"shared": true` it stays on between looks that have a shared step with the same name, department and
-`after`, unless something under it has to change.
+`"shared": true` it stays on between looks that have a shared step with the same name and department,
+if the next look's `after` asks for no other orders, and nothing that it's bound to follow has to come
+off. Correcting a look's `after` redoes nothing if the edit drops an order, or adds one that was kept
+anyway. NOTES.md has the exact rules.
 
 The **board** gives each scene's `is_ready`, `could_start` and `waiting_for`, and the job in each of
 the `chairs`. `meanwhile` is a ready scene, with the `delay_minutes` that it would cost the first one.
 `could_start` is null from the first scene that needs an `unstaffed` department.
 
 An error is `{"error": code, "message": text}`. A write that repeats an `Idempotency-Key` header gets
-its first reply, or 404 if its caller is no longer on that crew. A body has up to 64 KiB. A name has
-up to 80 bytes, and no slash unless it's a step's. Minutes run from 0 to 1,440. A member can found 50
-productions. Each has room for 100 crew, 200 actors, 300 looks of 20 steps, and 100 scheduled scenes
-with 2,000 appearances. With all of those actors, looks and scenes, the board takes about 1.5 s, or
-2.5 s if it has many ready scenes to compare.
+its first reply, or 404 if its caller is no longer on that crew. That goes for founding a production too,
+but deleting one can always be repeated.
+
+A body has up to 64 KiB. A name has up to 80 bytes, and no slash unless it's a step's. Minutes run
+from 0 to 1,440. A member can found 50 productions. Each has room for 100 crew, 200 actors, 300 looks of
+20 steps, and 100 scheduled scenes with 2,000 appearances. With all of those actors, looks and scenes,
+the board takes about 1.5 s, or up to 3 s if everyone is dressed or it has many ready scenes to compare.
 
 ## What's proved, and what's tested
 
@@ -84,21 +88,28 @@ Proved, for every plan and every order of events:
 - A part goes on or comes off only when a job ends, or on a new day. A job changes only its own
   part, which goes on or comes off if it's finished, is spoiled if it's half done, and is otherwise
   left as it was. A new day clears every outfit, and keeps the schedule and the call times.
-- Saving a look updates the minutes and sharing of its steps that are worn or under way, and changes
-  nothing else about any actor. Which steps count as that look's is only tested.
-- When a removal is handed out, its part is spoiled, or isn't in the look for the actor's first scene,
-  or went on over such a part. That holds whatever else they wear. It rests on a check that also runs
-  as each job starts. If the plan changes afterwards, the job goes on, and `is_needed` says whether
-  the plan still calls for it.
+- Saving a look updates the minutes and sharing of its steps that are worn or under way, whatever happens
+  to their order. They lose no order, and gain just the added ones that were kept anyway. Nothing else
+  about any actor changes. That other looks' steps aren't taken for its own is only tested.
+- An edit that only drops orders takes nobody out of a look that they wear, be it that look or another.
+  This leaves out two things that earlier releases saved: a worn step that missed an edit to its minutes
+  or sharing, and a look whose shared steps don't record that they're its own.
+- When a removal is handed out, its part is spoiled, or doesn't count for the look in the actor's first
+  scene, or is bound to follow such a part. That holds whatever else they wear. It rests on a check
+  that also runs as each job starts. If the plan changes afterwards, the job goes on, and `is_needed`
+  says whether the plan still calls for it.
 - A scene counts as ready, on the board too, exactly when its cast have all arrived, are out of their
-  chairs, and wear their whole looks and nothing else. Only such a scene starts or is suggested for
-  meanwhile, and it isn't refused while the camera is idle.
+  chairs, and wear their whole looks and nothing else, each step bound by at least the orders that its
+  look asks for. So those steps went on in an order that the look allows. Only such a scene starts or
+  is suggested for meanwhile, and it isn't refused while the camera is idle.
 - Every task that could start is on offer, and there's always one until the look is on. If an available
   actor has one in a free artist's departments, the artist gets an actor: the one whose scene is
   earliest, then with the most minutes of work left, then by name. They get the first such step that
   the look lists, or for a removal the last that went on.
 - A new order that names each scene once is accepted and followed, and loses no scene.
 - A production's title and plan are only read for a member of its crew, or by the rules below.
+- No route sends a repeated write's first reply unless a check of the crew has passed in that request,
+  except for deleting a production. That it checks the right crew, and refuses a leaver, is only tested.
 
 Proved for every route, and checked again on every save:
 - Only its crew changes a production, and only an AD changes its crew or its plan.
