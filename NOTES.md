@@ -14,7 +14,8 @@ None.
    its steps went on in an order that the look allows.
 4. Nobody's look is taken off while an earlier scheduled scene still needs it.
 5. A free artist gets the actor whose scene comes first, and among those the one with the most work
-   left. They're never left idle while there's a job that they could start.
+   left. They only get work for today's scenes, and are never left idle while there's a job for one of
+   those that they could start.
 6. Only a production's crew can see or change it, and only its assistant directors can change the plan.
    A director only works the camera, and an artist only their own chair. Every job belongs to an artist
    on the crew.
@@ -23,11 +24,14 @@ None.
    went on for.
 9. Nobody who has left a crew gets an old reply from that production, not even to their founding of it,
    except to their own deleting of it.
+10. A sheet can be kept: once it's in force, until its first call, its first shot or any change, each of
+    its scenes' `could_start` equals its `planned_start`.
+11. Nobody who's off is given to an artist, or counted as ready.
 
 ## Other rules
 
 - An actor is always prepared for the first scene that they're still in, even if that undoes a later
-  scene's look.
+  scene's look. If that scene isn't today's, nothing goes on or comes off.
 - A new shooting order is never refused for work that's under way, since rule 4 is applied when a job is
   handed out. The job stays with its artist, and shows that it's no longer needed if they ask, so they
   can hand it back. If they finish a removal, just that part is put on again.
@@ -53,8 +57,20 @@ None.
 - One scene is filmed at a time. It can't be edited or removed meanwhile, and a new order doesn't take
   its cast away.
 - A new day records that everyone went home and wears nothing, which is the one way to lose a look that
-  the next scene needs. It's refused while a job or a scene is under way. It keeps the schedule and the
-  call times, so everyone counts as here until they're given new ones.
+  the next scene needs. It's refused while a job or a scene is under way, whatever is wrong with its
+  sheet. It keeps the schedule. Without a sheet it keeps the call times too, so everyone counts as here
+  until they're given new ones, even those who were off.
+- A sheet is drafted with everyone called 12 hours before the first shot. Then each actor in turn, in the
+  queue's reverse order, gets the latest quarter-hour at which no scene starts later than it did then,
+  even if an earlier one would make a scene late. So a scene can end up starting earlier.
+- A draft counts a scene that's being filmed as scheduled. If several refusals apply, it gets the first
+  of `wrong_scenes`, `unstaffed`, `too_long` and `too_big`.
+- The sheet that a new day puts in force is for the plan and the artists as they are when it's saved.
+- Today's scenes are always the first ones in the schedule. Once they're all wrapped or removed, only an
+  order's `last_scene` or a new day adds any.
+- A scene that's edited keeps its `planned_start` and its place in today, and one that an order leaves out
+  of today keeps its `planned_start`. A scene that's removed or wrapped, and then saved again, is new.
+- An actor who is added while a sheet is in force isn't off.
 - A look or an actor can't be removed while a scheduled scene needs it, nor an actor who is in a chair.
 - An artist with a job can't be dismissed or given another role. One with no departments is off duty.
 - Anyone can join, and an assistant director can hire any member by name, without asking. Nobody can
@@ -65,6 +81,7 @@ None.
   flags a missing actor or an abandoned job.
 - A job never ends by itself. The forecast takes an overdue job or scene to end now, and supposes that
   scenes are shot in order and that free artists ask at once, those with the fewest departments first.
-- A scene is suggested for meanwhile only while the camera is idle and the first scene isn't ready. It's
-  the earliest of those that cost least. At most ten are forecast, likeliest first, so with more ready
-  scenes than that a cheaper one can be missed. The delay is rounded down.
+- A scene is suggested for meanwhile only from the first shot on, while the camera is idle and the first
+  scene isn't ready. It's the earliest of those that cost least, and needn't be today's. At most ten are
+  forecast, likeliest first, so with more ready scenes than that a cheaper one can be missed. The delay is
+  rounded down, and is 0 if the first scene has no `could_start`.
