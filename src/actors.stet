@@ -8,30 +8,44 @@ pub data Job { id: Text, artist: Text, task: Task, due: Moment }
 
 pub type Outcome = finished | untouched | half_done
 
-// There's room for one job, so an actor can't be in two chairs.
+// There's room for one job, so an actor can't be in two chairs. One who's off isn't coming in
+// today.
 pub type Actor {
   pub readonly call_time: Moment? = none,
   pub readonly outfit: Outfit = Outfit(),
   pub readonly job: Job? = none,
+  pub readonly is_off: Bool = false,
 }
   // The work in a chair is always in its required order.
   claim if @job is some(job) { @outfit.allows(job.task) }
+  // Nobody who's off is in a chair, or has a call.
+  claim if @is_off { @job is none and @call_time is none }
 
 pub Actor is store.Row
 
 pub fn Actor.new() -> Actor { Actor {} }
 
-pub fn Actor.call_at(edit self, time: Moment?) { @call_time = time }
+pub fn Actor.call_at(edit self, time: Moment?) {
+  @is_off = false
+  @call_time = time
+}
 
-// An actor who has no call time is already here.
+pub fn Actor.call_off(edit self) {
+  proved require @job is none
+
+  @call_time = none
+  @is_off = true
+}
+
+// An actor who has no call time is already here, unless they're off.
 pub fn Actor.is_here(self, now: Moment) -> Bool {
-  claim result == not (@call_time is some(time) and now < time)
+  claim result == not (@is_off or (@call_time is some(time) and now < time))
 
-  (@call_time else now) <= now
+  not @is_off and (@call_time else now) <= now
 }
 
 pub fn Actor.sit(edit self, take job: Job) {
-  proved require @job is none and @outfit.allows(job.task)
+  proved require @job is none and not @is_off and @outfit.allows(job.task)
 
   @job = job
 }
@@ -94,7 +108,7 @@ pub spec fn has_followed(was: Actor, actor: Actor, revision: Revision) -> Bool {
     none
   }
 
-  actor.call_time == was.call_time
+  (actor.call_time, actor.is_off) == (was.call_time, was.is_off)
     and actor.outfit.has_followed(was.outfit, revision, coming_off)
     and match was.job {
       none => actor.job is none
@@ -108,4 +122,5 @@ pub fn Actor.go_home(edit self) {
   proved require @job is none
 
   @outfit = Outfit()
+  @is_off = false
 }

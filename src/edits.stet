@@ -4,8 +4,8 @@ import ./actors { Actor }
 import ./looks { Name }
 import ./shoots { Shoot, differs_only_in_chair }
 
-// The looks, the actors, their call times and the schedule are as they were, except that the scene
-// which was being filmed may have been wrapped.
+// The looks, the actors, their calls, the schedule and the day are as they were, except that the
+// scene which was being filmed may have been wrapped.
 pub fn keeps_plan(before: Shoot, after: Shoot) -> Bool {
   claim every name: Name {
     if differs_only_in_chair(before, after, name) { result }
@@ -19,10 +19,11 @@ pub fn keeps_plan(before: Shoot, after: Shoot) -> Bool {
 
   after.looks == before.looks
     and before.actors.all((name, _) => after.actors.has(name))
-    and after.actors.all(
-      (name, actor) => before.actors.get(name) is some(was) and actor.call_time == was.call_time
-    )
-    and (after.schedule == before.schedule or is_wrap(before, after))
+    and after.actors.all((name, actor) => {
+      before.actors.get(name) is some(was)
+        and (actor.call_time, actor.is_off) == (was.call_time, was.is_off)
+    })
+    and ((after.schedule == before.schedule and after.day == before.day) or is_wrap(before, after))
 }
 
 fn is_wrap(before: Shoot, after: Shoot) -> Bool {
@@ -30,7 +31,8 @@ fn is_wrap(before: Shoot, after: Shoot) -> Bool {
     == (before.filming is some(filming)
       and after.filming is none
       and before.schedule.find_where(scene => scene.name == filming.scene.name) is some(at)
-      and after.schedule == before.schedule.without(at))
+      and after.schedule == before.schedule.without(at)
+      and after.day == before.day.map(day => day.without(at, filming.scene.name)))
 
   filming = before.filming else return false
   at = before.schedule.find_where(scene => scene.name == filming.scene.name) else return false
@@ -38,6 +40,7 @@ fn is_wrap(before: Shoot, after: Shoot) -> Bool {
     and after.schedule.size == before.schedule.size - 1
     and after.schedule[..at] == before.schedule[..at]
     and after.schedule[at..] == before.schedule[at + 1..]
+    and after.day == before.day.map(day => day.without(at, filming.scene.name))
 }
 
 // The camera was left alone, and nobody's job or outfit changed unless they sat down in this

@@ -1,4 +1,5 @@
 // Looks and schedules that several modules' tests use.
+import ./days { Day }
 import ./looks { Department, Look, Minutes, Name, StepPlan }
 import ./queue { Artist }
 import ./shoots { Scene, Shoot }
@@ -39,4 +40,12 @@ pub fn shoot_of(scenes: [Scene]) -> Shoot {
 // One artist for each department.
 pub fn specialists() -> List<Artist> {
   Department.all.map(department => Artist { id: department.name, departments: [department] })
+}
+
+// Puts in force a sheet for the first scenes, which calls these actors at the first shot, and plans
+// to start every scene then.
+pub fn call_in(edit shoot: Shoot, actors: [Name], scene_count: Size, first_shot: Moment) {
+  planned_starts = Map.of(shoot.schedule[..scene_count], planned => (planned.name, first_shot))
+  calls = Map.of(actors, actor => (actor, first_shot))
+  shoot.put_in_force(Day { first_shot, scene_count, planned_starts }, calls)
 }

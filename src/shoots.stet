@@ -6,6 +6,7 @@ part proofs/shoots
 import error
 import server/store
 import ./actors { Actor, Job, Outcome, has_followed, worn_after }
+import ./days { Day }
 import ./looks { Look, Minutes, Name, Revision }
 import ./outfits { Task }
 
@@ -15,12 +16,14 @@ pub data Scene { name: Name, minutes: Minutes, cast: Map<Name, Name> }
 // The scene in front of the camera, and when it should be done. It keeps its place in the schedule.
 pub data Filming { scene: Scene, due: Moment }
 
-// The schedule has the scenes that are still to be shot, in order.
+// The schedule has the scenes that are still to be shot, in order. `day` is none unless a call
+// sheet is in force.
 pub type Shoot {
   pub readonly looks: Map<Name, Look> = Map(),
   pub readonly actors: Map<Name, Actor> = Map(),
   pub readonly schedule: List<Scene> = [],
   pub readonly filming: Filming? = none,
+  pub readonly day: Day? = none,
 }
   // allow(slow-guard): the limits below keep it small
   claim every scene in @schedule {
@@ -36,6 +39,11 @@ pub type Shoot {
   // Nobody is in a chair while they're being filmed.
   claim if @filming is some(filming) {
     every name, actor in @actors { actor.job is none or not filming.scene.cast.has(name) }
+  }
+  // Today's scenes are scheduled ones, and only a sheet has anyone off.
+  claim match @day {
+    some(day) => day.scene_count <= @schedule.size
+    none => every _, actor in @actors { not actor.is_off }
   }
   // Nobody is moved to another chair, or dropped, while they're in one.
   claim every method {
@@ -59,12 +67,13 @@ pub type Shoot {
     }
   }
   // Whatever else an actor has on, a job only takes off what can't stay on for their first scene.
-  // One who has no more scenes gets no job.
+  // One who has no more scenes today gets no job.
   claim every method {
     every name, actor in @actors {
       if actor.job is some(job) and (old @actors).get(name)?.job is none {
         any at, scene in @schedule {
           is_first_for(@schedule, at, name)
+            and @is_today(at)
             and (job.task.direction is :put_on
               or actor.outfit.must_lose(job.task.step, @looks[scene.cast[name]]))
         }
@@ -89,8 +98,8 @@ pub type Shoot {
       }
     }
   }
-  // A call time stays until it's set again, even overnight.
-  claim every method except [put_actor] {
+  // A call time stays until it's set again, by hand or by a sheet, even overnight.
+  claim every method except [put_actor, put_in_force] {
     every name, was in old @actors {
       if @actors.get(name) is some(actor) { actor.call_time == was.call_time }
     }
@@ -179,7 +188,7 @@ pub fn Shoot.remove_look(edit self, name: Name) {
 
 pub fn Shoot.put_actor(edit self, name: Name, call_time: Moment?) {
   claim if succeeds {
-    @actors.get(name) is some(actor) and actor.call_time == call_time
+    @actors.get(name) is some(actor) and actor.call_time == call_time and not actor.is_off
   }
 
   claim every other: Name {
@@ -229,7 +238,9 @@ pub fn Shoot.put_scene(edit self, take scene: Scene) {
 
 pub fn Shoot.remove_scene(edit self, name: Name) {
   if @is_filming(name) { fail Refusal.filming }
-  _ = @schedule.remove(@position(name))
+  at = @position(name)
+  @day = @day.map(day => day.without(at, name))
+  _ = @schedule.remove(at)
 }
 
 // The order has to be complete, so that one made from an old schedule can't drop a new scene.
@@ -254,6 +265,11 @@ pub fn Shoot.reorder(edit self, order: [Name]) {
   @schedule.sort_by(scene => order.find(scene.name) else panic("the order has every scene"))
 }
 
+// Whether the scene at this position is one of today's. With no sheet, they all are.
+pub fn Shoot.is_today(self, at: Int) -> Bool {
+  if @day is some(day) { at < day.scene_count } else { true }
+}
+
 // The position of the scene that an actor has to be prepared for.
 pub fn Shoot.first_scene(self, actor: Name) -> Size? {
   claim every at in 0..@schedule.size { (result == at) == is_first_for(@schedule, at, actor) }
@@ -263,26 +279,30 @@ pub fn Shoot.first_scene(self, actor: Name) -> Size? {
 
 pub fn Shoot.look_in(self, scene: Scene, actor: Name) -> read Look { @looks[scene.cast[actor]] }
 
-// Whether this task could start now, on the way to the look for the actor's first scene.
+// Whether this task could start now, on the way to the look for the actor's first scene, which is
+// one of today's.
 pub spec fn Shoot.calls_for(self, name: Name, task: Task) -> Bool {
   opaque
 
   @actors.get(name) is some(actor) and any at, scene in @schedule {
-    is_first_for(@schedule, at, name) and actor.outfit.could_start(task, @looks[scene.cast[name]])
+    is_first_for(@schedule, at, name)
+      and @is_today(at)
+      and actor.outfit.could_start(task, @looks[scene.cast[name]])
   }
 }
 
-// The tasks that would bring an actor closer to the look for their first scene.
+// The tasks that would bring an actor closer to the look for their first scene, if it's today's.
 pub fn Shoot.useful_tasks(self, actor: Name) -> List<Task> {
   claim every task: Task { result.has(task) == @calls_for(actor, task) }
 
   at = @first_scene(actor) else return []
+  if not @is_today(at) { return [] }
   @actors[actor].outfit.next_tasks(@look_in(@schedule[at], actor))
 }
 
 // The actor has arrived, and isn't in a chair.
 spec fn is_free(actor: Actor, now: Moment) -> Bool {
-  actor.job is none and not (actor.call_time is some(time) and now < time)
+  actor.job is none and not actor.is_off and not (actor.call_time is some(time) and now < time)
 }
 
 pub fn Shoot.is_available(self, name: Name, now: Moment) -> Bool {
@@ -316,9 +336,10 @@ pub spec fn differs_only_in_chair(before: Shoot, after: Shoot, name: Name) -> Bo
   identical(after.looks, before.looks)
     and identical(after.schedule, before.schedule)
     and identical(after.filming, before.filming)
+    and identical(after.day, before.day)
     and before.actors.get(name) is some(was)
     and after.actors.get(name) is some(actor)
-    and actor.call_time == was.call_time
+    and (actor.call_time, actor.is_off) == (was.call_time, was.is_off)
     and every other: Name {
       other == name or after.actors.get(other) == before.actors.get(other)
     }
@@ -426,23 +447,37 @@ pub fn Shoot.wrap(edit self, name: Name) {
       and @filming is none
       and (old @schedule).find_where(scene => scene.name == name) is some(at)
       and identical(@schedule, (old @schedule).without(at))
+      and identical(@day, (old @day).map(day => day.without(at, name)))
   }
 
   @stop_filming(name)
   @remove_scene(name)
 }
 
+// This ends any sheet that's in force.
 pub fn Shoot.start_new_day(edit self) {
   claim fails == ((old @filming) is not none or any _, was in old @actors { was.job is not none })
   claim if fails { identical(self, old self) }
   claim if succeeds {
-    every _, actor in @actors { actor.job is none and actor.outfit.layers.is_empty() }
+    @day is none
+      and every _, actor in @actors { actor.job is none and actor.outfit.layers.is_empty() }
   }
 
-  claim identical(self, Shoot { ..old self, actors: @actors })
+  claim identical(self, Shoot { ..old self, actors: @actors, day: @day })
   claim every name: Name { @actors.has(name) == (old @actors).has(name) }
 
   if @filming is not none { fail Refusal.filming }
   if @actors.any((_, actor) => actor.job is not none) { fail Refusal.in_a_chair }
   for _, edit actor in @actors { actor.go_home() }
+  @day = none
+}
+
+// Puts a call sheet in force, at the start of a new day. Whoever it doesn't call is off.
+pub fn Shoot.put_in_force(edit self, take day: Day, calls: Map<Name, Moment>) {
+  require day.scene_count <= @schedule.size and @actors.all((_, actor) => actor.job is none)
+
+  @day = day
+  for name, edit actor in @actors {
+    if calls.get(name) is some(time) { actor.call_at(time) } else { actor.call_off() }
+  }
 }

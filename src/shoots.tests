@@ -1,5 +1,5 @@
 import ./looks { StepPlan }
-import ./samples { ball, scene, shoot_of, step }
+import ./samples { ball, call_in, scene, shoot_of, step }
 
 fn Shoot.order(self) -> Text { @schedule.map(planned => planned.name).join(" ") }
 
@@ -218,4 +218,56 @@ test "an order that wasn't kept when it was added stays so if the look is saved 
   shoot.end_job("Ada", :untouched)
   shoot.put_look("ghoul", ghoul("ghoul", [], ["base"]))
   expect shoot.readiness() == [false, true]
+}
+
+test "an actor who's off isn't here, even for a look with no steps, until they're saved again" {
+  var shoot = shoot_of([])
+  shoot.put_look("bare", Look("bare", []))
+  shoot.put_scene(scene("1", [("Ada", "bare"), ("Ben", "bare")]))
+  shoot.put_actor("Ben", dawn - 1h)
+  call_in(edit shoot, ["Ada"], 1, dawn)
+  expect shoot.actors["Ada"].call_time == dawn and shoot.actors["Ben"].call_time is none
+  expect not shoot.is_available("Ben", dawn)
+  expect shoot.waiting_for(shoot.schedule[0], dawn) == ["Ben"]
+  expect shoot.start_filming("1", dawn) fails :not_ready
+
+  shoot.put_actor("Ben", none)
+  expect shoot.is_available("Ben", dawn) and shoot.readiness() == [true]
+}
+
+// The names of today's scenes.
+fn Shoot.today(self) -> Text {
+  var names = List<Name>()
+  for at, planned in @schedule {
+    if @is_today(at) { names.push(planned.name) }
+  }
+
+  names.join(" ")
+}
+
+test "nothing goes on or comes off for a scene that isn't today's, until a day with no sheet" {
+  var shoot = shoot_of([scene("1", [("Ada", "ball")]), scene("2", [("Ada", "street")])])
+  call_in(edit shoot, ["Ada"], 1, dawn)
+  shoot.prepare("Ada")
+  shoot.start_filming("1", dawn)
+  shoot.wrap("1")
+  expect shoot.today() == "" and shoot.useful_tasks("Ada").is_empty()
+
+  shoot.start_new_day()
+  expect shoot.today() == "2" and not shoot.useful_tasks("Ada").is_empty()
+  expect shoot.actors["Ada"].call_time == dawn and shoot.is_available("Ben", dawn)
+}
+
+test "an edited scene stays on the sheet, but a new one doesn't take a removed one's place" {
+  var shoot = shoot_of([scene("1", []), scene("2", [])])
+  call_in(edit shoot, [], 2, dawn)
+  shoot.put_scene(scene("1", [("Ada", "ball")]))
+  shoot.put_scene(scene("3", []))
+  expect shoot.today() == "1 2"
+
+  shoot.remove_scene("3")
+  expect shoot.today() == "1 2"
+  shoot.remove_scene("2")
+  shoot.put_scene(scene("2", []))
+  expect shoot.today() == "1" and shoot.day?.planned_starts.keys() == ["1"]
 }

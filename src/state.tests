@@ -1,7 +1,7 @@
 // These tests break each rule in `State.rules` on purpose. The routes never do, so nothing else
 // would notice if a rule were weakened.
 import ./queue { Artist }
-import ./samples { ball, scene, shoot_of }
+import ./samples { ball, call_in, scene, shoot_of }
 
 fn found(edit state: State, id: Str, founder: Str) {
   state.productions.insert(id, Private(id, Production { title: "Dawn", founder }))
@@ -149,6 +149,23 @@ test "only an assistant director sends everyone home" {
   start.stop_filming("0")
   start.end_job("Ada", :finished)
   expect who_may(start, shoot => shoot.start_new_day()) == "ann"
+}
+
+test "only an assistant director changes the day, or who's off, but a director can wrap" {
+  var start = shoot_of([scene("1", []), scene("2", [])])
+  expect who_may(start, shoot => call_in(edit shoot, [], 2, dawn)) == "ann"
+
+  call_in(edit start, [], 2, dawn)
+  expect who_may(start, shoot => shoot.put_actor("Ada", none)) == "ann"
+  expect who_may(start, shoot => call_in(edit shoot, [], 1, dawn)) == "ann"
+  expect who_may(start, shoot => call_in(edit shoot, [], 2, dawn + 1h)) == "ann"
+
+  start.start_filming("1", dawn)
+  expect who_may(start, shoot => shoot.wrap("1")) == "ann di"
+  expect who_may(start, shoot => {
+    shoot.wrap("1")
+    call_in(edit shoot, [], 0, dawn)
+  }) == "ann"
 }
 
 test "a job is only given to an artist on the crew" {
