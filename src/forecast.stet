@@ -49,9 +49,11 @@ fn Rehearsal.end_what_is_due(edit self) {
 
 // Returns the first scene's name if it has just started.
 fn Rehearsal.start_scene(edit self) -> Name? {
-  scene = try @shoot.schedule.first()
+  scene = try @shoot.todays_scenes().first()
+  if @shoot.is_before_first_shot(@now) { return none }
   if @shoot.filming is not none or @needs.any(need => need.scene == 0) { return none }
   if @absences.any(absence => scene.cast.has(absence.actor)) { return none }
+  if scene.cast.any((actor, _) => @shoot.actors[actor].is_off) { return none }
 
   name = copy scene.name
   @shoot.start_filming(name, @now) catch _ { panic("a scene that waits for nobody is ready") }
@@ -77,11 +79,13 @@ fn Rehearsal.fill_chairs(edit self, artists: [Artist]) {
 fn Rehearsal.next_event(self) -> Moment? {
   var times = @absences.map(absence => absence.until)
   if @shoot.filming is some(filming) { times.push(filming.due) }
+  if @shoot.day is some(day) and @now < day.first_shot { times.push(day.first_shot) }
   times.min()
 }
 
-// The start times of the next `count` scenes, if they're shot in order. It stops at a scene that
-// these artists can never get ready. Artists who are free at once ask in the order given.
+// The start times of the next `count` scenes, if they're shot in order, from the first shot on.
+// It stops at a scene that isn't today's, or that these artists can never get ready, as when it
+// needs someone who's off. Artists who are free at once ask in the order given.
 pub fn start_times(
   take shoot: Shoot,
   artists: [Artist],
@@ -114,6 +118,7 @@ pub fn meanwhile(shoot: Shoot, artists: [Artist], now: Moment, first_start: Mome
     shoot.schedule.has(found.scene) and shoot.is_ready(found.scene, now)
   }
 
+  if shoot.is_before_first_shot(now) { return none }
   first = try shoot.schedule.first()
   if shoot.filming is not none or shoot.is_ready(first, now) { return none }
   ready = shoot.schedule.filter(scene => shoot.is_ready(scene, now))

@@ -1,5 +1,5 @@
 import ./looks { Look, StepPlan }
-import ./samples { scene, shoot_of, specialists, step }
+import ./samples { call_in, scene, shoot_of, specialists, step }
 
 const dawn = Moment.epoch()
 
@@ -144,4 +144,24 @@ test "scenes that can't be the cheapest don't use up the forecasts" {
   shoot.put_look("bare", Look("bare", []))
   shoot.put_scene(scene("1", [("Ada", "ball"), ("Ben", "bare")]))
   expect suggestion(shoot) == "his+0"
+}
+
+test "there's no time before the first shot, or from a scene that isn't today's or has someone off" {
+  var shoot =
+    shoot_of([scene("1", []), scene("2", [("Ada", "street")]), scene("3", []), scene("4", [])])
+  call_in(edit shoot, [], 3, dawn + 1h)
+  expect outlook(shoot) == "1@60"
+  shoot.put_actor("Ada", none)
+  expect outlook(shoot) == "1@60 2@90 3@120"
+
+  // A scene can still be filmed early, and the rest then wait.
+  shoot.start_filming("1", dawn)
+  expect outlook(shoot) == "2@60 3@90"
+}
+
+test "nothing is suggested before the first shot, and then the scene needn't be today's" {
+  (first_shot, expected) = each((dawn + 1s, "nothing"), (dawn, "2+0"))
+  var shoot = shoot_of([scene("1", [("Ada", "ball")]), scene("2", [])])
+  call_in(edit shoot, ["Ada"], 1, first_shot)
+  expect suggestion(shoot) == expected
 }

@@ -2,6 +2,7 @@
 // logic. There are three each of actors, looks, scenes and artists, so that they often collide.
 import ./actors { Outcome }
 import ./chairs
+import ./days
 import ./forecast
 import ./looks { Department, Look, Name, StepPlan }
 import ./queue { Artist }
@@ -20,7 +21,9 @@ type Event =
   | retouch(Three, [Touch; 4])
   | rearrange(Three, is_reversed: Bool, [u8; 4])
   | cast(Three, [Three?; 3])
-  | move_first(Three)
+  | move_first(Three, last_scene: Three?)
+  | new_day(last_at: Three?, wait: Three)
+  | call(Three)
   | ask(Three)
   | end(Three, Outcome)
   | work(Three)
@@ -44,6 +47,16 @@ data Model {
   schedule: List<Shot> = [],
   filming: Shot? = none,
   turns: Int = 0,
+  today: Set<Name>? = none,
+  is_off: [Bool; 3] = [false; 3],
+}
+
+fn Model.is_today(self, shot: Shot) -> Bool { @today?.has(shot.name) else true }
+
+// The look for the first of today's scenes that an actor is in, and that scene's position.
+fn Model.first_part(self, actor: Three) -> (Three, Size)? {
+  at = try @schedule.find_where(shot => @is_today(shot) and shot.cast[actor] is not none)
+  (try @schedule[at].cast[actor], at)
 }
 
 fn Model.plan(self, piece: Piece) -> read StepPlan {
@@ -93,8 +106,9 @@ fn Model.choices(self, artist: Artist) -> List<Move> {
   var ranked = List<(Int, Int, List<Move>)>()
   for actor in 0..3 {
     if @is_seated(actor) or (@filming is some(shot) and shot.cast[actor] is not none) { continue }
-    at = @schedule.find_where(shot => shot.cast[actor] is not none) else continue
-    all = @to_do(actor, @schedule[at].cast[actor] else panic("they're in it"))
+    if @is_off[actor] { continue }
+    (look, at) = @first_part(actor) else continue
+    all = @to_do(actor, look)
     moves = all.filter(move => {
       artist.departments.has(move.piece.shape.department)
         and not all.any(other => move.has_to_follow(other))
@@ -109,7 +123,7 @@ fn Model.choices(self, artist: Artist) -> List<Move> {
 
 // Whether the actor's first scene calls for this move, and nothing else has to be done before it.
 fn Model.needs(self, move: Move) -> Bool {
-  look = @schedule.filter_map(shot => shot.cast[move.actor]).first() else return false
+  (look, _) = @first_part(move.actor) else return false
   all = @to_do(move.actor, look)
   all.any(wanted => {
     wanted.is_removal == move.is_removal
@@ -147,7 +161,9 @@ fn Model.add_order(edit self, look: Three, plan: StepPlan, earlier: Name) {
 
 fn Model.is_ready(self, shot: Shot) -> Bool {
   every actor in 0..3 {
-    if shot.cast[actor] is some(look) { not @is_seated(actor) and @to_do(actor, look).is_empty() }
+    if shot.cast[actor] is some(look) {
+      not @is_off[actor] and not @is_seated(actor) and @to_do(actor, look).is_empty()
+    }
   }
 }
 
@@ -242,6 +258,47 @@ fn Day.cast(edit self, shot: Shot) {
   }
 }
 
+fn Day.move_first(edit self, scene: Name, last_scene: Name?) {
+  order = @model.schedule.sorted_by(shot => shot.name != scene)
+  names = order.map(shot => shot.name)
+  if last_scene is some(last) and (@model.today is none or not names.has(last)) {
+    expect @shoot.reorder(names, last) fails :wrong_last_scene
+    return
+  }
+
+  @shoot.reorder(names, last_scene)
+  @model.schedule = order
+  today = @model.today else return
+  var through = copy names
+  while through.last() is some(name)
+      and not (if last_scene is none { today.has(name) } else { last_scene == name }) {
+    _ = through.pop()
+  }
+
+  @model.today = Set.of(through)
+}
+
+// With `last_at`, the day has a sheet, which calls the cast of the scenes through that position.
+fn Day.start_new_day(edit self, last_at: Three?, first_shot: Moment) {
+  if @model.filming is not none or @model.chairs.any(chair => chair is not none) {
+    expect @shoot.start_new_day() fails Refusal(_)
+    return
+  }
+
+  @shoot.start_new_day()
+  @model = Model { ..@model, worn: [[], [], []], today: none, is_off: [false; 3] }
+  shots = copy @model.schedule.first_items((last_at else return) + 1)
+  @model.today = Set.of(shots.map(shot => shot.name))
+
+  var calls = Map<Name, Moment>()
+  for actor in 0..3 {
+    @model.is_off[actor] = shots.all(shot => shot.cast[actor] is none)
+    if not @model.is_off[actor] { calls["{actor}"] = now }
+  }
+
+  @shoot.put_in_force(days.Day { first_shot, scene_count: shots.size }, calls)
+}
+
 fn Day.ask(edit self, artist: Three) {
   taken = queue.take_next(edit @shoot, artists[artist], "job", now)
   if @model.chairs[artist] is none {
@@ -281,9 +338,11 @@ fn Day.apply(edit self, event: Event) {
     :retouch(look, touches) => @retouch(look, touches)
     :rearrange(look, is_reversed, afters) => @rearrange(look, is_reversed, afters)
     :cast(scene, cast) => @cast(Shot { name: "{scene}", cast })
-    :move_first(scene) => {
-      @model.schedule.sort_by(shot => shot.name != "{scene}")
-      @shoot.reorder(@model.schedule.map(shot => shot.name))
+    :move_first(scene, last) => @move_first("{scene}", last.map(name => "{name}"))
+    :new_day(last_at, wait) => @start_new_day(last_at, now + 3m * wait)
+    :call(actor) => {
+      @shoot.put_actor("{actor}", none)
+      @model.is_off[actor] = false
     }
     :ask(artist) => @ask(artist)
     :end(artist, outcome) => @end(artist, outcome)
@@ -303,6 +362,7 @@ fn Day.apply(edit self, event: Event) {
     :wrap => if @model.filming.take() is some(shot) {
       @shoot.wrap(shot.name)
       @model.schedule.retain(other => other.name != shot.name)
+      if edit @model.today is some(today) { today.swap_remove(shot.name) }
     }
     :postpone => if @model.filming.take() is some(shot) { @shoot.stop_filming(shot.name) }
   }
@@ -322,6 +382,9 @@ fn play(script: Script) -> Shoot {
     expect day.shoot.schedule.map(scene => (scene.name, day.shoot.is_ready(scene, now)))
       == day.model.schedule.map(shot => (shot.name, day.model.is_ready(shot)))
 
+    expect day.shoot.todays_scenes().map(scene => scene.name)
+      == day.model.schedule.filter(shot => day.model.is_today(shot)).map(shot => shot.name)
+
     for chair in day.model.chairs {
       move = chair else continue
       expect chairs.view(day.shoot, "{move.actor}").is_needed == day.model.needs(move)
@@ -337,10 +400,12 @@ test "the queue and readiness agree with the model, however the plan changes" (
   for script in scripts { _ = play(script) }
 }
 
-// Runs the real queue a minute at a time until every scene is shot, and returns when each started.
+// Runs the real queue a minute at a time until today's scenes are shot, or the next one needs
+// someone who's off, and returns when each started.
 fn live_through(take start: Shoot) -> Map<Name, Moment> {
   var shoot = start, time = now, starts = Map<Name, Moment>()
-  while not shoot.schedule.is_empty() {
+  while shoot.todays_scenes().first() is some(next)
+      and (shoot.filming is not none or next.cast.all((name, _) => not shoot.actors[name].is_off)) {
     expect time < now + 24h
     for name in shoot.actors.keys() {
       if shoot.actors[name].job is some(job) and job.due <= time { shoot.end_job(name, :finished) }
@@ -348,7 +413,8 @@ fn live_through(take start: Shoot) -> Map<Name, Moment> {
 
     if shoot.filming is some(filming) and filming.due <= time { shoot.wrap(filming.scene.name) }
     if shoot.filming is none
-        and shoot.schedule.first() is some(scene)
+        and shoot.todays_scenes().first() is some(scene)
+        and (shoot.day?.first_shot else time) <= time
         and shoot.is_ready(scene, time) {
       starts[scene.name] = time
       shoot.start_filming(scene.name, time)
@@ -361,17 +427,26 @@ fn live_through(take start: Shoot) -> Map<Name, Moment> {
   starts
 }
 
-test "every scene gets shot, at the time that was forecast" (cases: [(Script, [Three; 3]); 20]) {
+test "each of today's scenes gets shot, at the time that was forecast" (
+  cases: [(Script, [Three; 3]); 20],
+) {
   for (script, lateness) in cases {
     var shoot = play(script)
-    for actor, minutes in lateness { shoot.put_actor("{actor}", now + 2m * minutes) }
+    for actor, minutes in lateness {
+      if not shoot.actors["{actor}"].is_off { shoot.put_actor("{actor}", now + 2m * minutes) }
+    }
+
     starts = forecast.start_times(shoot, artists, now, shoot.schedule.size)
     expect starts == live_through(shoot)
 
     first_start = starts.values().first()
     found = forecast.meanwhile(shoot, artists, now, first_start) else continue
     shoot.start_filming(found.scene.name, now)
-    planned = first_start else panic("a full crew can prepare any scene")
+    planned = first_start else {
+      expect found.delay == 0s and live_through(shoot).is_empty()
+      continue
+    }
+
     expect max(live_through(shoot).values()[0], planned) == planned + found.delay
   }
 }

@@ -119,11 +119,11 @@ fn remove_scene(
   })
 }
 
-data Order is Json { scenes: List<Name> }
+data Order is Json { scenes: List<Name>, last_scene: Name? = none }
 
 fn reorder(caller: SignedIn<Text>, request: Request, production: Str, order: Order) -> Response {
   shoot_store.plan(caller, request, production, (shoot, _, _) => {
-    shoot.reorder(order.scenes)
+    shoot.reorder(order.scenes, order.last_scene)
     http.empty(204)
   })
 }

@@ -120,17 +120,18 @@ const max_actors = 200
 const max_scenes = 100
 const max_appearances = 2_000  // The sum of the scenes' cast sizes.
 
-pub table Refusal | status: u16 | code: error.Sentence | message: error.Sentence {
-  not_found       | 404         | "not_found"          | "it wasn't found"
-  unknown_actor   | 409         | "unknown_actor"      | "the cast names an actor that the production doesn't have"
-  unknown_look    | 409         | "unknown_look"       | "the cast names a look that the production doesn't have"
-  in_a_scene      | 409         | "in_a_scene"         | "a scheduled scene still needs it"
-  in_a_chair      | 409         | "in_a_chair"         | "a job that's under way has to end first"
-  not_ready       | 409         | "not_ready"          | "not everyone in the scene is here and wearing their look"
-  filming         | 409         | "filming"            | "the scene that's being filmed has to be wrapped or postponed first"
-  not_filming     | 409         | "not_filming"        | "that scene isn't being filmed"
-  wrong_scenes    | 409         | "wrong_scenes"       | "the order has to name each scheduled scene once"
-  full            | 409         | "full"               | "the production has no room for that"
+pub table Refusal  | status: u16 | code: error.Sentence | message: error.Sentence {
+  not_found        | 404         | "not_found"          | "it wasn't found"
+  unknown_actor    | 409         | "unknown_actor"      | "the cast names an actor that the production doesn't have"
+  unknown_look     | 409         | "unknown_look"       | "the cast names a look that the production doesn't have"
+  in_a_scene       | 409         | "in_a_scene"         | "a scheduled scene still needs it"
+  in_a_chair       | 409         | "in_a_chair"         | "a job that's under way has to end first"
+  not_ready        | 409         | "not_ready"          | "not everyone in the scene is here and wearing their look"
+  filming          | 409         | "filming"            | "the scene that's being filmed has to be wrapped or postponed first"
+  not_filming      | 409         | "not_filming"        | "that scene isn't being filmed"
+  wrong_scenes     | 409         | "wrong_scenes"       | "the order has to name each scheduled scene once"
+  wrong_last_scene | 409         | "wrong_scenes"       | "today can only end at a scheduled scene, while a sheet is in force"
+  full             | 409         | "full"               | "the production has no room for that"
 }
 
 pub fn Refusal.to_error(self) -> error.Error { error.new(@status, @message, @code) }
@@ -244,11 +245,18 @@ pub fn Shoot.remove_scene(edit self, name: Name) {
 }
 
 // The order has to be complete, so that one made from an old schedule can't drop a new scene.
-pub fn Shoot.reorder(edit self, order: [Name]) {
-  // A complete order is never refused. No scene is lost or altered, and they end up as it lists
-  // them.
+// Today then runs through `last_scene`, or else through the last of today's scenes.
+pub fn Shoot.reorder(edit self, order: [Name], last_scene: Name? = none) {
+  // A complete order is only refused for its `last_scene`. No scene is lost or altered, and they
+  // end up as it lists them.
   claim succeeds
-    == (order.size == old @schedule.size and every scene in old @schedule { order.has(scene.name) })
+    == (order.size == old @schedule.size
+      and (every scene in old @schedule { order.has(scene.name) })
+      and if last_scene is some(last) {
+        (old @day) is not none and any scene in old @schedule { scene.name == last }
+      })
+
+  claim if fails { identical(self, old self) }
   claim is_permutation(old @schedule, @schedule)
   claim if succeeds {
     every at in 1..@schedule.size {
@@ -262,12 +270,27 @@ pub fn Shoot.reorder(edit self, order: [Name]) {
     fail Refusal.wrong_scenes
   }
 
+  if last_scene is some(last) and (@day is none or not @schedule.any(scene => scene.name == last)) {
+    fail Refusal.wrong_last_scene
+  }
+
+  kept = if last_scene is some(last) { [last] } else { @todays_scenes().map(scene => scene.name) }
   @schedule.sort_by(scene => order.find(scene.name) else panic("the order has every scene"))
+  if edit @day is some(day) {
+    day.scene_count =
+      @schedule.find_last_where(scene => kept.has(scene.name)).map(at => at + 1) else 0
+  }
 }
 
 // Whether the scene at this position is one of today's. With no sheet, they all are.
 pub fn Shoot.is_today(self, at: Int) -> Bool {
   if @day is some(day) { at < day.scene_count } else { true }
+}
+
+pub fn Shoot.todays_scenes(self) -> [Scene] { @schedule[..@day?.scene_count else @schedule.size] }
+
+pub fn Shoot.is_before_first_shot(self, now: Moment) -> Bool {
+  @day is some(day) and now < day.first_shot
 }
 
 // The position of the scene that an actor has to be prepared for.

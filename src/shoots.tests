@@ -235,15 +235,7 @@ test "an actor who's off isn't here, even for a look with no steps, until they'r
   expect shoot.is_available("Ben", dawn) and shoot.readiness() == [true]
 }
 
-// The names of today's scenes.
-fn Shoot.today(self) -> Text {
-  var names = List<Name>()
-  for at, planned in @schedule {
-    if @is_today(at) { names.push(planned.name) }
-  }
-
-  names.join(" ")
-}
+fn Shoot.today(self) -> Text { @todays_scenes().map(planned => planned.name).join(" ") }
 
 test "nothing goes on or comes off for a scene that isn't today's, until a day with no sheet" {
   var shoot = shoot_of([scene("1", [("Ada", "ball")]), scene("2", [("Ada", "street")])])
@@ -270,4 +262,27 @@ test "an edited scene stays on the sheet, but a new one doesn't take a removed o
   shoot.remove_scene("2")
   shoot.put_scene(scene("2", []))
   expect shoot.today() == "1" and shoot.day?.planned_starts.keys() == ["1"]
+}
+
+test "after a new order, today runs through the last of its scenes, or the one that's named" {
+  var shoot = shoot_of([scene("1", []), scene("2", []), scene("3", []), scene("4", [])])
+  call_in(edit shoot, [], 2, dawn)
+  shoot.reorder(["1", "3", "2", "4"])
+  expect shoot.today() == "1 3 2"
+  shoot.reorder(["1", "2", "3", "4"])
+  expect shoot.today() == "1 2 3"
+  shoot.reorder(["4", "1", "2", "3"], "4")
+  expect shoot.today() == "4" and shoot.day?.planned_starts.keys() == ["1", "2"]
+
+  shoot.remove_scene("4")
+  shoot.reorder(["3", "2", "1"])
+  expect shoot.today() == ""
+}
+
+test "today can only end at a scheduled scene, while a sheet is in force" {
+  var shoot = shoot_of([scene("1", []), scene("2", [])])
+  expect shoot.reorder(["2", "1"], "1") fails :wrong_last_scene
+  call_in(edit shoot, [], 1, dawn)
+  expect shoot.reorder(["2", "1"], "3") fails :wrong_last_scene
+  expect shoot.order() == "1 2" and shoot.today() == "1"
 }
