@@ -15,7 +15,16 @@ pub fn add_routes(edit router: http.Router<Text>) {
 }
 
 data FilmingView { scene: Text, due: Moment }
-data SceneView { name: Text, is_ready: Bool, could_start: Moment?, waiting_for: List<Name> }
+
+data SceneView {
+  name: Text,
+  is_today: Bool,
+  is_ready: Bool,
+  planned_start: Moment?,
+  could_start: Moment?,
+  waiting_for: List<Name>,
+}
+
 SceneView is Json { writes_null = true }
 data MeanwhileView { scene: Text, delay_minutes: Int }
 data ChairView { artist: Text, job: JobView }
@@ -27,6 +36,7 @@ data Board {
   meanwhile: MeanwhileView?,
   chairs: List<ChairView>,
   unstaffed: List<Department>,
+  to_call: List<Name>,
 }
 
 Board is Json { writes_null = true }
@@ -58,7 +68,9 @@ fn board(shoot: Shoot, crew: Map<Text, Seat>, now: Moment) -> Board {
   starts = forecast.start_times(shoot, artists, now, shoot.schedule.size)
   scenes = shoot.schedule.filter(scene => not shoot.is_filming(scene.name)).map(scene => SceneView {
     name: scene.name,
+    is_today: shoot.todays_scenes().any(today => today.name == scene.name),
     is_ready: shoot.is_ready(scene, now),
+    planned_start: shoot.day?.planned_starts.get(scene.name),
     could_start: starts.get(scene.name),
     waiting_for: shoot.waiting_for(scene, now),
   })
@@ -82,5 +94,6 @@ fn board(shoot: Shoot, crew: Map<Text, Seat>, now: Moment) -> Board {
     unstaffed: Department.all.filter(
       department => not artists.any(artist => artist.departments.has(department))
     ),
+    to_call: shoot.to_call(),
   }
 }

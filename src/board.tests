@@ -1,6 +1,6 @@
 import ./looks { Look }
 import ./queue
-import ./samples { scene, shoot_of, step }
+import ./samples { call_in, scene, shoot_of, step }
 import ./shoots { Scene }
 
 const dawn = Moment.epoch()
@@ -35,4 +35,24 @@ test "a delay is rounded down to whole minutes" {
 
   shown = board(shoot, crew_of([("a", [:hair]), ("b", [:makeup])]), dawn + elapsed)
   expect shown.meanwhile == MeanwhileView { scene: "2", delay_minutes: minutes }
+}
+
+test "the board says which scenes are today's, when they were planned, and whom to call" {
+  var shoot = shoot_of([
+    scene("1", []),
+    scene("2", [("Cy", "ball"), ("Ben", "ball")]),
+    scene("3", [("Ada", "ball")]),
+  ])
+  shoot.put_actor("Al", none)
+  expect board(shoot, Map(), dawn).scenes
+    .all(shown => shown.is_today and shown.planned_start is none)
+
+  call_in(edit shoot, [], 1, dawn)
+  expect board(shoot, Map(), dawn).to_call.is_empty()
+  shoot.put_scene(scene("1", [("Cy", "ball"), ("Al", "ball")]))
+  shoot.reorder(["2", "1", "3"])
+  shown = board(shoot, Map(), dawn)
+  expect shown.scenes.map(view => view.is_today) == [true, true, false]
+  expect shown.scenes.map(view => view.planned_start) == [none, dawn, none]
+  expect shown.to_call == ["Al", "Ben", "Cy"]
 }

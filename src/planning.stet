@@ -23,19 +23,24 @@ data ActorPlan is Json { call_time: Moment? = none }
 
 data Plan is Json {
   looks: Map<Name, LookPlan>,
-  actors: Map<Name, ActorPlan>,
+  actors: Map<Name, ActorView>,
   scenes: List<SceneView>,
 }
 
+// `is_off` is left out unless it's true.
+data ActorView is Json { call_time: Moment?, is_off: Bool? }
 data SceneView is Json { name: Name, minutes: Minutes, cast: Map<Name, Name> }
 
 fn show(caller: SignedIn<Text>, request: Request, production: Str) -> Plan {
   shoot = shoot_store.read(caller, request, production)
   Plan {
     looks: Map.of_pairs(shoot.looks.map((name, look) => (name, LookPlan { steps: look.plans() }))),
-    actors: Map.of_pairs(
-      shoot.actors.map((name, actor) => (name, ActorPlan { call_time: actor.call_time }))
-    ),
+    actors: Map.of_pairs(shoot.actors.map((name, actor) => {
+      (
+        name,
+        ActorView { call_time: actor.call_time, is_off: if actor.is_off { true } else { none } },
+      )
+    })),
     scenes: shoot.schedule.map(scene => SceneView {
       name: scene.name,
       minutes: scene.minutes,

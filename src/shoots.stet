@@ -433,6 +433,12 @@ pub fn Shoot.is_ready(self, scene: Scene, now: Moment) -> Bool {
   scene.cast.all((name, _) => @is_ready_for(scene, name, now))
 }
 
+// Those who are off and in today's scenes, by name.
+pub fn Shoot.to_call(self) -> List<Name> {
+  off = @actors.keys().filter(name => @actors[name].is_off)
+  off.filter(name => @todays_scenes().any(scene => scene.cast.has(name))).sorted()
+}
+
 pub fn Shoot.is_filming(self, scene: Name) -> Bool { @filming?.scene.name == scene }
 
 pub fn Shoot.is_on_set(self, actor: Name) -> Bool {
