@@ -6,9 +6,8 @@ import ./access
 import ./chairs { JobView }
 import ./forecast
 import ./looks { Department, Name }
-import ./queue { Artist }
 import ./shoots { Shoot }
-import ./state { database, Seat }
+import ./state { artists_of, database, Seat }
 
 pub fn add_routes(edit router: http.Router<Text>) {
   router.read("GET /productions/:production/board", show)
@@ -45,8 +44,7 @@ fn show(caller: SignedIn<Text>, request: Request, production: Str) -> Board {
   now = Clock.now()
   database.read(request, state => {
     shoot = access.admit(state, caller, production, :watch).shoot(state)
-    seats = state.crew.all().under(production).to_list().map((((_, id), seat)) => (id, seat))
-    board(shoot, Map.of_pairs(seats), now)
+    board(shoot, state.seats(production), now)
   })
 }
 
@@ -61,10 +59,7 @@ fn board(shoot: Shoot, crew: Map<Text, Seat>, now: Moment) -> Board {
     any scene in shoot.schedule { scene.name == shown.scene and shoot.is_ready(scene, now) }
   }
 
-  // The forecast has specialists ask first, which leaves all-rounders for what only they can do.
-  var artists = crew.map((id, seat) => Artist { id, departments: seat.departments })
-  artists.sort_by(artist => (artist.departments.size, crew[artist.id].name[..]))
-
+  artists = artists_of(crew)
   starts = forecast.start_times(shoot, artists, now, shoot.schedule.size)
   scenes = shoot.schedule.filter(scene => not shoot.is_filming(scene.name)).map(scene => SceneView {
     name: scene.name,

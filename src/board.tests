@@ -1,5 +1,5 @@
 import ./looks { Look }
-import ./queue
+import ./queue { Artist }
 import ./samples { call_in, scene, shoot_of, step }
 import ./shoots { Scene }
 

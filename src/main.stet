@@ -13,6 +13,7 @@ import server/saved_state
 import ./access
 import ./accounts
 import ./board
+import ./calls
 import ./camera
 import ./chairs
 import ./crew
@@ -40,6 +41,7 @@ fn add_routes(edit router: http.Router<Text>) {
   chairs.add_routes(edit router)
   camera.add_routes(edit router)
   board.add_routes(edit router)
+  calls.add_routes(edit router)
   router.health("/healthz", () => true)
 }
 

@@ -653,6 +653,119 @@ test "a call time at either end of the calendar doesn't break the board" with sc
   })
 }
 
+// A production with Bo in makeup and Cy in wardrobe, and the time of its first shot.
+data Stage { unit: Unit, bo: TestClient, cy: TestClient, first_shot: Moment }
+
+fn slow_to_remove(plan: StepPlan) -> StepPlan { StepPlan { ..plan, removal_minutes: 15 } }
+
+// Scene 1 has Ada at the ball, and scene 2 has Ben as a ghoul. In scene 3 Ada is the ghoul, and Cal
+// is at the ball.
+fn set_stage(first_shot_in: Duration) -> Stage {
+  unit = found("ann")
+  unit.put_look(
+    "ball",
+    [step("gown", :wardrobe, 15), step("face", :makeup, 30, ["gown"])].map(slow_to_remove),
+  )
+  unit.put_look("ghoul", [slow_to_remove(step("mask", :makeup, 120))])
+  for (path, body) in [
+    ("actors/Ada", `{}`),
+    ("actors/Ben", `{}`),
+    ("actors/Cal", `{}`),
+    ("scenes/1", `{"minutes":60,"cast":{"Ada":"ball"}}`),
+    ("scenes/2", `{"minutes":60,"cast":{"Ben":"ghoul"}}`),
+    ("scenes/3", `{"minutes":60,"cast":{"Ada":"ghoul","Cal":"ball"}}`),
+  ] {
+    expect unit.put(path, body).status() == 204
+  }
+
+  bo = unit.hire("bo", `{"role":"artist","departments":["makeup"]}`)
+  cy = unit.hire("cy", `{"role":"artist","departments":["wardrobe"]}`)
+  now = time.parse(unit.get("board").text_at("now")) else panic("the board has a time")
+  Stage { unit, bo, cy, first_shot: now + first_shot_in }
+}
+
+// Bo drafts a sheet. `scenes` is the rest of the query.
+fn Stage.draft(self, scenes: Str = "") -> Reply {
+  @bo.get("{@unit.path}/call-sheet?first_shot={time.format(@first_shot)}{scenes}")
+}
+
+// A time in a reply, as "T-60" for an hour before the first shot, or "null".
+fn Stage.time_at(self, reply: Reply, path: Str) -> Text {
+  if reply.json_at(path) == "null" { return "null" }
+  offset = (time.parse(reply.text_at(path)) else panic("that's a time")) - @first_shot
+  expect offset.round_down(1m) == offset
+  if offset < 0s { "T{offset / 1m}" } else { "T+{offset / 1m}" }
+}
+
+// A sheet's starts, and then its calls.
+fn Stage.read(self, sheet: Reply) -> Text {
+  expect sheet.status() == 200
+  starts = List.filled_by(sheet.int_at("scenes.size"), i => {
+    "{sheet.text_at("scenes.{i}.name")} {@time_at(sheet, "scenes.{i}.start")}"
+  })
+
+  calls = List.filled_by(sheet.int_at("calls.size"), i => {
+    "{sheet.text_at("calls.{i}.actor")} {@time_at(sheet, "calls.{i}.call_time")}"
+  })
+
+  (starts + calls).join(", ")
+}
+
+const two_scene_sheet = "1 T+0, 2 T+60, Ada T-105, Ben T-60"
+const whole_sheet = "1 T+0, 2 T+60, 3 T+210, Ada T-135, Ben T-90, Cal T+15"
+
+fn is_conflict(reply: Reply, code: Str) -> Bool {
+  reply.status() == 409 and reply.text_at("error") == code
+}
+
+test "a draft changes nothing, and doesn't depend on the work that's done or under way"
+    with scenarios {
+  is_under_way = each(false, true)
+  with_server(() => {
+    stage = set_stage(6h)
+    unit = stage.unit
+    if is_under_way {
+      expect unit.report(stage.cy, unit.next(stage.cy), "finish").status() == 204
+      expect describe(unit.next(stage.bo)) == "Ada put_on face"
+    }
+
+    (plan, chairs) = (unit.get("plan").body, unit.get("board").json_at("chairs"))
+    expect stage.read(stage.draft("&last_scene=2")) == two_scene_sheet
+    expect stage.read(stage.draft()) == whole_sheet
+    expect unit.get("plan").body == plan and unit.get("board").json_at("chairs") == chairs
+  })
+}
+
+test "a draft can be for any run of scenes" with scenarios {
+  with_server(() => {
+    stage = set_stage(6h)
+    alone = "&first_scene=2&last_scene=2"
+    for (minutes, call) in [(120, "T-120"), (121, "T-135"), (720, "T-720")] {
+      stage.unit.put_look("ghoul", [slow_to_remove(step("mask", :makeup, minutes))])
+      expect stage.read(stage.draft(alone)) == "2 T+0, Ben {call}"
+    }
+
+    stage.unit.put_look("ghoul", [slow_to_remove(step("mask", :makeup, 721))])
+    expect is_conflict(stage.draft(alone), "too_long")
+
+    expect stage.unit.put("scenes/1", `{"minutes":60,"cast":{"Ada":"ball","Cal":"ball"}}`).status()
+      == 204
+    expect stage.read(stage.draft("&last_scene=1")) == "1 T+0, Ada T-75, Cal T-45"
+  })
+}
+
+test "a draft needs a time, scenes in their order, and a member of the crew" with scenarios {
+  with_server(() => {
+    stage = set_stage(6h)
+    expect is_conflict(stage.draft("&first_scene=2&last_scene=1"), "wrong_scenes")
+    for query in ["", "?first_shot=", "?first_shot=dawn"] {
+      expect stage.unit.get("call-sheet{query}").status() == 400
+    }
+
+    expect Stage { ..stage, bo: sign_up("eve") }.draft().status() == 404
+  })
+}
+
 // Sends the writes that two_worlds can't make up by itself.
 fn pry(outsider: TestClient, path: Str) {
   unit = Unit { path, boss: outsider }

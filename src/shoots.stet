@@ -132,6 +132,9 @@ pub table Refusal  | status: u16 | code: error.Sentence | message: error.Sentenc
   wrong_scenes     | 409         | "wrong_scenes"       | "the order has to name each scheduled scene once"
   wrong_last_scene | 409         | "wrong_scenes"       | "today can only end at a scheduled scene, while a sheet is in force"
   full             | 409         | "full"               | "the production has no room for that"
+  wrong_range      | 409         | "wrong_scenes"       | "a sheet runs from one scheduled scene to the same or a later one"
+  unstaffed        | 409         | "unstaffed"          | "the work needs a department that has no artist"
+  too_long         | 409         | "too_long"           | "the first scene needs over 12 hours of preparing, or another starts over 24 hours after it"
 }
 
 pub fn Refusal.to_error(self) -> error.Error { error.new(@status, @message, @code) }

@@ -5,6 +5,7 @@ import server/saved_state { Tx }
 import server/store
 import ./edits
 import ./looks { Department }
+import ./queue { Artist }
 import ./shoots { Shoot }
 
 pub type Title = Text where 1 <= it.char_count() <= 200
@@ -16,6 +17,15 @@ pub Role is Json
 
 // A member's place on a crew. An artist with no departments is off duty.
 pub data Seat { name: Text, role: Role, departments: List<Department> = [] }
+
+// The artists who are on duty, in the order in which the forecast has them ask. Specialists go
+// first, which leaves all-rounders for what only they can do.
+pub fn artists_of(crew: Map<Text, Seat>) -> List<Artist> {
+  var artists = crew.map((id, seat) => Artist { id, departments: seat.departments })
+  artists.retain(artist => not artist.departments.is_empty())
+  artists.sort_by(artist => (artist.departments.size, crew[artist.id].name[..]))
+  artists
+}
 
 // Each private row is owned by its production's id.
 pub type State {
@@ -42,6 +52,11 @@ pub data CrewIndexes { pub member: store.Index<Text> }
 
 CrewIndexes is store.Indexes<(Text, Text), Seat> {
   fn add_keys(edit self, key: (Text, Text), _seat: Seat) { @member.add(key.1) }
+}
+
+// A production's crew, by member.
+pub fn State.seats(self, production: Str) -> Map<Text, Seat> {
+  Map.of_pairs(@crew.all().under(production).to_list().map((((_, id), seat)) => (id, seat)))
 }
 
 pub fn State.remove_production(edit self, id: Str) {

@@ -1,0 +1,120 @@
+// Drafts a call sheet: when each scene starts, and the latest that each actor can come in for that.
+// Times are worked out in minutes after the first shot, so the date can't affect them.
+import json { Json }
+import ./days { Day }
+import ./forecast
+import ./looks { Name }
+import ./queue { Artist }
+import ./shoots { Refusal, Shoot }
+
+pub data Start { name: Name, start: Moment }
+pub data Call { actor: Name, call_time: Moment }
+pub data Sheet is Json { scenes: List<Start>, calls: List<Call> }
+
+const earliest_call = -12 * 60
+const latest_start = 24 * 60
+const quarter_hour = 15
+
+// All that a sheet depends on. Its shoot has just the sheet's scenes, with their looks and their
+// cast, who wear nothing and have no calls.
+pub type Basis { shoot: Shoot, artists: List<Artist> }
+
+// By default, a sheet runs from the first scheduled scene to the last.
+pub fn Basis.new(
+  shoot: Shoot,
+  take artists: List<Artist>,
+  first_scene: Name?,
+  last_scene: Name?,
+) -> Basis {
+  first = position(shoot, first_scene) else 0
+  last = position(shoot, last_scene) else (shoot.schedule.size - 1)
+  if last < first { fail Refusal.wrong_range }
+
+  Basis {
+    shoot: excerpt(shoot, first, last) catch _ { panic("it's part of a plan that was accepted") },
+    artists,
+  }
+}
+
+fn position(shoot: Shoot, name: Name?) -> Size? {
+  wanted = try name
+  shoot.schedule.find_where(scene => scene.name == wanted) else fail Refusal.wrong_range
+}
+
+fn excerpt(shoot: Shoot, first: Int, last: Int) -> Shoot {
+  var part = Shoot()
+  for scene in shoot.schedule[first..last + 1] {
+    for actor, look in scene.cast {
+      if not part.looks.has(look) { part.put_look(look, shoot.looks[look]) }
+      part.put_actor(actor, none)
+    }
+
+    part.put_scene(scene)
+  }
+
+  part
+}
+
+pub fn Basis.draft(self, first_shot: Moment) -> Sheet {
+  if not @is_staffed() { fail Refusal.unstaffed }
+
+  var calls = Map.of(@shoot.actors.keys(), actor => (actor, earliest_call))
+  noted = @starts(calls)
+  if noted[0] > 0 or noted.any(start => start > latest_start) { fail Refusal.too_long }
+
+  // The queue isn't monotonic: a call can work though an earlier one doesn't. So each is tried,
+  // from the last that leaves time for the actor's look. The call that they have already always
+  // works.
+  for need in @queue().reversed() {
+    calls[need.actor] =
+      (noted[need.scene] - need.minutes_left).floor_div(quarter_hour) * quarter_hour
+    while not keeps_to(@starts(calls), noted) { calls[need.actor] -= quarter_hour }
+  }
+
+  starts = @starts(calls)
+  Sheet {
+    scenes: List.filled_by(starts.size, at => Start {
+      name: @shoot.schedule[at].name,
+      start: first_shot + 1m * starts[at],
+    }),
+    calls: calls
+      .map((actor, call) => Call { actor, call_time: first_shot + 1m * call })
+      .sorted_by(call => (call.call_time, call.actor[..])),
+  }
+}
+
+// Everyone starts in nothing, so every step of every look has to be put on by somebody.
+fn Basis.is_staffed(self) -> Bool {
+  @shoot.looks.all((_, look) => look.steps.all(step => {
+    @artists.any(artist => artist.departments.has(step.part.department))
+  }))
+}
+
+// An actor's first scene, and the minutes that their look for it takes.
+data Entrance { actor: Name, scene: Size, minutes_left: Int }
+
+// The cast in the queue's order, including those whose first look needs no work.
+fn Basis.queue(self) -> List<Entrance> {
+  entrances = @shoot.actors.keys().map(actor => {
+    scene = @shoot.first_scene(actor) else panic("a basis only has its scenes' cast")
+    look = @shoot.look_in(@shoot.schedule[scene], actor)
+    Entrance { actor, scene, minutes_left: look.steps.sum(step => step.minutes) }
+  })
+
+  entrances.sorted_by(entrance => (entrance.scene, -entrance.minutes_left, entrance.actor[..]))
+}
+
+// When the board would have each scene start, if these calls were in force.
+fn Basis.starts(self, calls: Map<Name, Int>) -> List<Int> {
+  (first_shot, scene_count) = (Moment.epoch(), @shoot.schedule.size)
+  var trial = copy @shoot
+  times = Map.of_pairs(calls.map((actor, call) => (actor, first_shot + 1m * call)))
+  trial.put_in_force(Day { first_shot, scene_count }, times)
+
+  starts = forecast.start_times(trial, @artists, first_shot + 1m * earliest_call, scene_count)
+  @shoot.schedule.map(scene => (starts[scene.name] - first_shot) / 1m)
+}
+
+fn keeps_to(starts: [Int], noted: [Int]) -> Bool {
+  every at in 0..starts.size { starts[at] <= noted[at] }
+}
