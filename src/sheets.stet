@@ -2,6 +2,7 @@
 // Times are worked out in minutes after the first shot, so the date can't affect them.
 import json { Json }
 import ./days { Day }
+import ./dry_runs { Script }
 import ./forecast
 import ./looks { Name }
 import ./queue { Artist }
@@ -14,6 +15,9 @@ pub data Sheet is Json { scenes: List<Start>, calls: List<Call> }
 const earliest_call = -12 * 60
 const latest_start = 24 * 60
 const quarter_hour = 15
+
+// Each actor takes up to 145 dry runs, whose length goes by the appearances and their steps.
+const max_size = 300_000
 
 // All that a sheet depends on. Its shoot has just the sheet's scenes, with their looks and their
 // cast, who wear nothing and have no calls.
@@ -61,17 +65,23 @@ pub fn Basis.draft(self, first_shot: Moment) -> Sheet {
   var calls = Map.of(@shoot.actors.keys(), actor => (actor, earliest_call))
   noted = @starts(calls)
   if noted[0] > 0 or noted.any(start => start > latest_start) { fail Refusal.too_long }
+  if @size() > max_size { fail Refusal.too_big }
 
   // The queue isn't monotonic: a call can work though an earlier one doesn't. So each is tried,
   // from the last that leaves time for the actor's look. The call that they have already always
   // works.
-  for need in @queue().reversed() {
-    calls[need.actor] =
-      (noted[need.scene] - need.minutes_left).floor_div(quarter_hour) * quarter_hour
-    while not keeps_to(@starts(calls), noted) { calls[need.actor] -= quarter_hour }
+  script = Script(@shoot, @artists)
+  for entrance in @queue().reversed() {
+    calls[entrance.actor] =
+      (noted[entrance.scene] - entrance.minutes).floor_div(quarter_hour) * quarter_hour
+    while calls[entrance.actor] > earliest_call and not script.keeps_to(calls, noted) {
+      calls[entrance.actor] -= quarter_hour
+    }
   }
 
   starts = @starts(calls)
+  if not keeps_to(starts, noted) { panic("a dry run agrees with the forecast") }
+
   Sheet {
     scenes: List.filled_by(starts.size, at => Start {
       name: @shoot.schedule[at].name,
@@ -90,18 +100,24 @@ fn Basis.is_staffed(self) -> Bool {
   }))
 }
 
+// The actors, times the appearances and the steps of their looks.
+fn Basis.size(self) -> Int {
+  looks = @shoot.schedule.flat_map(scene => scene.cast.values())
+  @shoot.actors.size * looks.sum(look => 1 + @shoot.looks[look].steps.size)
+}
+
 // An actor's first scene, and the minutes that their look for it takes.
-data Entrance { actor: Name, scene: Size, minutes_left: Int }
+data Entrance { actor: Name, scene: Size, minutes: Int }
 
 // The cast in the queue's order, including those whose first look needs no work.
 fn Basis.queue(self) -> List<Entrance> {
   entrances = @shoot.actors.keys().map(actor => {
     scene = @shoot.first_scene(actor) else panic("a basis only has its scenes' cast")
     look = @shoot.look_in(@shoot.schedule[scene], actor)
-    Entrance { actor, scene, minutes_left: look.steps.sum(step => step.minutes) }
+    Entrance { actor, scene, minutes: look.steps.sum(step => step.minutes) }
   })
 
-  entrances.sorted_by(entrance => (entrance.scene, -entrance.minutes_left, entrance.actor[..]))
+  entrances.sorted_by(entrance => (entrance.scene, -entrance.minutes, entrance.actor[..]))
 }
 
 // When the board would have each scene start, if these calls were in force.

@@ -135,6 +135,7 @@ pub table Refusal  | status: u16 | code: error.Sentence | message: error.Sentenc
   wrong_range      | 409         | "wrong_scenes"       | "a sheet runs from one scheduled scene to the same or a later one"
   unstaffed        | 409         | "unstaffed"          | "the work needs a department that has no artist"
   too_long         | 409         | "too_long"           | "the first scene needs over 12 hours of preparing, or another starts over 24 hours after it"
+  too_big          | 409         | "too_big"            | "that's too many actors and steps for one sheet"
 }
 
 pub fn Refusal.to_error(self) -> error.Error { error.new(@status, @message, @code) }
