@@ -1,6 +1,9 @@
+import random
+import ./drawn
 import ./looks { Look }
 import ./queue { Artist }
 import ./samples { call_in, scene, shoot_of, step }
+import ./sheets { Basis }
 import ./shoots { Scene }
 
 const dawn = Moment.epoch()
@@ -55,4 +58,34 @@ test "the board says which scenes are today's, when they were planned, and whom 
   expect shown.scenes.map(view => view.is_today) == [true, true, false]
   expect shown.scenes.map(view => view.planned_start) == [none, dawn, none]
   expect shown.to_call == ["Al", "Ben", "Cy"]
+}
+
+test "a sheet can be kept, until its first call or its first shot" (seed: u64) {
+  var rng = random.new(seed)
+  for _ in 0..5 {
+    (planned, artists) = drawn.production(edit rng)
+    crew = crew_of(artists.map(artist => (artist.id, artist.departments)))
+
+    // Yesterday left some work done, and some calls.
+    var shoot = planned
+    for artist in artists {
+      if queue.take_next(edit shoot, artist, "job", dawn) is some(actor) {
+        shoot.end_job(actor, :finished)
+        shoot.put_actor(actor, dawn + 1h * rng.below(48))
+      }
+    }
+
+    first_shot = dawn + 24h + 1s * rng.below(3_600)
+    last_scene = copy shoot.schedule[rng.below(shoot.schedule.size)].name
+    sheet = Basis(shoot, artists_of(crew), none, last_scene).draft(first_shot)
+    shoot.start_new_day()
+    sheet.put_in_force(edit shoot, first_shot)
+
+    first_call = min(sheet.calls.first()?.call_time else first_shot, first_shot)
+    for now in [dawn, first_call - 1us, first_call] {
+      today = board(shoot, crew, now).scenes.filter(shown => shown.is_today)
+      expect today.map(shown => (shown.name, shown.planned_start, shown.could_start))
+        == sheet.scenes.map(scene => ("{scene.name}", some(scene.start), some(scene.start)))
+    }
+  }
 }

@@ -1,4 +1,4 @@
-// The routes for filming a scene, and for starting a new day.
+// The routes for filming a scene.
 import server/http { Request, Response, SignedIn }
 import server/verbs { Verbs }
 import ./looks { Name }
@@ -8,7 +8,6 @@ pub fn add_routes(edit router: http.Router<Text>) {
   router.write("POST /productions/:production/scenes/:scene/start", start)
   router.write("POST /productions/:production/scenes/:scene/wrap", wrap)
   router.write("POST /productions/:production/scenes/:scene/postpone", postpone)
-  router.write("POST /productions/:production/new-day", start_new_day)
 }
 
 fn start(caller: SignedIn<Text>, request: Request, production: Str, scene: Name) -> Response {
@@ -28,13 +27,6 @@ fn wrap(caller: SignedIn<Text>, request: Request, production: Str, scene: Name) 
 fn postpone(caller: SignedIn<Text>, request: Request, production: Str, scene: Name) -> Response {
   shoot_store.film(caller, request, production, (shoot, _, _) => {
     shoot.stop_filming(scene)
-    http.empty(204)
-  })
-}
-
-fn start_new_day(caller: SignedIn<Text>, request: Request, production: Str) -> Response {
-  shoot_store.plan(caller, request, production, (shoot, _, _) => {
-    shoot.start_new_day()
     http.empty(204)
   })
 }

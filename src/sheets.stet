@@ -12,6 +12,13 @@ pub data Start { name: Name, start: Moment }
 pub data Call { actor: Name, call_time: Moment }
 pub data Sheet is Json { scenes: List<Start>, calls: List<Call> }
 
+// For a new day, and a sheet that starts at the first scheduled scene.
+pub fn Sheet.put_in_force(self, edit shoot: Shoot, first_shot: Moment) {
+  planned_starts = Map.of(@scenes, scene => (scene.name, scene.start))
+  calls = Map.of(@calls, call => (call.actor, call.call_time))
+  shoot.put_in_force(Day { first_shot, scene_count: @scenes.size, planned_starts }, calls)
+}
+
 const earliest_call = -12 * 60
 const latest_start = 24 * 60
 const quarter_hour = 15

@@ -4,8 +4,9 @@ import server/http { Request, Response, SignedIn }
 import server/private_rows { Private }
 import server/saved_state { Tx }
 import ./access { Action, Viewer }
+import ./queue { Artist }
 import ./shoots { Refusal, Shoot }
-import ./state { database, State }
+import ./state { artists_of, database, State }
 
 pub fn read(caller: SignedIn<Text>, request: Request, production: Str) -> Shoot {
   database.read(request, state => access.admit(state, caller, production, :watch).shoot(state))
@@ -23,6 +24,26 @@ pub fn plan(
   access.check_is_on_crew(caller, production)
   database.write(request, caller, (state, tx) => {
     change(edit state, edit tx, production, :plan, make_edit)
+  })
+}
+
+// For a change of plan that depends on who the artists are.
+pub fn plan_for_artists(
+  caller: SignedIn<Text>,
+  request: Request,
+  production: Str,
+  make_edit: pure fn(edit Shoot, [Artist], edit Tx) -> Response fails Refusal | error.Error,
+) -> Response {
+  access.check_is_on_crew(caller, production)
+  database.write(request, caller, (state, tx) => {
+    artists = artists_of(state.seats(production))
+    change(
+      edit state,
+      edit tx,
+      production,
+      :plan,
+      (shoot, _, same_tx) => make_edit(edit shoot, artists, edit same_tx),
+    )
   })
 }
 
