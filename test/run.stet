@@ -1,7 +1,8 @@
 // Fills one production to every limit on the built server, and checks that it still answers, before
-// and after a kill.
+// and after a kill. Then times the largest call sheets.
 import exec
 import json { Json }
+import random
 import settings
 import web
 
@@ -21,6 +22,9 @@ data Step is Json {
 data LookPlan is Json { steps: List<Step> }
 data ScenePlan is Json { minutes: Int, cast: Map<Text, Text> }
 data Order is Json { scenes: List<Text> }
+data Sheet is Json { calls: List<json.RawJson> }
+
+const departments: List<Text> = ["hair", "makeup", "wardrobe"]
 
 // Starts the server, and waits until it says that it's ready.
 fn start() -> exec.Child {
@@ -47,7 +51,6 @@ fn name(number: Int) -> Text { number.zero_pad(80) }
 
 // Each of the 20 steps follows all of those above it.
 fn largest_look() -> LookPlan {
-  departments = ["hair", "makeup", "wardrobe"]
   LookPlan {
     steps: List.filled_by(20, i => Step {
       name: name(i),
@@ -89,6 +92,52 @@ fn check_board(api: web.Client, id: Str) {
   if board.chairs.size != 1 { panic("the job is lost") }
 }
 
+// A day for 12 artists. Its first scene has no cast, and the others have everyone, each in a new
+// look. The first is long, so that every actor has many calls to try.
+data Day { actors: Int, scenes: Int, steps: Int, longest_step: Int, first_minutes: Int }
+
+fn plan_day(boss: web.Client, day: Day) -> Text {
+  id = boss.post_json<WithId>("/productions", `{"title":"Day"}`).id
+  for i in 0..12 {
+    seat = json.object().put("role", "artist").put("departments", [departments[i % 3]]).finish()
+    put(boss, "/productions/{id}/crew/artist{i}", seat)
+  }
+
+  var rng = random.new(1)
+  for i in 0..day.actors {
+    put(boss, "/productions/{id}/actors/{name(i)}", json.object().finish())
+    steps = List.filled_by(day.steps, j => Step {
+      name: name(j),
+      department: departments[rng.below(3)],
+      minutes: 1 + rng.below(day.longest_step),
+      removal_minutes: 1,
+      after: if j % 2 == 1 { [name(j - 1)] } else { [] },
+    })
+
+    put(boss, "/productions/{id}/looks/{name(i)}", json.encode(LookPlan { steps }))
+  }
+
+  first = ScenePlan { minutes: day.first_minutes, cast: Map() }
+  put(boss, "/productions/{id}/scenes/{name(0)}", json.encode(first))
+  for i in 1..day.scenes {
+    cast = Map.of_pairs(List.filled_by(day.actors, j => (name(j), name((i + j) % day.actors))))
+    put(boss, "/productions/{id}/scenes/{name(i)}", json.encode(ScenePlan { minutes: 5, cast }))
+  }
+
+  id
+}
+
+fn check_sheet(boss: web.Client, day: Day, limit: Duration) {
+  id = plan_day(boss, day)
+  began = Clock.monotonic()
+  body = json.object().put("first_shot", Clock.now() + 24h).finish()
+  request = web.Request { method: "POST", body: :json(body), timeout: 30s }
+  sheet = json.decode<Sheet>(boss.request("/productions/{id}/new-day", request).body)
+  took = Clock.monotonic() - began
+  Console.print("A sheet for {day.actors} actors in {day.scenes} scenes took {took}.")
+  if sheet.calls.size != day.actors or took > limit { panic("the sheet is short, or slow") }
+}
+
 fn main() {
   url = settings.url("URL") else panic("URL isn't set")
   var server = start()
@@ -111,5 +160,18 @@ fn main() {
   server = start()
   check_board(boss, id)
   _ = artist.post("/productions/{id}/jobs/{job.id}/finish", :json(`{}`))
+
+  // The size that has to take under 5 seconds, and then one that's just short of too big.
+  for i in 0..12 { _ = sign_up(url, "artist{i}") }
+  check_sheet(
+    boss,
+    Day { actors: 60, scenes: 12, steps: 5, longest_step: 3, first_minutes: 360 },
+    5s,
+  )
+  check_sheet(
+    boss,
+    Day { actors: 119, scenes: 2, steps: 20, longest_step: 15, first_minutes: 1_440 },
+    30s,
+  )
   if exec.stop(server, :term, 10s) is not :exited(0) { panic("the server didn't stop cleanly") }
 }
