@@ -59,6 +59,13 @@ fn board(shoot: Shoot, crew: Map<Text, Seat>, now: Moment) -> Board {
     any scene in shoot.schedule { scene.name == shown.scene and shoot.is_ready(scene, now) }
   }
 
+  // Nothing is forecast or suggested for before the first shot.
+  claim if shoot.day is some(day) {
+    (result.meanwhile is none or day.first_shot <= now) and every shown in result.scenes {
+      if shown.could_start is some(start) { day.first_shot <= start }
+    }
+  }
+
   artists = artists_of(crew)
   starts = forecast.start_times(shoot, artists, now, shoot.schedule.size)
   scenes = shoot.schedule.filter(scene => not shoot.is_filming(scene.name)).map(scene => SceneView {

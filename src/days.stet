@@ -7,6 +7,15 @@ pub data Day { first_shot: Moment, scene_count: Size, planned_starts: Map<Name, 
 
 // The day once the scene at this position has left the schedule. Another of that name would be new.
 pub fn Day.without(self, at: Size, scene: Name) -> Day {
+  // The other scenes are today's if they were, and keep their planned starts.
+  claim result.first_shot == @first_shot and every other: Size {
+    (other < result.scene_count) == (other + (if other < at { 0 } else { 1 }) < @scene_count)
+  }
+
+  claim every name: Name {
+    result.planned_starts.get(name) == if name == scene { none } else { @planned_starts.get(name) }
+  }
+
   var day = copy self
   if at < day.scene_count { day.scene_count -= 1 }
   day.planned_starts.swap_remove(scene)

@@ -1,5 +1,6 @@
 // When each scene could start. This plays out the rest of the day on a copy of the shoot, with the
 // real queue, as if every job took its expected time and each free artist asked at once.
+// dry_runs.stet plays the same day for a call sheet, so a change here has to be made there too.
 import ./looks { Department, Name }
 import ./queue { Artist, Need }
 import ./shoots { Scene, Shoot }
@@ -92,10 +93,17 @@ pub fn start_times(
   now: Moment,
   count: Size,
 ) -> Map<Name, Moment> {
+  claim if (old shoot).day is some(today) {
+    every _, start in result { today.first_shot <= start }
+  }
+
   var day = Rehearsal { shoot, now }, starts = Map<Name, Moment>()
   for name in day.shoot.actors.keys() { day.track(name) }
 
   while starts.size < count {
+    invariant day.shoot.day?.first_shot == (old shoot).day?.first_shot
+    invariant every _, start in starts { not day.shoot.is_before_first_shot(start) }
+
     day.end_what_is_due()
     if day.start_scene() is some(name) { starts[name] = day.now }
     day.fill_chairs(artists)
@@ -117,6 +125,8 @@ pub fn meanwhile(shoot: Shoot, artists: [Artist], now: Moment, first_start: Mome
   claim if result is some(found) {
     shoot.schedule.has(found.scene) and shoot.is_ready(found.scene, now)
   }
+
+  claim if shoot.day is some(day) and now < day.first_shot { result is none }
 
   if shoot.is_before_first_shot(now) { return none }
   first = try shoot.schedule.first()

@@ -104,6 +104,19 @@ pub type Shoot {
       if @actors.get(name) is some(actor) { actor.call_time == was.call_time }
     }
   }
+  // Only saving an actor, or a new day, changes who's off.
+  claim every method except [put_actor, start_new_day, put_in_force] {
+    every name, was in old @actors {
+      if @actors.get(name) is some(actor) { actor.is_off == was.is_off }
+    }
+  }
+  // Within a day, nothing moves the first shot or a planned start, or gives a scene one.
+  claim every method except [start_new_day, put_in_force] {
+    @day?.first_shot == (old @day)?.first_shot
+      and if @day is some(day) {
+        every name, start in day.planned_starts { (old @day)?.planned_starts.get(name) == start }
+      }
+  }
 
 pub Shoot is store.Row
 
@@ -226,6 +239,11 @@ fn Shoot.position(self, name: Name) -> Size {
 
 // A new scene goes last, and one that's replaced keeps its place.
 pub fn Shoot.put_scene(edit self, take scene: Scene) {
+  // While a sheet is in force, a new scene isn't today's, and the others are if they were.
+  claim every at in 0..@schedule.size {
+    @is_today(at) == (@day is none or (at < old @schedule.size and (old self).is_today(at)))
+  }
+
   if @is_filming(scene.name) { fail Refusal.filming }
   if not scene.cast.all((actor, _) => @actors.has(actor)) { fail Refusal.unknown_actor }
   if not scene.cast.all((_, look) => @looks.has(look)) { fail Refusal.unknown_look }
@@ -267,6 +285,19 @@ pub fn Shoot.reorder(edit self, order: [Name], last_scene: Name? = none) {
       order.find(@schedule[at - 1].name) is some(above)
         and order.find(@schedule[at].name) is some(below)
         and above <= below
+    }
+  }
+
+  // Today ends at the scene that's named, or else at the last of those that were today's.
+  claim if succeeds and @day is some(day) {
+    every at in 0..@schedule.size {
+      (at < day.scene_count) == any later in at..@schedule.size {
+        if last_scene is some(last) {
+          @schedule[later].name == last
+        } else {
+          any scene in (old self).todays_scenes() { scene.name == @schedule[later].name }
+        }
+      }
     }
   }
 
@@ -439,6 +470,12 @@ pub fn Shoot.is_ready(self, scene: Scene, now: Moment) -> Bool {
 
 // Those who are off and in today's scenes, by name.
 pub fn Shoot.to_call(self) -> List<Name> {
+  claim result.is_sorted() and every name: Name {
+    result.has(name)
+      == (@actors.get(name)?.is_off == true
+        and any at, scene in @schedule { @is_today(at) and scene.cast.has(name) })
+  }
+
   off = @actors.keys().filter(name => @actors[name].is_off)
   off.filter(name => @todays_scenes().any(scene => scene.cast.has(name))).sorted()
 }
@@ -508,9 +545,19 @@ pub fn Shoot.start_new_day(edit self) {
 // Puts a call sheet in force, at the start of a new day. Whoever it doesn't call is off.
 pub fn Shoot.put_in_force(edit self, take day: Day, calls: Map<Name, Moment>) {
   require day.scene_count <= @schedule.size and @actors.all((_, actor) => actor.job is none)
+  claim identical(self, Shoot { ..old self, actors: @actors, day: old day })
+  claim every name: Name { @actors.has(name) == (old @actors).has(name) }
+  claim every name, actor in @actors {
+    actor.call_time == calls.get(name) and actor.is_off == not calls.has(name) and actor.job is none
+  }
 
   @day = day
   for name, edit actor in @actors {
+    invariant every done, called in @actors {
+      _rest.has(done)
+        or (called.call_time == calls.get(done) and called.is_off == not calls.has(done))
+    }
+
     if calls.get(name) is some(time) { actor.call_at(time) } else { actor.call_off() }
   }
 }
