@@ -3,7 +3,8 @@
 An HTTP service for a film set. An assistant director enters the looks, the cast and the shooting
 order. Each free artist asks for their next actor, and gets the one whose scene comes first and who
 has the most work left. When the order changes, so does the work. The director's board says when each
-scene could start, and which ready scene to shoot meanwhile.
+scene could start, and which ready scene to shoot meanwhile. A call sheet says when each actor should
+come in.
 
 ## Running it
 
@@ -43,13 +44,14 @@ call $ann GET $film/board                    # Scene 12A could start in 30 minut
 | Route | Who | Body, or what it does |
 |-|-|-|
 | `GET /crew`, `/plan`, `/board` | Crew | Shows the crew, the looks, actors and scenes, or the board |
+| `GET /call-sheet` | Crew | Drafts a sheet for `?first_shot=`, from `first_scene` to `last_scene`, or else all |
 | `PUT /crew/:name` | AD | `role` (`assistant_director`, `director` or `artist`), and an artist's `departments` |
 | `PUT /looks/:name` | AD | `steps`, described below |
-| `PUT /actors/:name` | AD | An optional `call_time`, in RFC 3339, before which they aren't here |
+| `PUT /actors/:name` | AD | An optional `call_time`, in RFC 3339, before which they aren't here. They stop being off |
 | `PUT /scenes/:name` | AD | `minutes` to shoot, and a `cast` of actor to look. A new scene goes last |
 | `DELETE` any of those four, or the production | AD | Removes it |
-| `PUT /order` | AD | `scenes`: every scheduled scene's name, in the new order |
-| `POST /new-day` | AD | Records that everyone went home and wears nothing |
+| `PUT /order` | AD | `scenes`: every scheduled scene's name, in the new order. An optional `last_scene` ends today there |
+| `POST /new-day` | AD | Records that everyone went home and wears nothing. `first_shot`, with an optional `last_scene`, puts that sheet in force and returns it |
 | `POST /next` | Artist | Starts and returns a job, or the one that they already have. 204 if there's none |
 | `POST /jobs/:id/progress` | Its artist, AD | `minutes_left`. The reply's `is_needed` is false if the plan has moved on |
 | `POST /jobs/:id/finish` | Its artist, AD | The step is done |
@@ -67,7 +69,26 @@ anyway. NOTES.md has the exact rules.
 
 The **board** gives each scene's `is_ready`, `could_start` and `waiting_for`, and the job in each of
 the `chairs`. `meanwhile` is a ready scene, with the `delay_minutes` that it would cost the first one.
-`could_start` is null from the first scene that needs an `unstaffed` department.
+`could_start` is null from the first scene that needs an `unstaffed` department or someone who's off, or
+that isn't today's. Each scene also has `is_today` and its sheet's `planned_start`, and `to_call` lists
+those who are off and in today's scenes. There's no `could_start` or `meanwhile` before the first shot.
+
+A **call sheet** has `scenes` (`name` and `start`) and `calls` (`actor` and `call_time`). It's the board's
+forecast for those scenes alone, with the present artists and everyone starting in nothing. Each actor
+gets the latest call, in quarter-hours from `first_shot`, that starts no scene later than if everyone came
+12 hours early. Write a `+` in the query's time as `%2B`. A sheet is refused with 409 and:
+- `wrong_scenes` if a scene is unknown, there are none, or the last comes before the first.
+- `unstaffed` if the work needs a department that has no artist.
+- `too_long` if even those early calls leave the first scene late, or another starts over 24 hours after it.
+- `too_big` if its size is over 300,000. To get the size, count 1 for each appearance in its scenes and 1
+  for each step of that appearance's look, and multiply by the number of its actors. Twelve scenes that
+  each have 60 actors in five-step looks come to 259,200, and took under half a second in our trials. The
+  slowest sheet that we found took 4 s, and by the time of one try, none could take more than about 18 s.
+
+While a sheet is **in force**, those whom it doesn't call are off, and have `"is_off": true` in the plan.
+Artists only get work for today's scenes, which start as the sheet's. After a new order, today runs through
+the last of them, or through its `last_scene`, which gets `wrong_scenes` if there's no sheet. A new scene
+isn't today's, but any ready scene can be filmed at any time. A new day with no `first_shot` ends the sheet.
 
 An error is `{"error": code, "message": text}`. A write that repeats an `Idempotency-Key` header gets
 its first reply, or 404 if its caller is no longer on that crew. That goes for founding a production too,
@@ -87,7 +108,15 @@ Proved, for every plan and every order of events:
   or without the parts that it must follow underneath it.
 - A part goes on or comes off only when a job ends, or on a new day. A job changes only its own
   part, which goes on or comes off if it's finished, is spoiled if it's half done, and is otherwise
-  left as it was. A new day clears every outfit, and keeps the schedule and the call times.
+  left as it was. A new day clears every outfit, and keeps the schedule. Without a sheet, it keeps the
+  call times too, and leaves nobody off.
+- Putting a sheet's calls in force gives them to just those actors, and has the rest off. Nobody who's off
+  has a call, is in a chair or counts as ready, and they stay off until they're saved or there's a new day.
+  `to_call` is worked out as just those who are off and in today's scenes, by name.
+- A job is only handed out for one of today's scenes. A new scene isn't one, removing a scene leaves the
+  others as they were, and a new order ends today at the last of its scenes, or at the one that it names.
+- Within a day, the first shot and the planned starts never move. The board has no `could_start` before
+  the first shot, and suggests nothing until then.
 - Saving a look updates the minutes and sharing of its steps that are worn or under way, whatever happens
   to their order. They lose no order, and gain just the added ones that were kept anyway. Nothing else
   about any actor changes. That other looks' steps aren't taken for its own is only tested.
@@ -102,17 +131,19 @@ Proved, for every plan and every order of events:
   chairs, and wear their whole looks and nothing else, each step bound by at least the orders that its
   look asks for. So those steps went on in an order that the look allows. Only such a scene starts or
   is suggested for meanwhile, and it isn't refused while the camera is idle.
-- Every task that could start is on offer, and there's always one until the look is on. If an available
-  actor has one in a free artist's departments, the artist gets an actor: the one whose scene is
-  earliest, then with the most minutes of work left, then by name. They get the first such step that
-  the look lists, or for a removal the last that went on.
-- A new order that names each scene once is accepted and followed, and loses no scene.
+- Every task that could start for an actor's first scene is on offer if that's today's, and there's always
+  one until the look is on. If an available actor has one in a free artist's departments, the artist gets
+  an actor: the one whose scene is earliest, then with the most minutes of work left, then by name. They
+  get the first such step that the look lists, or for a removal the last that went on.
+- A new order that names each scene once is accepted and followed, and loses no scene, unless its
+  `last_scene` is unknown or has no sheet. One that's refused moves nothing.
 - A production's title and plan are only read for a member of its crew, or by the rules below.
 - No route sends a repeated write's first reply unless a check of the crew has passed in that request,
   except for deleting a production. That it checks the right crew, and refuses a leaver, is only tested.
 
 Proved for every route, and checked again on every save:
-- Only its crew changes a production, and only an AD changes its crew or its plan.
+- Only its crew changes a production, and only an AD changes its crew or its plan, which includes the
+  sheet and who's off.
 - Of the rest, a director can only start, postpone or wrap filming, and an artist can only change the
   job and the outfit of the actor in their own chair.
 - A job only goes to an artist on the crew, who stays one until it ends.
@@ -121,13 +152,18 @@ Where the proofs stop: they're about calls that return, so they don't rule out a
 fail that request and save nothing. They trust Stet's store and its sign-in. That a route passes on the
 right values, such as the time, the artist's departments or how a job ended, is only tested.
 
-Only checked at run time: the limits on a member's productions and on a crew's size.
+Only checked at run time: the limits on a member's productions and on a crew's size, and that a sheet's
+calls start no scene later than the early ones did.
 
 Only tested:
 - That a change of look ends, in the minutes that were promised. The queue is also compared with a
   separate model.
 - The forecast and the delay (against a day that's played out), who asks first in it, the delay's
   rounding, and which ready scene is suggested.
+- That a sheet can be kept, and that each call is the latest. Calls are tried on a quicker copy of the
+  forecast, which is compared with the real one, and whole sheets are compared with a slow model.
+- A sheet's refusals and its time, that a new day puts in force the sheet that it returns, even if the plan
+  changes meanwhile, and the board's `is_today`, `planned_start` and `to_call`, and its null times.
 - That an edit to the plan is saved as it was sent, and the limits on a plan's size.
 - That each role is let into its own routes, and the status and JSON of each reply.
 - That no reply tells an outsider that a production exists, or what it's doing. How long a reply takes
