@@ -65,7 +65,10 @@ None.
   even if an earlier one would make a scene late. So a scene can end up starting earlier.
 - A draft counts a scene that's being filmed as scheduled. If several refusals apply, it gets the first
   of `wrong_scenes`, `unstaffed`, `too_long` and `too_big`.
-- The sheet that a new day puts in force is for the plan and the artists as they are when it's saved.
+- The sheet that a new day puts in force is for the plan and the artists as they are when it's saved. If
+  they change while it's being drafted, it's drafted again, for as long as the request's 30 seconds last.
+- A new day's body may be left out. One that's malformed or has an unknown field gets 400, so a misspelled
+  `first_shot` doesn't start a day with no sheet.
 - Today's scenes are always the first ones in the schedule. Once they're all wrapped or removed, only an
   order's `last_scene` or a new day adds any.
 - A scene that's edited keeps its `planned_start` and its place in today, and one that an order leaves out
