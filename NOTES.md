@@ -2,7 +2,10 @@
 
 ## Open questions about the spec
 
-None.
+- What should recording a step do if a step that it must follow isn't on, such as Ada's `face` with no
+  `gown`? The ticket lists no refusal for that, but counting it would break rules 2 and 3, and counting the
+  gown too could call a scene ready without it. So it's refused with `out_of_order`, and the assistant
+  director records the earlier steps first. If the face really did go on first, an artist redoes it.
 
 ## Rules that must always hold
 
@@ -27,6 +30,8 @@ None.
 10. A sheet can be kept: once it's in force, until its first call, its first shot or any change, each of
     its scenes' `could_start` equals its `planned_start`.
 11. Nobody who's off is given to an artist, or counted as ready.
+12. A step that's recorded as already on counts just as one that an artist finished.
+13. Recording a step changes nothing but what that actor wears, and a refusal changes nothing.
 
 ## Other rules
 
@@ -36,6 +41,8 @@ None.
   handed out. The job stays with its artist, and shows that it's no longer needed if they ask, so they
   can hand it back. If they finish a removal, just that part is put on again.
 - All that's in the way of a look comes off before any of it goes on.
+- A step that's recorded as already on counts as having gone on just then, after all else that's worn.
+  There's no way to take a record back, so a wrong one stays until that step comes off or there's a new day.
 - Actors who tie are taken in order of name. If several of an actor's steps could start, the artist gets
   the first that the look lists, or for a removal the last that went on.
 - An actor with no more scenes stays as they are until the new day, in case a scene is added.
