@@ -82,6 +82,13 @@ pub fn Actor.stand(edit self, outcome: Outcome) {
   }
 }
 
+// Counts a task that was done with no job.
+pub fn Actor.complete(edit self, task: Task) {
+  proved require @job is none and @outfit.allows(task)
+
+  @outfit.complete(task)
+}
+
 // The part that an artist is removing.
 fn Actor.coming_off(self) -> Name? {
   task = try @job?.task

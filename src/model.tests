@@ -27,6 +27,7 @@ type Event =
   | ask(Three)
   | end(Three, Outcome)
   | work(Three)
+  | record(actor: Three, steps: [u8; 3])
   | start(Three)
   | wrap
   | postpone
@@ -157,6 +158,22 @@ fn Model.add_order(edit self, look: Three, plan: StepPlan, earlier: Name) {
       }
     }
   }
+}
+
+// The piece that recording a step would put on, or none if it's on already.
+fn Model.to_record(self, actor: Three, step: Name) -> Piece? {
+  shot = @schedule.first_where(it => it.cast[actor] is not none) else fail Refusal.unknown_step
+  look = shot.cast[actor] else panic("the actor is in that scene")
+  if not @looks[look].any(piece => piece.shape.name == step) { fail Refusal.unknown_step }
+  if @is_off[actor] or not @is_today(shot) { fail Refusal.not_today }
+  if @is_seated(actor) { fail Refusal.in_a_chair }
+  if @filming is some(filmed) and filmed.cast[actor] is not none { fail Refusal.filming }
+
+  all = @to_do(actor, look)
+  if all.any(move => move.is_removal) { fail Refusal.still_wearing }
+  wanted = try all.first_where(move => move.piece.shape.name == step)
+  if all.any(other => wanted.has_to_follow(other)) { fail Refusal.out_of_order }
+  wanted.piece
 }
 
 fn Model.is_ready(self, shot: Shot) -> Bool {
@@ -332,6 +349,26 @@ fn Day.end(edit self, artist: Three, outcome: Outcome) {
   }
 }
 
+fn Day.record(edit self, actor: Three, step: Name) {
+  before = copy @shoot
+  missing = @model.to_record(actor, step) catch expected {
+    @shoot.record_already_on("{actor}", step) catch refusal {
+      expect refusal == expected and @shoot == before
+      return
+    }
+
+    panic("the model refuses that record")
+  }
+
+  @shoot.record_already_on("{actor}", step)
+  if missing is some(piece) {
+    @model.turns += 1
+    @model.worn[actor].push(Piece { ..piece, turn: @model.turns })
+  } else {
+    expect @shoot == before
+  }
+}
+
 fn Day.apply(edit self, event: Event) {
   match event {
     :design(look, drawn) => @design(look, drawn)
@@ -350,6 +387,7 @@ fn Day.apply(edit self, event: Event) {
       @ask(artist)
       @end(artist, :finished)
     }
+    :record(actor, steps) => for step in steps { @record(actor, "{step % 4}") }
     :start(at) => {
       shot = @model.schedule.get(at) else return
       if @model.filming is none and @model.is_ready(shot) {

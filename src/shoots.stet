@@ -80,9 +80,9 @@ pub type Shoot {
       }
     }
   }
-  // What an actor wears only changes in a chair, or overnight. An edit to a look only
-  // changes how it's described, as put_look's claim says.
-  claim every method except [put_look, start_new_day] {
+  // What an actor wears only changes in a chair, overnight, or when a step is recorded as already
+  // on. An edit to a look only changes how it's described, as put_look's claim says.
+  claim every method except [put_look, start_new_day, record_already_on] {
     every name, was in old @actors {
       if was.job is none and @actors.get(name) is some(actor) { actor.outfit == was.outfit }
     }
@@ -149,6 +149,10 @@ pub table Refusal  | status: u16 | code: error.Sentence | message: error.Sentenc
   unstaffed        | 409         | "unstaffed"          | "the work needs a department that has no artist"
   too_long         | 409         | "too_long"           | "the first scene needs over 12 hours of preparing, or another starts over 24 hours after it"
   too_big          | 409         | "too_big"            | "that's too many actors and steps for one sheet"
+  unknown_step     | 409         | "unknown_step"       | "that isn't a step of the look for the actor's first scheduled scene"
+  not_today        | 409         | "not_today"          | "the actor is off, or their first scene isn't today's"
+  still_wearing    | 409         | "still_wearing"      | "something that the actor wears has to come off first"
+  out_of_order     | 409         | "out_of_order"       | "a step that it must follow has to be on first"
 }
 
 pub fn Refusal.to_error(self) -> error.Error { error.new(@status, @message, @code) }
@@ -429,6 +433,25 @@ pub fn Shoot.end_job(edit self, actor: Name, outcome: Outcome) {
   claim differs_only_in_chair(old self, self, actor)
 
   @actors[actor].stand(outcome)
+}
+
+// Counts a step of the look for an actor's first scene as finished, with no job. The actor needn't
+// have arrived.
+pub fn Shoot.record_already_on(edit self, name: Name, step_name: Name) {
+  actor = @actors.get(name) else fail Refusal.not_found
+  at = @first_scene(name) else fail Refusal.unknown_step
+  look = @look_in(@schedule[at], name)
+  step = look.steps.first_where(own => own.part.name == step_name) else fail Refusal.unknown_step
+
+  if actor.is_off or not @is_today(at) { fail Refusal.not_today }
+  if actor.job is not none { fail Refusal.in_a_chair }
+  if @is_on_set(name) { fail Refusal.filming }
+  if not actor.outfit.is_within(look) { fail Refusal.still_wearing }
+  if actor.outfit.layers.any(layer => layer.step.part.name == step_name) { return }
+
+  task = Task { direction: :put_on, step }
+  if not actor.outfit.allows(task) { fail Refusal.out_of_order }
+  @actors[name].complete(task)
 }
 
 // Every part of the look is on and unspoiled, and nothing else is on.

@@ -286,3 +286,61 @@ test "today can only end at a scheduled scene, while a sheet is in force" {
   expect shoot.reorder(["2", "1"], "3") fails :wrong_last_scene
   expect shoot.order() == "1 2" and shoot.today() == "1"
 }
+
+test "recording each step leaves the shoot just as artists would have" {
+  var recorded = shoot_of([scene("1", [("Ada", "ball"), ("Ben", "ball")])])
+  var worked = copy recorded
+  for own in ball().steps { recorded.record_already_on("Ada", own.part.name) }
+  worked.prepare("Ada")
+  expect recorded == worked
+}
+
+test "a step can't be recorded before one that it must follow" {
+  var shoot = shoot_of([scene("1", [("Ada", "ball")])])
+  before = copy shoot
+  expect shoot.record_already_on("Ada", "updo") fails :out_of_order
+  expect shoot == before
+
+  shoot.record_already_on("Ada", "costume")
+  shoot.record_already_on("Ada", "updo")
+  expect shoot.useful_tasks("Ada").map(task => task.step.part.name) == ["base"]
+}
+
+test "recording a shared step that stayed on leaves it with the look that it went on for" {
+  var shoot = ready_ghoul()
+  shoot.reorder(["2", "1"])
+  before = copy shoot
+  shoot.record_already_on("Ada", "mask")
+  expect shoot == before
+}
+
+test "another look's step of the same name doesn't count as already on" {
+  var shoot = shoot_of([scene("1", [("Ada", "ball")]), scene("2", [("Ada", "street")])])
+  shoot.prepare("Ada")
+  shoot.reorder(["2", "1"])
+  expect shoot.record_already_on("Ada", each("base", "costume")) fails :still_wearing
+}
+
+test "a record gets the first refusal that applies" {
+  var shoot = shoot_of([scene("1", [("Ada", "street")]), scene("2", [("Ada", "ball")])])
+  call_in(edit shoot, ["Ada"], 2, dawn)
+  shoot.prepare("Ada")
+  shoot.start_filming("1", dawn)
+  shoot.reorder(["2", "1"])
+  expect shoot.record_already_on("Ada", "updo") fails :filming
+  shoot.stop_filming("1")
+  expect shoot.record_already_on("Ada", "updo") fails :still_wearing
+  shoot.seat("Ada")
+  expect shoot.record_already_on("Ada", "updo") fails :in_a_chair
+
+  shoot.put_scene(scene("0", []))
+  shoot.reorder(["0", "2", "1"], "0")
+  expect shoot.record_already_on("Ada", "updo") fails :not_today
+  expect shoot.record_already_on("Ada", "hat") fails :unknown_step
+}
+
+test "nothing is recorded for an actor who's off, even in one of today's scenes" {
+  var shoot = shoot_of([scene("1", [("Ada", "ball")])])
+  call_in(edit shoot, [], 1, dawn)
+  expect shoot.record_already_on("Ada", "base") fails :not_today
+}
