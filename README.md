@@ -48,6 +48,7 @@ call $ann GET $film/board                    # Scene 12A could start in 30 minut
 | `PUT /crew/:name` | AD | `role` (`assistant_director`, `director` or `artist`), and an artist's `departments` |
 | `PUT /looks/:name` | AD | `steps`, described below |
 | `PUT /actors/:name` | AD | An optional `call_time`, in RFC 3339, before which they aren't here. They stop being off |
+| `POST /actors/:name/already-on` | AD | `step`: records that a step of the look for their first scheduled scene is on, with no job |
 | `PUT /scenes/:name` | AD | `minutes` to shoot, and a `cast` of actor to look. A new scene goes last |
 | `DELETE` any of those four, or the production | AD | Removes it |
 | `PUT /order` | AD | `scenes`: every scheduled scene's name, in the new order. An optional `last_scene` ends today there |
@@ -66,6 +67,16 @@ A **step** has a `name`, a `department` (`hair`, `makeup` or `wardrobe`), `minut
 if the next look's `after` asks for no other orders, and nothing that it's bound to follow has to come
 off. Correcting a look's `after` redoes nothing if the edit drops an order, or adds one that was kept
 anyway. NOTES.md has the exact rules.
+
+A step that's recorded as **already on** counts just as one that an artist finished, even before the
+actor's call time. Recording it again changes nothing. It's refused with 409 and the first of these that
+applies, even if it's on:
+- `unknown_step` if the actor has no scheduled scene, or that look has no such step.
+- `not_today` if the actor is off, or that scene isn't today's.
+- `in_a_chair` if they have a job under way.
+- `filming` if they're being filmed.
+- `still_wearing` if something has to come off first, such as a part of another look, or a spoiled one.
+- `out_of_order` if a step that it must follow isn't on. Record that one first.
 
 The **board** gives each scene's `is_ready`, `could_start` and `waiting_for`, and the job in each of
 the `chairs`. `meanwhile` is a ready scene, with the `delay_minutes` that it would cost the first one.

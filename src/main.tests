@@ -167,6 +167,7 @@ const bodies: List<Text> = [
   `{"scenes":[]}`,
   `{"minutes_left":1}`,
   `{"started":false}`,
+  `{"step":"gown"}`,
 ]
 
 // A route that looked up the key first would answer 409, since it was used for another write.
@@ -946,6 +947,151 @@ test "a first shot at either end of the calendar doesn't break the day" with sce
   })
 }
 
+fn Unit.record(self, actor: Str, step_name: Str) -> Reply {
+  @boss.post("{@path}/actors/{actor}/already-on", json.object().put("step", step_name).finish())
+}
+
+// As set_stage, but Ada is alone in scene 3, so Cal is in no scene.
+fn set_stage_without_cal() -> Stage {
+  stage = set_stage(6h)
+  expect stage.unit.put("scenes/3", `{"minutes":60,"cast":{"Ada":"ghoul"}}`).status() == 204
+  stage
+}
+
+fn Unit.minutes_to_scenes(self) -> List<Int> {
+  board = @get("board")
+  List.filled_by(board.int_at("scenes.size"), i => minutes_until(board, "scenes.{i}.could_start"))
+}
+
+test "a recorded step counts for the board and the queue, and outlasts a crash" with scenarios {
+  with_server(() => {
+    Stage { unit, bo, cy, .. } = set_stage_without_cal()
+    expect unit.minutes_to_scenes() == [150, 210, 360]
+    expect unit.record("Ada", "gown").status() == 204
+    for _ in 0..2 {
+      expect unit.get("board").json_at("chairs") == "[]"
+      expect unit.minutes_to_scenes() == [30, 150, 300]
+
+      kill()
+      start([])
+    }
+
+    expect unit.next(cy).status() == 204 and describe(unit.next(bo)) == "Ada put_on face"
+  })
+}
+
+test "recorded steps make a scene ready, and come off in their usual minutes" with scenarios {
+  with_server(() => {
+    Stage { unit, bo, .. } = set_stage_without_cal()
+    for (actor, worn) in [("Ada", "gown"), ("Ada", "face"), ("Ada", "gown"), ("Ben", "mask")] {
+      expect unit.record(actor, worn).status() == 204
+    }
+
+    expect unit.readiness() == [true, true, false]
+    expect unit.post("scenes/1/start").status() == 204
+    expect is_conflict(unit.record("Ada", "gown"), "filming")
+
+    expect unit.post("scenes/1/wrap").status() == 204
+    expect is_conflict(unit.record("Ada", "gown"), "unknown_step")
+    expect is_conflict(unit.record("Ada", "mask"), "still_wearing")
+    expect describe(unit.next(bo)) == "Ada take_off face"
+    expect minutes_until(unit.get("board"), "chairs.0.job.due") == 15
+  })
+}
+
+test "a step can't be recorded while it's going on, or once it's spoiled" with scenarios {
+  with_server(() => {
+    Stage { unit, cy, .. } = set_stage_without_cal()
+    job = unit.next(cy)
+    expect describe(job) == "Ada put_on gown"
+    expect is_conflict(unit.record("Ada", "gown"), "in_a_chair") and unit.next(cy).body == job.body
+
+    expect unit.report(cy, job, "hand-back", `{"started":true}`).status() == 204
+    expect is_conflict(unit.record("Ada", "gown"), "still_wearing")
+    expect describe(unit.next(cy)) == "Ada take_off gown"
+  })
+}
+
+test "only an assistant director records a step, and only one of the actor's first look"
+    with scenarios {
+  with_server(() => {
+    Stage { unit, cy, .. } = set_stage_without_cal()
+    (di, eve) = (unit.hire("di", `{"role":"director"}`), sign_up("eve"))
+    for (member, status) in [(cy, 403), (di, 403), (eve, 404)] {
+      expect Unit { ..unit, boss: member }.record("Ada", "gown").status() == status
+    }
+
+    expect unit.record("Zed", "gown").status() == 404
+    expect unit.boss.post("{unit.path}/actors/Ada/already-on", `{}`).status() == 400
+    expect is_conflict(unit.record("Ada", "hat"), "unknown_step")
+    expect is_conflict(unit.record("Cal", "gown"), "unknown_step")
+    expect describe(unit.next(cy)) == "Ada put_on gown"
+  })
+}
+
+test "a step can be recorded before the actor's call, for today alone" with scenarios {
+  with_server(() => {
+    stage = set_stage_without_cal()
+    unit = stage.unit
+    expect stage.new_day("1").status() == 200
+    expect is_conflict(unit.record("Ben", "mask"), "not_today")
+    expect unit.put("actors/Ben", `{}`).status() == 204
+    expect is_conflict(unit.record("Ben", "mask"), "not_today")
+
+    for worn in ["gown", "face"] { expect unit.record("Ada", worn).status() == 204 }
+    expect stage.time_at(unit.get("plan"), "actors.Ada.call_time") == "T-45"
+    expect stage.outlook()[0] == "1 today T+0 T+0" and not unit.readiness()[0]
+    expect unit.get("board").json_at("scenes.0.waiting_for") == `["Ada"]`
+    expect unit.put("actors/Ada", `{}`).status() == 204 and unit.readiness()[0]
+
+    expect unit.post("new-day").status() == 204
+    expect describe(unit.next(stage.cy)) == "Ada put_on gown"
+  })
+}
+
+test "a shared step that was recorded stays on between looks" with scenarios {
+  with_server(() => {
+    Stage { unit, bo, cy, .. } = set_stage_without_cal()
+    gown = StepPlan { ..step("gown", :wardrobe, 15), shared: true }
+    unit.put_look("ball", [gown, step("face", :makeup, 30, ["gown"])].map(slow_to_remove))
+    unit.put_look("ghoul", [step("mask", :makeup, 120), gown].map(slow_to_remove))
+    expect unit.delete("scenes/2").status() == 204
+    for worn in ["gown", "face"] { expect unit.record("Ada", worn).status() == 204 }
+    for what in ["start", "wrap"] { expect unit.post("scenes/1/{what}").status() == 204 }
+
+    job = unit.next(bo)
+    expect describe(job) == "Ada take_off face" and unit.report(bo, job, "finish").status() == 204
+    expect unit.next(cy).status() == 204
+    expect unit.record("Ada", "mask").status() == 204 and unit.readiness() == [true]
+  })
+}
+
+test "a step that's recorded before one that it must follow is refused" with scenarios {
+  with_server(() => {
+    Stage { unit, bo, cy, .. } = set_stage_without_cal()
+    expect is_conflict(unit.record("Ada", "face"), "out_of_order")
+    expect unit.work(cy) == ["Ada put_on gown"] and describe(unit.next(bo)) == "Ada put_on face"
+  })
+}
+
+test "a step is either recorded or handed out, if both are asked for at once" with scenarios {
+  with_server(() => {
+    Stage { unit, cy, .. } = set_stage_without_cal()
+    replies = simulate(only: [], () => tasks.map_index(3, i => {
+      if i == 0 { unit.next(cy) } else { unit.record("Ada", "gown") }
+    }))
+
+    if replies[0].status() == 204 {
+      expect replies[1..].all(reply => reply.status() == 204)
+    } else {
+      expect replies[1..].all(reply => is_conflict(reply, "in_a_chair"))
+      expect unit.report(cy, replies[0], "finish").status() == 204
+    }
+
+    expect unit.minutes_to_scenes() == [30, 150, 300]
+  })
+}
+
 // Sends the writes that two_worlds can't make up by itself.
 fn pry(outsider: TestClient, path: Str) {
   unit = Unit { path, boss: outsider }
@@ -953,6 +1099,7 @@ fn pry(outsider: TestClient, path: Str) {
   expect unit.put("order", `{"scenes":["2","1"]}`).status() == 404
   expect unit.put("scenes/1", `{"minutes":1,"cast":{"Star":"ball"}}`).status() == 404
   expect unit.delete("looks/ball").status() == 404 and unit.delete("actors/Star").status() == 404
+  expect unit.record("Ada", "gown").status() == 404
 }
 
 test "an outsider can't tell that there's a production" with scenarios {
@@ -1016,6 +1163,7 @@ fn set_up_customer(name: Str) -> Customer {
     `{"first_shot":"2027-03-01T08:00:00Z","last_scene":"2"}`,
   ).status() == 200
   expect unit.put("order", `{"scenes":["2","1"],"last_scene":"1"}`).status() == 204
+  expect unit.record("Ben", "coat").status() == 204
   expect unit.report(artist, unit.next(artist), "hand-back", `{"started":true}`).status() == 204
   expect unit.report(artist, unit.next(artist), "finish").status() == 204
   expect unit.report(artist, unit.next(artist), "progress", `{"minutes_left":3}`).status() == 200
@@ -1030,7 +1178,8 @@ fn set_up_customer(name: Str) -> Customer {
     refused: [
       (director, "PUT DELETE /productions/:production/*"),
       (director, "POST /productions/:production/next /productions/:production/jobs/*"),
-      (director, "POST /productions/:production/new-day"),
+      (director, "POST /productions/:production/new-day /productions/:production/actors/*"),
+      (artist, "POST /productions/:production/actors/*"),
       (artist, "POST /productions/:production/new-day /productions/:production/scenes/*"),
       (artist, "PUT DELETE /productions/:production/*"),
     ],

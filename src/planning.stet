@@ -1,4 +1,5 @@
-// The routes by which an assistant director plans the looks, the actors and the shooting order.
+// The routes by which an assistant director plans the looks, the actors and the shooting order, and
+// records what an actor already has on.
 import error
 import json { Json }
 import server/http { Request, Response, SignedIn }
@@ -13,6 +14,7 @@ pub fn add_routes(edit router: http.Router<Text>) {
   router.write("DELETE /productions/:production/looks/:look", remove_look)
   router.write("PUT /productions/:production/actors/:actor", put_actor)
   router.write("DELETE /productions/:production/actors/:actor", remove_actor)
+  router.write("POST /productions/:production/actors/:actor/already-on", record_already_on)
   router.write("PUT /productions/:production/scenes/:scene", put_scene)
   router.write("DELETE /productions/:production/scenes/:scene", remove_scene)
   router.write("PUT /productions/:production/order", reorder)
@@ -93,6 +95,21 @@ fn remove_actor(
 ) -> Response {
   shoot_store.plan(caller, request, production, (shoot, _, _) => {
     shoot.remove_actor(actor)
+    http.empty(204)
+  })
+}
+
+data AlreadyOn is Json { step: Name }
+
+fn record_already_on(
+  caller: SignedIn<Text>,
+  request: Request,
+  production: Str,
+  actor: Name,
+  already_on: AlreadyOn,
+) -> Response {
+  shoot_store.plan(caller, request, production, (shoot, _, _) => {
+    shoot.record_already_on(actor, already_on.step)
     http.empty(204)
   })
 }
