@@ -117,10 +117,14 @@ Proved, for every plan and every order of events:
   An artist has one actor.
 - A look is built from just the steps, minutes and order that it was given. No part is ever worn twice,
   or without the parts that it must follow underneath it.
-- A part goes on or comes off only when a job ends, or on a new day. A job changes only its own
-  part, which goes on or comes off if it's finished, is spoiled if it's half done, and is otherwise
-  left as it was. A new day clears every outfit, and keeps the schedule. Without a sheet, it keeps the
-  call times too, and leaves nobody off.
+- A part goes on or comes off only when a job ends, when it's recorded as already on, or on a new day. A
+  job changes only its own part, which goes on or comes off if it's finished, is spoiled if it's half
+  done, and is otherwise left as it was. A new day clears every outfit, and keeps the schedule. Without a
+  sheet, it keeps the call times too, and leaves nobody off.
+- Recording a step gets the first refusal above that applies, and otherwise succeeds. A refusal or a repeat
+  changes nothing. Any other record leaves the actor wearing just what an artist's finishing that step
+  would have, and changes nothing else. Until something else changes, no artist is then sent to do that
+  step for them, or to take anything off them.
 - Putting a sheet's calls in force gives them to just those actors, and has the rest off. Nobody who's off
   has a call, is in a chair or counts as ready, and they stay off until they're saved or there's a new day.
   `to_call` is worked out as just those who are off and in today's scenes, by name.

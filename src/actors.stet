@@ -85,6 +85,7 @@ pub fn Actor.stand(edit self, outcome: Outcome) {
 // Counts a task that was done with no job.
 pub fn Actor.complete(edit self, task: Task) {
   proved require @job is none and @outfit.allows(task)
+  claim @outfit.layers == worn_after(old @outfit.layers, task, :finished)
 
   @outfit.complete(task)
 }

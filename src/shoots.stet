@@ -435,9 +435,56 @@ pub fn Shoot.end_job(edit self, actor: Name, outcome: Outcome) {
   @actors[actor].stand(outcome)
 }
 
+spec fn has_on(actor: Actor, step_name: Name) -> Bool {
+  any layer in actor.outfit.layers { layer.step.part.name == step_name }
+}
+
+// Why this step can't be recorded as already on, if it can't.
+spec fn Shoot.objection_to(self, name: Name, step_name: Name) -> Refusal? {
+  actor = @actors.get(name) else return :not_found
+  at = @schedule.find_where(scene => scene.cast.has(name)) else return :unknown_step
+  look = @looks.get(@schedule[at].cast[name]) else return :unknown_step
+  step = look.steps.first_where(own => own.part.name == step_name) else return :unknown_step
+
+  if actor.is_off or (@day is some(day) and at >= day.scene_count) { return :not_today }
+  if actor.job is not none { return :in_a_chair }
+  if @filming is some(filming) and filming.scene.cast.has(name) { return :filming }
+  if not actor.outfit.is_within(look) { return :still_wearing }
+  if any earlier in step.part.after { not has_on(actor, earlier) } { return :out_of_order }
+  none
+}
+
 // Counts a step of the look for an actor's first scene as finished, with no job. The actor needn't
 // have arrived.
 pub fn Shoot.record_already_on(edit self, name: Name, step_name: Name) {
+  claim match (old self).objection_to(name, step_name) {
+    some(objection) => fails Refusal(refusal) and refusal == objection
+    none => succeeds
+  }
+
+  // A refusal or a repeat changes nothing, and otherwise only this actor's outfit changes.
+  claim if fails or has_on((old @actors)[name], step_name) { identical(self, old self) }
+  claim if succeeds { differs_only_in_chair(old self, self, name) }
+  claim every other, actor in @actors { actor.job == (old @actors).get(other)?.job }
+
+  // It's a task that the queue had on offer, and ends just as if an artist had finished it.
+  claim if succeeds and not has_on((old @actors)[name], step_name) {
+    any task: Task {
+      (old self).calls_for(name, task)
+        and task.direction is :put_on
+        and task.step.part.name == step_name
+        and @actors[name].outfit.layers
+          == worn_after((old @actors)[name].outfit.layers, task, :finished)
+    }
+  }
+
+  // No artist is then sent to do that step again, or to take anything off.
+  claim if succeeds {
+    every task in @useful_tasks(name) {
+      task.direction is :put_on and task.step.part.name != step_name
+    }
+  }
+
   actor = @actors.get(name) else fail Refusal.not_found
   at = @first_scene(name) else fail Refusal.unknown_step
   look = @look_in(@schedule[at], name)
