@@ -8,7 +8,7 @@ import web
 
 data Joined is Json { token: Text }
 data WithId is Json { id: Text }
-data SceneView is Json { could_start: Moment? }
+data SceneView is Json { could_start: Moment?, waiting_for: List<Text> }
 data Board is Json { scenes: List<SceneView>, chairs: List<json.RawJson> }
 
 data Step is Json {
@@ -81,6 +81,17 @@ fn fill(boss: web.Client, id: Str) {
   put(boss, "/productions/{id}/order", json.encode(order))
 }
 
+// Records the whole look of the last actor in the first scene.
+fn record_look(boss: web.Client, id: Str) {
+  began = Clock.monotonic()
+  for i in 0..20 {
+    body = json.object().put("step", name(i)).finish()
+    _ = boss.post("/productions/{id}/actors/{name(199)}/already-on", :json(body))
+  }
+
+  Console.print("Recording 20 steps took {Clock.monotonic() - began}.")
+}
+
 fn check_board(api: web.Client, id: Str) {
   began = Clock.monotonic()
   board = api.get_json<Board>("/productions/{id}/board")
@@ -90,6 +101,7 @@ fn check_board(api: web.Client, id: Str) {
   }
 
   if board.chairs.size != 1 { panic("the job is lost") }
+  if board.scenes[0].waiting_for.has(name(199)) { panic("a recorded step is lost") }
 }
 
 // A day for 12 artists. Its first scene has no cast, and the others have everyone, each in a new
@@ -154,6 +166,7 @@ fn main() {
   began = Clock.monotonic()
   job = artist.post_json<WithId>("/productions/{id}/next", `{}`)
   Console.print("Asking for an actor took {Clock.monotonic() - began}.")
+  record_look(boss, id)
   check_board(boss, id)
 
   _ = exec.stop(server, :kill, 0s)
