@@ -5,7 +5,8 @@
 - What should recording a step do if a step that it must follow isn't on, such as Ada's `face` with no
   `gown`? The ticket lists no refusal for that, but counting it would break rules 2 and 3, and counting the
   gown too could call a scene ready without it. So it's refused with `out_of_order`, and the assistant
-  director records the earlier steps first. If the face really did go on first, an artist redoes it.
+  director records the earlier steps first. If the face really did go on first, it's left unrecorded, and
+  an artist is sent to do it after the gown.
 
 ## Rules that must always hold
 
