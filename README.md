@@ -82,7 +82,8 @@ The **board** gives each scene's `is_ready`, `could_start` and `waiting_for`, an
 the `chairs`. `meanwhile` is a ready scene, with the `delay_minutes` that it would cost the first one.
 `could_start` is null from the first scene that needs an `unstaffed` department or someone who's off, or
 that isn't today's. Each scene also has `is_today` and its sheet's `planned_start`, and `to_call` lists
-those who are off and in today's scenes. There's no `could_start` or `meanwhile` before the first shot.
+those who are off and in today's scenes. No `could_start` is earlier than the first shot, and there's no
+`meanwhile` until then.
 
 A **call sheet** has `scenes` (`name` and `start`) and `calls` (`actor` and `call_time`). It's the board's
 forecast for those scenes alone, with the present artists and everyone starting in nothing. Each actor
@@ -112,49 +113,63 @@ the board takes about 1.5 s, or up to 3 s if everyone is dressed or it has many 
 
 ## What's proved, and what's tested
 
-Proved, for every plan and every order of events:
-- An actor has one chair, isn't moved from it to another artist's, and isn't in it while being filmed.
-  An artist has one actor.
-- A look is built from just the steps, minutes and order that it was given. No part is ever worn twice,
-  or without the parts that it must follow underneath it.
-- A part goes on or comes off only when a job ends, when it's recorded as already on, or on a new day. A
-  job changes only its own part, which goes on or comes off if it's finished, is spoiled if it's half
-  done, and is otherwise left as it was. A new day clears every outfit, and keeps the schedule. Without a
-  sheet, it keeps the call times too, and leaves nobody off.
+These are proved, for every plan and every order of events.
+
+Chairs and the queue:
+- An actor is in one chair at most, isn't moved from it to another artist's, and isn't in it while being
+  filmed. An artist has one actor at a time.
+- A free artist is never left idle while they could start a job for one of today's scenes, and gets no job
+  for any other. They get the actor whose first scene is earliest, then the one with the most minutes of
+  work left, then the first by name.
+- Until an actor's look is on, there's always a step that can go on or come off next. If there are several
+  in the artist's departments, it's proved that they get one of them. That it's the first that the look
+  lists, or for a removal the last that went on, is only tested.
+- An artist is only sent to take off a step that's spoiled, or doesn't count for the look in the actor's
+  first scene, or had to go on after such a step. This rests on a check that runs as each job starts. If the
+  plan changes afterwards, the job goes on.
+- A job's `is_needed` should say whether the plan still calls for it. What's proved is narrower: it's true
+  just when that work could be started now. So it's false while something else has to come off, even for
+  a step that the look still needs. REVIEWS.md has that bug.
+
+What actors wear:
+- A look has just the steps, minutes and order that it was given. No step is ever worn twice, or without
+  the steps that it must follow underneath it.
+- A step goes on or comes off only when a job ends, when it's recorded as already on, or on a new day. A
+  job changes only its own step, which goes on or comes off if it's finished, is spoiled if it's half
+  done, and is otherwise left as it was.
 - Recording a step gets the first refusal above that applies, and otherwise succeeds. A refusal or a repeat
   changes nothing. Any other record leaves the actor wearing just what an artist's finishing that step
   would have, and changes nothing else. Until something else changes, no artist is then sent to do that
   step for them, or to take anything off them.
-- Putting a sheet's calls in force gives them to just those actors, and has the rest off. Nobody who's off
+- Saving a look updates the minutes and sharing of its steps that are worn or under way. Those steps keep
+  every order that they had, and gain an added one just if it was kept anyway. Nothing else about any actor
+  changes. That it leaves other looks' steps alone is only tested.
+- An edit that only drops orders takes nobody out of any look that they wear. This doesn't cover two things
+  that earlier releases saved: a worn step that missed an edit to its minutes or sharing, and shared steps
+  that don't record which look they belong to.
+
+Scenes and days:
+- A scene counts as ready, on the board too, exactly when its cast have all arrived, are out of their
+  chairs, and wear their whole looks and nothing else. A step only counts if it went on in an order that
+  its look allows. NOTES.md says which steps count after an edit or a change of look.
+- Only a ready scene can be started, or is suggested for meanwhile. While the camera is idle, starting one
+  is never refused.
+- A new order that names each scene once is accepted and followed, and loses no scene, unless it has a
+  `last_scene` that's unknown, or has one while no sheet is in force. One that's refused moves nothing.
+- A new day leaves everyone wearing nothing, and keeps the schedule. Without a sheet, it keeps the call
+  times too, and leaves nobody off.
+- Putting a sheet's calls in force gives them to just those actors, and the rest are off. Nobody who's off
   has a call, is in a chair or counts as ready, and they stay off until they're saved or there's a new day.
   `to_call` is worked out as just those who are off and in today's scenes, by name.
-- A job is only handed out for one of today's scenes. A new scene isn't one, removing a scene leaves the
-  others as they were, and a new order ends today at the last of its scenes, or at the one that it names.
-- Within a day, the first shot and the planned starts never move. The board has no `could_start` before
-  the first shot, and suggests nothing until then.
-- Saving a look updates the minutes and sharing of its steps that are worn or under way, whatever happens
-  to their order. They lose no order, and gain just the added ones that were kept anyway. Nothing else
-  about any actor changes. That other looks' steps aren't taken for its own is only tested.
-- An edit that only drops orders takes nobody out of a look that they wear, be it that look or another.
-  This leaves out two things that earlier releases saved: a worn step that missed an edit to its minutes
-  or sharing, and a look whose shared steps don't record that they're its own.
-- When a removal is handed out, its part is spoiled, or doesn't count for the look in the actor's first
-  scene, or is bound to follow such a part. That holds whatever else they wear. It rests on a check
-  that also runs as each job starts. If the plan changes afterwards, the job goes on, and `is_needed`
-  says whether the plan still calls for it.
-- A scene counts as ready, on the board too, exactly when its cast have all arrived, are out of their
-  chairs, and wear their whole looks and nothing else, each step bound by at least the orders that its
-  look asks for. So those steps went on in an order that the look allows. Only such a scene starts or
-  is suggested for meanwhile, and it isn't refused while the camera is idle.
-- Every task that could start for an actor's first scene is on offer if that's today's, and there's always
-  one until the look is on. If an available actor has one in a free artist's departments, the artist gets
-  an actor: the one whose scene is earliest, then with the most minutes of work left, then by name. They
-  get the first such step that the look lists, or for a removal the last that went on.
-- A new order that names each scene once is accepted and followed, and loses no scene, unless its
-  `last_scene` is unknown or has no sheet. One that's refused moves nothing.
-- A production's title and plan are only read for a member of its crew, or by the rules below.
-- No route sends a repeated write's first reply unless a check of the crew has passed in that request,
-  except for deleting a production. That it checks the right crew, and refuses a leaver, is only tested.
+- While a sheet is in force, a new scene isn't today's, and removing a scene doesn't change which of the
+  others are. A new order ends today at its `last_scene`, or else at the last of the scenes that were today's.
+- Within a day, the first shot and the planned starts never move. No `could_start` is earlier than the first
+  shot, and nothing is suggested for meanwhile until then.
+
+Who sees what:
+- A production's title and plan are only read for a member of its crew, or to check the rules below.
+- A repeated write only gets its first reply after a check of the crew has passed, unless it's deleting a
+  production. That it checks the right crew, and refuses someone who has left, is only tested.
 
 Proved for every route, and checked again on every save:
 - Only its crew changes a production, and only an AD changes its crew or its plan, which includes the
@@ -165,7 +180,8 @@ Proved for every route, and checked again on every save:
 
 Where the proofs stop: they're about calls that return, so they don't rule out a panic, which would
 fail that request and save nothing. They trust Stet's store and its sign-in. That a route passes on the
-right values, such as the time, the artist's departments or how a job ended, is only tested.
+right values, such as the time, the artist's departments or how a job ended, is only tested. What an actor
+wears means what was reported or recorded, and a recorded step is taken to have gone on just then.
 
 Only checked at run time: the limits on a member's productions and on a crew's size, and that a sheet's
 calls start no scene later than the early ones did.
