@@ -61,3 +61,59 @@ README.md or NOTES.md names each of these, so none is counted as a bug.
   over 80 bytes in a path gets 404, and a misspelled `last_scene` in a draft's query is ignored.
 - The largest plan, with 99 artists. The board took 2.3 to 2.5 s, where README.md says about 1.5 s, and twelve
   boards at once didn't hold up another production. The slowest sheet took 6 s, where README.md's took 4 s.
+
+## 2027-01-09, at bfdb88b
+
+A second look at the same code, where the review above didn't look. It found one more bug, on the built server.
+The one above is still open.
+
+### Bug: a member whose name is an email address can't be hired, or dismissed
+
+1. `POST /join` with the name `bo@example.com` gets 200 and a token, and logging in works.
+2. Ann founds a production, and sends `PUT /crew/bo@example.com` with
+   `{"role":"artist","departments":["hair"]}`.
+
+**The right answer** is 200, with Bo on the crew. README.md and NOTES.md both say that an AD can hire any
+member by name, and an address is an ordinary name to sign up with. If such names aren't wanted, `/join` should
+refuse them.
+
+**The program** gives 404 `not_found`, as it does for a name that nobody has, whether the `@` is sent plain or
+as `%40`. So Bo can never work as an artist or a director under that name, and nothing says why. `bo@set` is
+the same, but `@bo` and `bo.smith` work.
+
+Such a member can't be removed either. Let `bo@example.com` found a production, and make Ann an AD of it.
+`GET /crew` lists them both. Ann's `DELETE /crew/bo@example.com` should get 204, and her `PUT` that makes Bo a
+director should get 200. Both get 404. Bo goes on editing the plan, and can dismiss Ann.
+
+### For the owner to decide
+
+NOTES.md can be read to allow each of these, so none is counted as a bug.
+
+- **Spelling out an order that was already implied redoes a shared step.** Two looks share `cap`, then `mask`
+  after it, then `paint` (90 minutes, 20 to remove). The first has `paint` after `mask`, and the second has it
+  after both `cap` and `mask`. Both allow just the same order, yet between their scenes the paint comes off and
+  goes on again, for 110 minutes. Should an implied order count as one that the step went on under?
+- **An order that's added by mistake can't be taken back.** Ada wears `gloves` and then `mask` (180 minutes,
+  30 to remove), with no order. Put `mask` after `gloves`, and undo that. Now drop `gloves` from the look, and
+  the mask is redone too, so her scene is 215 minutes away. Neither the plan nor the board shows why.
+- **Correcting a shared step in the look that's being worn can do nothing.** Ada's shared `mask` went on for
+  look `a`, and stays on for `b`. Wrap `a`'s scene, delete `a`, and correct `b`'s `removal_minutes` from 5 to
+  60. The board still allows 5, so her next scene is forecast 55 minutes early.
+- **A new day ignores its query.** A draft takes `?first_shot=`, but `POST /new-day?first_shot=…` gets 204, and
+  starts a day with no sheet.
+
+### What was tried, and held
+
+- A separate model of NOTES.md's rules agreed with the server on 2,800 drawn productions, with 70,000 edits to
+  looks and 340,000 boards, 200,000 of which had a job under way. The edits changed orders, sharing, minutes,
+  departments and steps, among hand-backs, records, filming, new orders, changes of crew and new days. It
+  compared each job, readiness, `could_start` and `meanwhile`, but not `is_needed` or a sheet's calls.
+- A three-second new day with a kill, its AD demoted or its production deleted meanwhile. With the plan
+  changing throughout, it got 503 after 30 s. None put a sheet in force, and retries under the same key worked.
+- A call time and a first shot passing on the real clock, with fractions of a second.
+- About 30 odd names for members, and 20 for actors, looks, steps and scenes in paths, bodies and queries.
+- 200 actors each dressed in 20 shared steps, with 300 looks, and then their look's orders dropped, added and
+  reversed. Each edit took about 0.1 s, and the board took up to 1 s.
+- Data reached through a link, replaced or deleted while in use, damaged, and opened by a second server. The
+  server either kept every write, or refused to write or to start. The exception is a file that's cut short
+  after a kill: the store takes that for a torn write, logs it, and starts without the later writes.
