@@ -1092,6 +1092,74 @@ test "a step is either recorded or handed out, if both are asked for at once" wi
   })
 }
 
+fn gloves() -> StepPlan { step("gloves", :wardrobe, 5) }
+
+// Adds a scene that has Ada alone, in this look.
+fn Unit.cast_ada(self, scene: Str, look: Str) {
+  plan = json.object().put("minutes", 60).object("cast", json.object().put("Ada", look))
+  expect @put("scenes/{scene}", plan.finish()).status() == 204
+}
+
+fn Unit.reorder(self, scenes: [Str]) {
+  expect @put("order", json.object().put("scenes", scenes).finish()).status() == 204
+}
+
+// Bo finishes Ada's gloves, and has 10 minutes left of her mask, which is the job that's returned.
+fn Unit.nearly_finish_mask(self, bo: TestClient) -> Reply {
+  expect @report(bo, @next(bo), "finish").status() == 204
+  job = @next(bo)
+  expect describe(job) == "Ada put_on mask" and @is_needed(bo)
+  job
+}
+
+// Reports 10 minutes left of the one job that's under way. The reply, `next` and the board agree.
+fn Unit.is_needed(self, artist: TestClient) -> Bool {
+  job = @next(artist)
+  answer = job.json_at("is_needed")
+  expect @report(artist, job, "progress", `{"minutes_left":10}`).json_at("is_needed") == answer
+  expect @get("board").json_at("chairs.0.job.is_needed") == answer
+  answer == "true"
+}
+
+test "a job is still needed when a step that it doesn't follow is dropped" with scenarios {
+  with_server(() => {
+    (unit, bo) = found_ghoul([gloves(), mask()])
+    job = unit.nearly_finish_mask(bo)
+    unit.put_look("ghoul", [mask()])
+    expect unit.is_needed(bo) and unit.minutes_to_first_scene() == 15
+
+    expect unit.report(bo, job, "finish").status() == 204
+    expect unit.work(bo) == ["Ada take_off gloves"]
+  })
+}
+
+test "a job isn't needed when a step that it's bound to follow is dropped" with scenarios {
+  with_server(() => {
+    (unit, bo) = found_ghoul([gloves(), StepPlan { ..mask(), after: ["gloves"] }])
+    _ = unit.nearly_finish_mask(bo)
+    unit.put_look("ghoul", [mask()])
+    expect not unit.is_needed(bo) and unit.minutes_to_first_scene() == 200
+  })
+}
+
+test "a shared step's job is needed after a new order, if the first scene shares it"
+    with scenarios {
+  with_server(() => {
+    shared_mask = StepPlan { ..mask(), shared: true }
+    (unit, bo) = found_ghoul([gloves(), shared_mask])
+    unit.put_look("wraith", [step("rags", :wardrobe, 5), shared_mask])
+    unit.cast_ada("2", "wraith")
+    _ = unit.nearly_finish_mask(bo)
+    unit.reorder(["2", "1"])
+    expect unit.is_needed(bo) and unit.minutes_to_first_scene() == 20
+
+    unit.put_look("bare", [])
+    unit.cast_ada("3", "bare")
+    unit.reorder(["3", "2", "1"])
+    expect not unit.is_needed(bo)
+  })
+}
+
 // Sends the writes that two_worlds can't make up by itself.
 fn pry(outsider: TestClient, path: Str) {
   unit = Unit { path, boss: outsider }
