@@ -1,5 +1,7 @@
 // Plays generated days on the real shoot and on a slow model of the rules, which shares none of its
 // logic. There are three each of actors, looks, scenes and artists, so that they often collide.
+import arrays
+import random
 import ./actors { Outcome }
 import ./chairs
 import ./days
@@ -122,12 +124,15 @@ fn Model.choices(self, artist: Artist) -> List<Move> {
   if ranked.is_empty() { [] } else { ranked[0].2 }
 }
 
-// Whether the actor's first scene calls for this move, and nothing else has to be done before it.
+// Whether a piece that's going on could stay on for the actor's first scene. A removal has to be
+// one that the scene calls for, with nothing else to be done before it.
 fn Model.needs(self, move: Move) -> Bool {
   (look, _) = @first_part(move.actor) else return false
+  if not move.is_removal { return @can_stay(move.actor, move.piece, look) }
+
   all = @to_do(move.actor, look)
   all.any(wanted => {
-    wanted.is_removal == move.is_removal
+    wanted.is_removal
       and @will_do(move.piece, wanted.piece)
       and not all.any(other => wanted.has_to_follow(other))
   })
@@ -436,6 +441,51 @@ test "the queue and readiness agree with the model, however the plan changes" (
   scripts: [Script; 20],
 ) {
   for script in scripts { _ = play(script) }
+}
+
+fn pick(edit rng: random.Rng) -> Three { Three(rng.below(3)) }
+
+// Each bit is set a quarter of the time.
+fn few_orders(edit rng: random.Rng) -> u8 { u8(rng.below(16)) & u8(rng.below(16)) }
+
+// Its steps are mostly the same as another such look's, and mostly shared.
+fn alike_look(edit rng: random.Rng) -> List<DrawnStep> {
+  List.filled_by(2 + rng.below(3), i => DrawnStep {
+    department: Department.all[if rng.chance(0.1) { rng.below(3) } else { i % 3 }],
+    minutes: pick(edit rng),
+    removal: pick(edit rng),
+    after: few_orders(edit rng),
+    shared: rng.chance(0.8),
+  })
+}
+
+fn busy_cast(edit rng: random.Rng) -> [Three?; 3] {
+  arrays.map([0; 3], _ => if rng.chance(0.8) { some(pick(edit rng)) } else { none })
+}
+
+fn busy_event(edit rng: random.Rng) -> Event {
+  which = pick(edit rng)
+  match rng.below(16) {
+    0..=1 => :design(which, alike_look(edit rng))
+    2..=3 => :rearrange(which, rng.chance(0.2), arrays.map([0; 4], _ => few_orders(edit rng)))
+    4 => :cast(which, busy_cast(edit rng))
+    5 => :move_first(which, none)
+    6 => :work(which)
+    7 => :end(which, Outcome.all[rng.below(3)])
+    8..=10 => :end(which, :finished)
+    else => :ask(which)
+  }
+}
+
+// A generated script seldom has a step that two looks share, or a change of plan halfway through a
+// look. These have little else.
+test "the model agrees while looks that share steps are edited under the artists" (seed: u64) {
+  var rng = random.new(seed)
+  _ = play(Script {
+    looks: arrays.map([0; 3], _ => alike_look(edit rng)),
+    casts: arrays.map([0; 3], _ => busy_cast(edit rng)),
+    events: List.filled_by(200, _ => busy_event(edit rng)),
+  })
 }
 
 // Runs the real queue a minute at a time until today's scenes are shot, or the next one needs
