@@ -33,6 +33,8 @@
 11. Nobody who's off is given to an artist, or counted as ready.
 12. A step that's recorded as already on counts just as one that an artist finished.
 13. Recording a step changes nothing but what that actor wears, and a refusal changes nothing.
+14. An artist who is putting on a step is told that it's needed just when it could stay on for the actor's
+    first scene, and that scene is today's.
 
 ## Other rules
 

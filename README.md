@@ -127,9 +127,9 @@ Chairs and the queue:
 - An artist is only sent to take off a step that's spoiled, or doesn't count for the look in the actor's
   first scene, or had to go on after such a step. This rests on a check that runs as each job starts. If the
   plan changes afterwards, the job goes on.
-- A job's `is_needed` should say whether the plan still calls for it. What's proved is narrower: it's true
-  just when that work could be started now. So it's false while something else has to come off, even for
-  a step that the look still needs. REVIEWS.md has that bug.
+- A job that puts a step on has `is_needed` just when the actor's first scene is today's, and the finished
+  step could stay on for its look, whatever else has to come off. A removal has it just when that part
+  could start coming off now, for such a scene.
 
 What actors wear:
 - A look has just the steps, minutes and order that it was given. No step is ever worn twice, or without

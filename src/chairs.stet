@@ -61,6 +61,13 @@ pub fn view(shoot: Shoot, actor: Name) -> JobView {
 
   job = shoot.actors[actor].job else panic("the actor is in a chair")
   (action, part) = (job.task.direction, job.task.step.part)
+  is_needed = match action {
+    :put_on => shoot.todays_look(actor) is some(look)
+      and shoot.actors[actor].outfit.could_keep(job.task.step, look)
+    :take_off => shoot.useful_tasks(actor)
+      .any(task => task.direction is :take_off and part.suits(task.step.part))
+  }
+
   JobView {
     id: job.id,
     actor,
@@ -69,8 +76,7 @@ pub fn view(shoot: Shoot, actor: Name) -> JobView {
     look: part.only_for,
     department: part.department,
     due: job.due,
-    is_needed: shoot.useful_tasks(actor)
-      .any(task => task.direction == action and part.suits(task.step.part)),
+    is_needed,
   }
 }
 

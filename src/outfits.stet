@@ -136,6 +136,16 @@ fn Outfit.in_the_way(self, look: Look) -> List<Step> {
   found
 }
 
+// Whether a step that's going on could stay on for a look, whatever else has to come off.
+pub fn Outfit.could_keep(self, step: Step, look: Look) -> Bool {
+  proved require @allows(Task { direction: :put_on, step })
+  claim result == can_stay(@layers + [Layer { step, is_spoiled: false }], @layers.size, look)
+
+  var finished = copy self
+  finished.complete(Task { direction: :put_on, step })
+  not finished.in_the_way(look).has(step)
+}
+
 // Whether a task is on the way to a look, and in order now. Nothing goes on until all that's in the
 // way has come off.
 pub spec fn Outfit.could_start(self, task: Task, look: Look) -> Bool {

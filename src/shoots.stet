@@ -341,6 +341,13 @@ pub fn Shoot.first_scene(self, actor: Name) -> Size? {
 
 pub fn Shoot.look_in(self, scene: Scene, actor: Name) -> read Look { @looks[scene.cast[actor]] }
 
+// The look for an actor's first scene, if that's one of today's.
+pub fn Shoot.todays_look(self, actor: Name) -> read Look? {
+  at = try @first_scene(actor)
+  if not @is_today(at) { return none }
+  @look_in(@schedule[at], actor)
+}
+
 // Whether this task could start now, on the way to the look for the actor's first scene, which is
 // one of today's.
 pub spec fn Shoot.calls_for(self, name: Name, task: Task) -> Bool {
@@ -357,9 +364,8 @@ pub spec fn Shoot.calls_for(self, name: Name, task: Task) -> Bool {
 pub fn Shoot.useful_tasks(self, actor: Name) -> List<Task> {
   claim every task: Task { result.has(task) == @calls_for(actor, task) }
 
-  at = @first_scene(actor) else return []
-  if not @is_today(at) { return [] }
-  @actors[actor].outfit.next_tasks(@look_in(@schedule[at], actor))
+  look = @todays_look(actor) else return []
+  @actors[actor].outfit.next_tasks(look)
 }
 
 // The actor has arrived, and isn't in a chair.
