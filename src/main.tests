@@ -253,6 +253,41 @@ test "a production keeps an assistant director until it's deleted" with scenario
   })
 }
 
+test "a member who is named by an email address can be hired, demoted and dismissed"
+    with scenarios {
+  seat = each("crew/cy@example.com", "crew/cy%40example.com")
+  with_server(() => {
+    (unit, rival) = (found("ann"), found("cy@example.com"))
+    cy = rival.boss
+    unit.plan()
+    expect unit.put(seat, all_rounder).status() == 200
+    expect describe(unit.next(cy)) == "Ada put_on gown"
+
+    expect rival.put("crew/ann", `{"role":"assistant_director"}`).status() == 200
+    taken_over = Unit { ..rival, boss: unit.boss }
+    expect taken_over.put(seat, `{"role":"director"}`).status() == 200
+    expect taken_over.delete(seat).status() == 204 and rival.get("plan").status() == 404
+    expect unit.put("crew/nobody@example.com", all_rounder).status() == 404
+  })
+}
+
+test "a name with any punctuation is either refused at joining, or can be hired and dismissed"
+    with scenarios {
+  with_server(() => {
+    unit = found("ann")
+    for mark in ` !"#$%&'()*+,-./:;<=>?@[\]^_{|}~é`.chars {
+      for name in ["{mark}", "{mark}{mark}", "Bo{mark}b", "Bo{mark}b@example.com"] {
+        login = json.object().put("name", name).put("password", "a long password").finish()
+        if anonymous().post("/join", login).status() == 400 { continue }
+
+        seat = "crew/{name.percent_encode()}"
+        expect unit.put(seat, all_rounder).text_at("name") == name
+        expect unit.delete(seat).status() == 204
+      }
+    }
+  })
+}
+
 test "the plan can be edited, and outlasts a crash" with scenarios {
   with_server(() => {
     unit = found("ann")
