@@ -11,6 +11,8 @@ come in.
 The service is meant for a production company's private network, and not for the open internet, because
 joining and hiring are open. Anyone who can reach it can join, and fill 50 productions with several MB
 each, all held in memory. They can also hire any member by name, who isn't asked and can't leave.
+No name is verified, not even an email address: it belongs to whoever joined with it first. So ask a person
+what name they joined with before you hire them.
 
 `stet build` writes the server to tmp/main. It listens on `HOST` and `PORT` (127.0.0.1:8080), and
 keeps its data in the folder `DATA` (data). With it running:

@@ -2,6 +2,8 @@
 import error
 import json { Json }
 import server/http { Request, Response, SignedIn }
+import server/members { Member }
+import server/saved_state { Tx }
 import server/verbs { Verbs }
 import ./access
 import ./looks { Department }
@@ -29,6 +31,9 @@ fn list(caller: SignedIn<Text>, request: Request, production: Str) -> CrewView {
   })
 }
 
+// No name is verified here, and `by_name` would miss one that looks like an email address.
+fn find_member(tx: Tx, name: Str) -> Member { error.found(tx.members.any_by_name(name)) }
+
 // Only a person can say how far a job got, so it has to be ended before its artist goes.
 fn check_chair_is_empty(shoot: Shoot, member: Str) {
   if shoot.in_chair_of(member) is not none { fail Refusal.in_a_chair.to_error() }
@@ -46,7 +51,7 @@ fn assign(
   access.check_is_on_crew(caller, production)
   database.write(request, caller, (state, tx) => {
     viewer = access.admit_writer(state, tx, production, :plan)
-    member = error.found(tx.members.by_name(name))
+    member = find_member(tx, name)
     viewer.check_is_not(member.id)
     error.check(new.role is :artist or new.departments.is_empty(), "only an artist has departments")
     if new.role is not :artist { check_chair_is_empty(viewer.shoot(state), member.id) }
@@ -62,7 +67,7 @@ fn dismiss(caller: SignedIn<Text>, request: Request, production: Str, name: Str)
   access.check_is_on_crew(caller, production)
   database.write(request, caller, (state, tx) => {
     viewer = access.admit_writer(state, tx, production, :plan)
-    member = error.found(tx.members.by_name(name))
+    member = find_member(tx, name)
     viewer.check_is_not(member.id)
     if not state.crew.has((production, member.id)) { fail error.not_found() }
     check_chair_is_empty(viewer.shoot(state), member.id)
