@@ -1195,6 +1195,59 @@ test "a shared step's job is needed after a new order, if the first scene shares
   })
 }
 
+fn Unit.correct(self, actor: Str, step_name: Str) -> Reply {
+  @boss.post("{@path}/actors/{actor}/not-on", json.object().put("step", step_name).finish())
+}
+
+fn wardrobe_base() -> StepPlan { StepPlan { ..base(), department: :wardrobe } }
+
+test "a wrong record can be corrected, unless the step is covered or the actor is busy"
+    with scenarios {
+  with_server(() => {
+    (unit, bo) = found_ghoul([wardrobe_base(), mask_after_base()])
+    for worn in ["base", "mask"] { expect unit.record("Ada", worn).status() == 204 }
+    expect unit.readiness() == [true] and is_conflict(unit.correct("Ada", "base"), "out_of_order")
+    expect unit.correct("Ada", "mask").status() == 204
+    expect is_conflict(unit.correct("Ada", "mask"), "unknown_step")
+    for _ in 0..2 {
+      expect unit.readiness() == [false] and unit.minutes_to_first_scene() == 180
+
+      kill()
+      start([])
+    }
+
+    job = unit.next(bo)
+    expect describe(job) == "Ada put_on mask"
+    expect is_conflict(unit.correct("Ada", "base"), "in_a_chair")
+    expect unit.report(bo, job, "finish").status() == 204
+    expect unit.post("scenes/1/start").status() == 204
+    expect is_conflict(unit.correct("Ada", "mask"), "filming")
+    expect unit.post("scenes/1/wrap").status() == 204
+    expect unit.correct("Ada", "mask").status() == 204
+  })
+}
+
+test "only an assistant director corrects what's worn, even a step that no look has"
+    with scenarios {
+  with_server(() => {
+    (unit, bo) = found_ghoul([StepPlan { ..mask(), name: "msak" }])
+    expect unit.work(bo) == ["Ada put_on msak"]
+    unit.put_look("ghoul", [mask()])
+    expect unit.minutes_to_first_scene() == 185
+
+    (di, eve) = (unit.hire("di", `{"role":"director"}`), sign_up("eve"))
+    for (member, status) in [(bo, 403), (di, 403), (eve, 404)] {
+      expect Unit { ..unit, boss: member }.correct("Ada", "msak").status() == status
+    }
+
+    expect unit.correct("Zed", "msak").status() == 404
+    expect unit.boss.post("{unit.path}/actors/Ada/not-on", `{}`).status() == 400
+    expect is_conflict(unit.correct("Ada", "mask"), "unknown_step")
+    expect unit.correct("Ada", "msak").status() == 204 and unit.minutes_to_first_scene() == 180
+    expect unit.record("Ada", "mask").status() == 204 and unit.readiness() == [true]
+  })
+}
+
 // Sends the writes that two_worlds can't make up by itself.
 fn pry(outsider: TestClient, path: Str) {
   unit = Unit { path, boss: outsider }
