@@ -1248,6 +1248,36 @@ test "only an assistant director corrects what's worn, even a step that no look 
   })
 }
 
+// Whether each scene is ready, and the minutes until it could start.
+fn Unit.standing(self) -> (List<Bool>, List<Int>) { (@readiness(), @minutes_to_scenes()) }
+
+type Worn = gown | face | mask
+
+// Ada's first look has the gown and the face, and Ben's has the mask.
+fn Worn.wearer(self) -> Str {
+  if self is :mask { "Ben" } else { "Ada" }
+}
+
+test "any run of records can be taken back, and each correction restores the board" (
+  records: [Worn; 5],
+) with scenarios {
+  set_time_limit(2m)
+  with_server(() => {
+    Stage { unit, .. } = set_stage_without_cal()
+    var made = List<Worn>(), boards: List<(List<Bool>, List<Int>)> = [unit.standing()]
+    for worn in records {
+      if made.has(worn) or unit.record(worn.wearer(), worn.name).status() == 409 { continue }
+      made.push(worn)
+      boards.push(unit.standing())
+    }
+
+    for at, worn in reverse made {
+      expect unit.correct(worn.wearer(), worn.name).status() == 204
+        and unit.standing() == boards[at]
+    }
+  })
+}
+
 // Sends the writes that two_worlds can't make up by itself.
 fn pry(outsider: TestClient, path: Str) {
   unit = Unit { path, boss: outsider }
