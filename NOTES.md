@@ -2,11 +2,7 @@
 
 ## Open questions about the spec
 
-- What should recording a step do if a step that it must follow isn't on, such as Ada's `face` with no
-  `gown`? The ticket lists no refusal for that, but counting it would break rules 2 and 3, and counting the
-  gown too could call a scene ready without it. So it's refused with `out_of_order`, and the assistant
-  director records the earlier steps first. If the face really did go on first, it's left unrecorded, and
-  an artist is sent to do it after the gown.
+None.
 
 ## Rules that must always hold
 
@@ -35,6 +31,8 @@
 13. Recording a step changes nothing but what that actor wears, and a refusal changes nothing.
 14. An artist who is putting on a step is told that it's needed just when it could stay on for the actor's
     first scene, and that scene is today's.
+15. `not-on` changes nothing but that one step of that actor, and a refusal changes nothing.
+16. Nothing is ever counted as worn without the steps that it's bound to follow underneath it.
 
 ## Other rules
 
@@ -45,7 +43,8 @@
   can hand it back. If they finish a removal, just that part is put on again.
 - All that's in the way of a look comes off before any of it goes on.
 - A step that's recorded as already on counts as having gone on just then, after all else that's worn.
-  There's no way to take a record back, so a wrong one stays until that step comes off or there's a new day.
+  So it's refused with `out_of_order` if a step that it must follow isn't on. If it really did go on first,
+  it's left unrecorded, and an artist is sent to do it after the other.
 - Actors who tie are taken in order of name. If several of an actor's steps could start, the artist gets
   the first that the look lists, or for a removal the last that went on.
 - An actor with no more scenes stays as they are until the new day, in case a scene is added.

@@ -51,6 +51,7 @@ call $ann GET $film/board                    # Scene 12A could start in 30 minut
 | `PUT /looks/:name` | AD | `steps`, described below |
 | `PUT /actors/:name` | AD | An optional `call_time`, in RFC 3339, before which they aren't here. They stop being off |
 | `POST /actors/:name/already-on` | AD | `step`: records that a step of the look for their first scheduled scene is on, with no job |
+| `POST /actors/:name/not-on` | AD | `step`: corrects the record, so that they no longer wear that step, with no job |
 | `PUT /scenes/:name` | AD | `minutes` to shoot, and a `cast` of actor to look. A new scene goes last |
 | `DELETE` any of those four, or the production | AD | Removes it |
 | `PUT /order` | AD | `scenes`: every scheduled scene's name, in the new order. An optional `last_scene` ends today there |
@@ -79,6 +80,14 @@ applies, even if it's on:
 - `filming` if they're being filmed.
 - `still_wearing` if something has to come off first, such as a part of another look, or a spoiled one.
 - `out_of_order` if a step that it must follow isn't on. Record that one first.
+
+**Not on** corrects a step that the actor is counted as wearing, whether it was recorded, finished or
+spoiled. It's no removal, so it takes no minutes, and works whichever scene needs the step, or if none does.
+It's refused with 409 and the first of these that applies:
+- `unknown_step` if they wear no step of that name.
+- `in_a_chair` if they have a job under way.
+- `filming` if they're being filmed.
+- `out_of_order` if a step that's bound to follow it is still on. Correct that one first.
 
 The **board** gives each scene's `is_ready`, `could_start` and `waiting_for`, and the job in each of
 the `chairs`. `meanwhile` is a ready scene, with the `delay_minutes` that it would cost the first one.
@@ -136,13 +145,15 @@ Chairs and the queue:
 What actors wear:
 - A look has just the steps, minutes and order that it was given. No step is ever worn twice, or without
   the steps that it must follow underneath it.
-- A step goes on or comes off only when a job ends, when it's recorded as already on, or on a new day. A
-  job changes only its own step, which goes on or comes off if it's finished, is spoiled if it's half
-  done, and is otherwise left as it was.
-- Recording a step gets the first refusal above that applies, and otherwise succeeds. A refusal or a repeat
+- A step goes on or comes off only when a job ends, when it's recorded as already on or as not on, or on a
+  new day. A job changes only its own step, which goes on or comes off if it's finished, is spoiled if it's
+  half done, and is otherwise left as it was.
+- `already-on` gets the first refusal above that applies, and otherwise succeeds. A refusal or a repeat
   changes nothing. Any other record leaves the actor wearing just what an artist's finishing that step
   would have, and changes nothing else. Until something else changes, no artist is then sent to do that
   step for them, or to take anything off them.
+- `not-on` gets the first of its refusals that applies, and then changes nothing. Otherwise that actor loses
+  that one step, and nothing else changes.
 - Saving a look updates the minutes and sharing of its steps that are worn or under way. Those steps keep
   every order that they had, and gain an added one just if it was kept anyway. Nothing else about any actor
   changes. That it leaves other looks' steps alone is only tested.

@@ -1278,6 +1278,22 @@ test "any run of records can be taken back, and each correction restores the boa
   })
 }
 
+test "a step is either corrected or covered, if an artist asks at the same time" with scenarios {
+  with_server(() => {
+    (unit, bo) = found_ghoul([base(), mask_after_base()])
+    expect unit.record("Ada", "base").status() == 204
+    replies = simulate(only: [], () => tasks.map_index(2, i => {
+      if i == 0 { unit.next(bo) } else { unit.correct("Ada", "base") }
+    }))
+
+    if replies[1].status() == 204 {
+      expect describe(replies[0]) == "Ada put_on base"
+    } else {
+      expect is_conflict(replies[1], "in_a_chair") and describe(replies[0]) == "Ada put_on mask"
+    }
+  })
+}
+
 // Sends the writes that two_worlds can't make up by itself.
 fn pry(outsider: TestClient, path: Str) {
   unit = Unit { path, boss: outsider }
@@ -1285,7 +1301,7 @@ fn pry(outsider: TestClient, path: Str) {
   expect unit.put("order", `{"scenes":["2","1"]}`).status() == 404
   expect unit.put("scenes/1", `{"minutes":1,"cast":{"Star":"ball"}}`).status() == 404
   expect unit.delete("looks/ball").status() == 404 and unit.delete("actors/Star").status() == 404
-  expect unit.record("Ada", "gown").status() == 404
+  expect unit.record("Ada", "gown").status() == 404 and unit.correct("Ada", "gown").status() == 404
 }
 
 test "an outsider can't tell that there's a production" with scenarios {
@@ -1349,6 +1365,7 @@ fn set_up_customer(name: Str) -> Customer {
     `{"first_shot":"2027-03-01T08:00:00Z","last_scene":"2"}`,
   ).status() == 200
   expect unit.put("order", `{"scenes":["2","1"],"last_scene":"1"}`).status() == 204
+  expect unit.record("Ben", "coat").status() == 204 and unit.correct("Ben", "coat").status() == 204
   expect unit.record("Ben", "coat").status() == 204
   expect unit.report(artist, unit.next(artist), "hand-back", `{"started":true}`).status() == 204
   expect unit.report(artist, unit.next(artist), "finish").status() == 204

@@ -30,6 +30,7 @@ type Event =
   | end(Three, Outcome)
   | work(Three)
   | record(actor: Three, steps: [u8; 3])
+  | correct(actor: Three, step: u8)
   | start(Three)
   | wrap
   | postpone
@@ -179,6 +180,15 @@ fn Model.to_record(self, actor: Three, step: Name) -> Piece? {
   wanted = try all.first_where(move => move.piece.shape.name == step)
   if all.any(other => wanted.has_to_follow(other)) { fail Refusal.out_of_order }
   wanted.piece
+}
+
+// Why an actor can't be counted as not wearing a step, if they can't.
+fn Model.objection_to_correcting(self, actor: Three, step: Name) -> Refusal? {
+  if not @worn[actor].any(piece => piece.shape.name == step) { return :not_worn }
+  if @is_seated(actor) { return :in_a_chair }
+  if @filming is some(filmed) and filmed.cast[actor] is not none { return :filming }
+  if @worn[actor].any(piece => piece.shape.after.has(step)) { return :covered }
+  none
 }
 
 fn Model.is_ready(self, shot: Shot) -> Bool {
@@ -374,6 +384,17 @@ fn Day.record(edit self, actor: Three, step: Name) {
   }
 }
 
+fn Day.correct(edit self, actor: Three, step: Name) {
+  (before, expected) = (copy @shoot, @model.objection_to_correcting(actor, step))
+  @shoot.record_not_on("{actor}", step) catch refusal {
+    expect refusal == expected and @shoot == before
+    return
+  }
+
+  expect expected is none
+  @model.worn[actor].retain(piece => piece.shape.name != step)
+}
+
 fn Day.apply(edit self, event: Event) {
   match event {
     :design(look, drawn) => @design(look, drawn)
@@ -393,6 +414,7 @@ fn Day.apply(edit self, event: Event) {
       @end(artist, :finished)
     }
     :record(actor, steps) => for step in steps { @record(actor, "{step % 4}") }
+    :correct(actor, step) => @correct(actor, "{step % 4}")
     :start(at) => {
       shot = @model.schedule.get(at) else return
       if @model.filming is none and @model.is_ready(shot) {
@@ -465,7 +487,7 @@ fn busy_cast(edit rng: random.Rng) -> [Three?; 3] {
 
 fn busy_event(edit rng: random.Rng) -> Event {
   which = pick(edit rng)
-  match rng.below(16) {
+  match rng.below(17) {
     0..=1 => :design(which, alike_look(edit rng))
     2..=3 => :rearrange(which, rng.chance(0.2), arrays.map([0; 4], _ => few_orders(edit rng)))
     4 => :cast(which, busy_cast(edit rng))
@@ -473,6 +495,7 @@ fn busy_event(edit rng: random.Rng) -> Event {
     6 => :work(which)
     7 => :end(which, Outcome.all[rng.below(3)])
     8..=10 => :end(which, :finished)
+    11 => :correct(which, u8(rng.below(4)))
     else => :ask(which)
   }
 }

@@ -1,5 +1,5 @@
 // The routes by which an assistant director plans the looks, the actors and the shooting order, and
-// records what an actor already has on.
+// records what an actor does or doesn't have on.
 import error
 import json { Json }
 import server/http { Request, Response, SignedIn }
@@ -15,6 +15,7 @@ pub fn add_routes(edit router: http.Router<Text>) {
   router.write("PUT /productions/:production/actors/:actor", put_actor)
   router.write("DELETE /productions/:production/actors/:actor", remove_actor)
   router.write("POST /productions/:production/actors/:actor/already-on", record_already_on)
+  router.write("POST /productions/:production/actors/:actor/not-on", record_not_on)
   router.write("PUT /productions/:production/scenes/:scene", put_scene)
   router.write("DELETE /productions/:production/scenes/:scene", remove_scene)
   router.write("PUT /productions/:production/order", reorder)
@@ -99,17 +100,30 @@ fn remove_actor(
   })
 }
 
-data AlreadyOn is Json { step: Name }
+data NamedStep is Json { step: Name }
 
 fn record_already_on(
   caller: SignedIn<Text>,
   request: Request,
   production: Str,
   actor: Name,
-  already_on: AlreadyOn,
+  named: NamedStep,
 ) -> Response {
   shoot_store.plan(caller, request, production, (shoot, _, _) => {
-    shoot.record_already_on(actor, already_on.step)
+    shoot.record_already_on(actor, named.step)
+    http.empty(204)
+  })
+}
+
+fn record_not_on(
+  caller: SignedIn<Text>,
+  request: Request,
+  production: Str,
+  actor: Name,
+  named: NamedStep,
+) -> Response {
+  shoot_store.plan(caller, request, production, (shoot, _, _) => {
+    shoot.record_not_on(actor, named.step)
     http.empty(204)
   })
 }

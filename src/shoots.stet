@@ -81,8 +81,8 @@ pub type Shoot {
     }
   }
   // What an actor wears only changes in a chair, overnight, or when a step is recorded as already
-  // on. An edit to a look only changes how it's described, as put_look's claim says.
-  claim every method except [put_look, start_new_day, record_already_on] {
+  // on or as not on. An edit to a look only changes how it's described, as put_look's claim says.
+  claim every method except [put_look, start_new_day, record_already_on, record_not_on] {
     every name, was in old @actors {
       if was.job is none and @actors.get(name) is some(actor) { actor.outfit == was.outfit }
     }
@@ -153,6 +153,8 @@ pub table Refusal  | status: u16 | code: error.Sentence | message: error.Sentenc
   not_today        | 409         | "not_today"          | "the actor is off, or their first scene isn't today's"
   still_wearing    | 409         | "still_wearing"      | "something that the actor wears has to come off first"
   out_of_order     | 409         | "out_of_order"       | "a step that it must follow has to be on first"
+  not_worn         | 409         | "unknown_step"       | "the actor wears no step of that name"
+  covered          | 409         | "out_of_order"       | "a step that's bound to follow it is still on"
 }
 
 pub fn Refusal.to_error(self) -> error.Error { error.new(@status, @message, @code) }
@@ -446,7 +448,7 @@ spec fn has_on(actor: Actor, step_name: Name) -> Bool {
 }
 
 // Why this step can't be recorded as already on, if it can't.
-spec fn Shoot.objection_to(self, name: Name, step_name: Name) -> Refusal? {
+spec fn Shoot.objection_to_already_on(self, name: Name, step_name: Name) -> Refusal? {
   actor = @actors.get(name) else return :not_found
   at = @schedule.find_where(scene => scene.cast.has(name)) else return :unknown_step
   look = @looks.get(@schedule[at].cast[name]) else return :unknown_step
@@ -463,7 +465,7 @@ spec fn Shoot.objection_to(self, name: Name, step_name: Name) -> Refusal? {
 // Counts a step of the look for an actor's first scene as finished, with no job. The actor needn't
 // have arrived.
 pub fn Shoot.record_already_on(edit self, name: Name, step_name: Name) {
-  claim match (old self).objection_to(name, step_name) {
+  claim match (old self).objection_to_already_on(name, step_name) {
     some(objection) => fails Refusal(refusal) and refusal == objection
     none => succeeds
   }
@@ -504,6 +506,46 @@ pub fn Shoot.record_already_on(edit self, name: Name, step_name: Name) {
 
   task = Task { direction: :put_on, step }
   if not actor.outfit.allows(task) { fail Refusal.out_of_order }
+  @actors[name].complete(task)
+}
+
+// Why this step can't be recorded as not on, if it can't.
+spec fn Shoot.objection_to_not_on(self, name: Name, step_name: Name) -> Refusal? {
+  actor = @actors.get(name) else return :not_found
+  if not has_on(actor, step_name) { return :not_worn }
+  if actor.job is not none { return :in_a_chair }
+  if @filming is some(filming) and filming.scene.cast.has(name) { return :filming }
+  if any layer in actor.outfit.layers { layer.step.part.after.has(step_name) } { return :covered }
+  none
+}
+
+// Corrects the record of what an actor wears. It's no removal, so it doesn't matter which scene
+// needs the step.
+pub fn Shoot.record_not_on(edit self, name: Name, step_name: Name) {
+  claim match (old self).objection_to_not_on(name, step_name) {
+    some(objection) => fails Refusal(refusal) and refusal == objection
+    none => succeeds
+  }
+
+  // A refusal changes nothing. Otherwise the actor loses that one step, and nothing else changes.
+  claim if fails { identical(self, old self) }
+  claim if succeeds {
+    differs_only_in_chair(old self, self, name)
+      and @actors[name].outfit.layers
+        == (old @actors)[name].outfit.layers.filter(layer => layer.step.part.name != step_name)
+  }
+
+  claim every other, actor in @actors { actor.job == (old @actors).get(other)?.job }
+
+  actor = @actors.get(name) else fail Refusal.not_found
+  worn = actor.outfit.layers.first_where(layer => layer.step.part.name == step_name)
+    else fail Refusal.not_worn
+
+  if actor.job is not none { fail Refusal.in_a_chair }
+  if @is_on_set(name) { fail Refusal.filming }
+
+  task = Task { direction: :take_off, step: worn.step }
+  if not actor.outfit.allows(task) { fail Refusal.covered }
   @actors[name].complete(task)
 }
 

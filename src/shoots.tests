@@ -344,3 +344,37 @@ test "nothing is recorded for an actor who's off, even in one of today's scenes"
   call_in(edit shoot, [], 1, dawn)
   expect shoot.record_already_on("Ada", "base") fails :not_today
 }
+
+test "a correction gets the first refusal that applies" {
+  var shoot = shoot_of([scene("1", [("Ada", "ball")]), scene("2", [("Ada", "street")])])
+  shoot.prepare("Ada")
+  shoot.start_filming("1", dawn)
+  expect shoot.record_not_on("Ada", "hat") fails :not_worn
+  expect shoot.record_not_on("Ada", "costume") fails :filming
+  shoot.wrap("1")
+  expect shoot.record_not_on("Ada", "costume") fails :covered
+  shoot.seat("Ada")
+  expect shoot.record_not_on("Ada", "hat") fails :not_worn
+  expect shoot.record_not_on("Ada", "costume") fails :in_a_chair
+}
+
+test "a spoiled step can be corrected, and only that actor's goes" {
+  var shoot = shoot_of([scene("1", [("Ada", "ball"), ("Ben", "ball")])])
+  shoot.prepare("Ben")
+  before = copy shoot
+  shoot.seat("Ada")
+  expect shoot.record_not_on("Ada", "base") fails :not_worn
+  shoot.end_job("Ada", :half_done)
+  shoot.record_not_on("Ada", "base")
+  expect shoot == before
+}
+
+test "a correction keeps to an order that its look has dropped, and needs no scene today" {
+  var shoot = ready_ghoul()
+  shoot.put_look("ghoul", ghoul("ghoul", [], ["base"]))
+  shoot.put_look("ghoul", ghoul("ghoul", [], []))
+  call_in(edit shoot, [], 0, dawn)
+  expect shoot.record_not_on("Ada", "base") fails :covered
+  shoot.record_not_on("Ada", "cap")
+  expect shoot.actors["Ada"].outfit.layers.map(layer => layer.step.part.name) == ["base", "mask"]
+}
