@@ -1294,6 +1294,71 @@ test "a step is either corrected or covered, if an artist asks at the same time"
   })
 }
 
+// Ada is a ghoul in scene 1, and Bo has put on these steps, which are shared, in this order. The
+// wraith shares a base and a mask, with no order, and is in no scene.
+fn dress_ghoul(steps: [StepPlan]) -> (Unit, TestClient) {
+  (unit, bo) = found_ghoul(all_shared(steps))
+  unit.put_look("wraith", all_shared([wardrobe_base(), mask()]))
+  expect unit.work(bo) == steps.map(plan => "Ada put_on {plan.name}")
+  (unit, bo)
+}
+
+fn Unit.add_order_to_wraith(self) {
+  slow_mask = StepPlan { ..mask_after_base(), removal_minutes: 60 }
+  @put_look("wraith", all_shared([wardrobe_base(), slow_mask]))
+}
+
+const wardrobe_only = `{"role":"artist","departments":["wardrobe"]}`
+
+test "an order that was kept redoes no shared step, and binds it, whichever look it's added to"
+    with scenarios {
+  with_server(() => {
+    (unit, bo) = dress_ghoul([wardrobe_base(), mask()])
+    unit.cast_ada("2", "wraith")
+    unit.add_order_to_wraith()
+    for _ in 0..2 {
+      expect unit.readiness() == [true, true]
+
+      kill()
+      start([])
+    }
+
+    unit.put_look("bare", [])
+    unit.cast_ada("3", "bare")
+    unit.reorder(["3", "1", "2"])
+    expect unit.minutes_to_first_scene() == 10
+
+    di = unit.hire("di", wardrobe_only)
+    expect unit.next(di).status() == 204
+    job = unit.next(bo)
+    expect describe(job) == "Ada take_off mask" and unit.next(di).status() == 204
+    expect unit.report(bo, job, "finish").status() == 204
+    expect describe(unit.next(di)) == "Ada take_off base"
+  })
+}
+
+test "an order that's added to a look in none of an actor's scenes doesn't bind their shared step"
+    with scenarios {
+  with_server(() => {
+    (unit, _) = dress_ghoul([wardrobe_base(), mask()])
+    unit.add_order_to_wraith()
+    unit.strip_first()
+    expect describe(unit.next(unit.hire("di", wardrobe_only))) == "Ada take_off base"
+  })
+}
+
+test "an order that wasn't kept redoes a shared step for the look that it's added to"
+    with scenarios {
+  with_server(() => {
+    (unit, _) = dress_ghoul([mask(), wardrobe_base()])
+    unit.cast_ada("2", "wraith")
+    unit.add_order_to_wraith()
+    expect unit.readiness() == [true, false]
+    for what in ["start", "wrap"] { expect unit.post("scenes/1/{what}").status() == 204 }
+    expect unit.minutes_to_first_scene() == 185
+  })
+}
+
 // Sends the writes that two_worlds can't make up by itself.
 fn pry(outsider: TestClient, path: Str) {
   unit = Unit { path, boss: outsider }
