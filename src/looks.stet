@@ -191,6 +191,19 @@ pub spec fn Look.only_drops_orders_of(self, was: Look) -> Bool {
     }
 }
 
+// This look has the same parts as it had before an edit, each shared if it was, in any order.
+pub spec fn Look.has_parts_of(self, was: Look) -> Bool {
+  (every before in was.steps {
+    any own in @steps { own.part.name == before.part.name }
+  })
+    and every own in @steps {
+      any before in was.steps {
+        (own.part.name, own.part.department, own.part.only_for)
+          == (before.part.name, before.part.department, before.part.only_for)
+      }
+    }
+}
+
 pub fn Look.plans(self) -> List<StepPlan> {
   @steps.map(step => StepPlan {
     name: step.part.name,

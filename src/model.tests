@@ -143,8 +143,18 @@ fn Piece.is_made_from(self, look: Three, plan: StepPlan) -> Bool {
   (@made_for, @shape.name, @shape.department) == (look, plan.name, plan.department)
 }
 
+// Whether an order that's being added to a look's step can bind this piece of an actor's.
+fn Model.is_reached_by(self, actor: Three, piece: Piece, look: Three, plan: StepPlan) -> Bool {
+  if piece.made_for == look { return piece.is_made_from(look, plan) }
+
+  @looks[look].any(wanted => wanted.is_made_from(look, plan) and @will_do(piece, wanted))
+    and plan.shared
+    and @schedule.any(shot => shot.cast[actor] == look)
+}
+
 // An edit has a look's step follow `earlier`, which it didn't before.
 fn Model.add_order(edit self, look: Three, plan: StepPlan, earlier: Name) {
+  before = copy self
   for actor in 0..3 {
     since = @worn[actor].first_where(piece => piece.shape.name == earlier)?.turn else continue
     if @chairs.any(chair => {
@@ -154,13 +164,17 @@ fn Model.add_order(edit self, look: Three, plan: StepPlan, earlier: Name) {
     }
 
     for edit piece in @worn[actor] {
-      if piece.is_made_from(look, plan) and since < piece.turn { piece.shape.after.push(earlier) }
+      if before.is_reached_by(actor, piece, look, plan) and since < piece.turn {
+        piece.shape.after.push(earlier)
+      }
     }
 
     for edit chair in @chairs {
       if edit chair is some(move) and move.actor == actor {
         edit piece = move.piece
-        if piece.is_made_from(look, plan) and since < piece.turn { piece.shape.after.push(earlier) }
+        if before.is_reached_by(actor, piece, look, plan) and since < piece.turn {
+          piece.shape.after.push(earlier)
+        }
       }
     }
   }

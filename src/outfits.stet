@@ -248,6 +248,13 @@ spec fn Outfit.went_on_before(self, earlier: Name, later: Name) -> Bool {
   }
 }
 
+// Whether these layers went on in every order that the look asks for.
+pub spec fn Outfit.kept_orders_of(self, look: Look) -> Bool {
+  every step in look.steps {
+    every earlier in step.part.after { @went_on_before(earlier, step.part.name) }
+  }
+}
+
 // What saving a look makes of a step that's worn or going on. It takes the look's minutes and
 // sharing, loses no order, and gains just those that the edit adds and that were kept anyway.
 // `coming_off` names the part that an artist is removing.

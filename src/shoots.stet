@@ -190,6 +190,19 @@ pub fn Shoot.put_look(edit self, name: Name, take look: Look) {
     }
   }
 
+  // Nor does adding orders that were kept take anybody out of this look, if a scene has them in it,
+  // whichever look their shared steps went on for.
+  claim if succeeds and (old @looks).get(name) is some(was) and look.has_parts_of(was) {
+    every actor, before in old @actors {
+      if (any scene in @schedule { scene.cast.get(actor) == name })
+          and before.job is none
+          and wears(before, was)
+          and before.outfit.kept_orders_of(look) {
+        wears(@actors[actor], look)
+      }
+    }
+  }
+
   claim every other, actor in @actors { actor.job?.artist == (old @actors).get(other)?.job?.artist }
 
   if not @looks.has(name) and @looks.size >= max_looks { fail Refusal.full }
