@@ -54,6 +54,9 @@ None.
 - If an edit adds an order to a step that's worn or going on for that look, it counts as kept if the part
   that it names went on earlier, is still on, and isn't being taken off by an artist just then. It binds
   the step from then on. Any other added order has the step redone, even if that removal is handed back.
+- The same goes for a shared step that's worn or going on for another look, if it counted for the edited
+  look just before the edit, that look still shares it, and the actor has that look in a scheduled scene,
+  today's or not. The order then binds it for every look, and binds a spoiled step too.
 - A step comes off before each step that it's bound to follow, even if its look has dropped that order.
   So it's redone if one of those has to come off.
 - Editing a step's minutes or `shared` applies at once to everyone who had it put on for that look,
@@ -62,7 +65,8 @@ None.
 - A shared step that stays on belongs to the look that it went on for. It comes off in that look's
   minutes, and is redone for another look if either of the two stops sharing it.
 - A worn step that missed an edit under an earlier release is updated when its look is next saved. A
-  shared one from before steps recorded their look gets no edits, so an added order has it redone.
+  shared one from before steps recorded their look is treated as another look's, so it gets no edits but
+  an added order that was kept.
 - One scene is filmed at a time. It can't be edited or removed meanwhile, and a new order doesn't take
   its cast away.
 - A new day records that everyone went home and wears nothing, which is the one way to lose a look that

@@ -68,8 +68,9 @@ A **step** has a `name`, a `department` (`hair`, `makeup` or `wardrobe`), `minut
 `removal_minutes`. Its `after` names steps above it that must go on first, and so come off last. With
 `"shared": true` it stays on between looks that have a shared step with the same name and department,
 if the next look's `after` asks for no other orders, and nothing that it's bound to follow has to come
-off. Correcting a look's `after` redoes nothing if the edit drops an order, or adds one that was kept
-anyway. NOTES.md has the exact rules.
+off. Correcting a look's `after` redoes nothing for that look if the edit drops an order, or adds one that
+was kept anyway. For a shared step that went on for another look, an added order only counts if the actor
+has the edited look in a scheduled scene. NOTES.md has the exact rules.
 
 A step that's recorded as **already on** counts just as one that an artist finished, even before the
 actor's call time. Recording it again changes nothing. It's refused with 409 and the first of these that
@@ -155,8 +156,11 @@ What actors wear:
 - `not-on` gets the first of its refusals that applies, and then changes nothing. Otherwise that actor loses
   that one step, and nothing else changes.
 - Saving a look updates the minutes and sharing of its steps that are worn or under way. Those steps keep
-  every order that they had, and gain an added one just if it was kept anyway. Nothing else about any actor
-  changes. That it leaves other looks' steps alone is only tested.
+  every order that they had, and gain an added one just if it was kept anyway. So does another look's shared
+  step, if it counted for this look, which still shares it and is the actor's in a scheduled scene. Nothing
+  else about any actor changes. That it leaves other looks' minutes and sharing alone is only tested.
+- An edit that keeps a look's steps and their sharing, and only asks for orders that were kept, takes nobody
+  out of that look who is out of the chair and has it in a scheduled scene.
 - An edit that only drops orders takes nobody out of any look that they wear. This doesn't cover two things
   that earlier releases saved: a worn step that missed an edit to its minutes or sharing, and shared steps
   that don't record which look they belong to.

@@ -96,7 +96,7 @@ fn Actor.coming_off(self) -> Name? {
   if task.direction is :take_off { task.step.part.name } else { none }
 }
 
-// Brings the steps that are worn or under way up to date with an edit to their look.
+// Brings the steps that are worn or under way up to date with an edit to a look.
 pub fn Actor.follow(edit self, revision: Revision) {
   claim has_followed(old self, self, revision)
 

@@ -146,22 +146,54 @@ pub fn Look.latest(self, step: Step) -> Step {
   Step { ..version, part: Part { ..version.part, after: step.part.after } }
 }
 
-// A look as it's being saved, and the one that it replaces.
-pub data Revision { look: Look, was: Look? }
+// A look as it's being saved, and the one that it replaces, as they bear on one actor. `is_cast`
+// says whether a scheduled scene has that actor in this look.
+pub data Revision { look: read Look, was: read Look?, is_cast: Bool }
 
 spec fn Look.has_order(self, step: Step, earlier: Name) -> Bool {
   any own in @steps { own.is_version_of(step) and own.part.after.has(earlier) }
 }
 
+// Whether the actor's step, whichever look it went on for, stands in for this one of the look's: it
+// counted for the look before the edit, the look still shares it, and the actor is cast in it.
+spec fn Revision.stands_in(self, step: Step, own: Step) -> Bool {
+  (@was is some(was) and any before in was.steps { step.part.counts_for(before.part) })
+    and (step.part.only_for is none and own.part.only_for is none)
+    and (step.part.name, step.part.department) == (own.part.name, own.part.department)
+    and @is_cast
+}
+
 pub spec fn Revision.adds_order(self, step: Step, earlier: Name) -> Bool {
-  @look.has_order(step, earlier) and not (@was is some(was) and was.has_order(step, earlier))
+  (@look.has_order(step, earlier) and not (@was is some(was) and was.has_order(step, earlier)))
+    or any own in @look.steps {
+      @stands_in(step, own) and own.part.after.has(earlier) and not step.part.after.has(earlier)
+    }
+}
+
+// The look's step that another look's shared step stands in for.
+fn Revision.shared_version_of(self, step: Step) -> read Step? {
+  claim every own in @look.steps { (result == own) == @stands_in(step, own) }
+  claim if result is some(own) { @look.steps.has(own) }
+
+  if not @is_cast or step.part.only_for is not none { return none }
+  was = try @was
+  if not was.steps.any(before => step.part.suits(before.part)) { return none }
+  @look.steps.first_where(own => {
+    own.part.name == step.part.name
+      and own.part.department == step.part.department
+      and own.part.only_for is none
+  })
 }
 
 // The steps that the look now has this one follow, and didn't before.
 pub fn Revision.added_orders(self, step: Step) -> List<Name> {
   claim every earlier: Name { result.has(earlier) == @adds_order(step, earlier) }
 
-  version = @look.version_of(step) else return []
+  version = @look.version_of(step) else {
+    shared = @shared_version_of(step) else return []
+    return shared.part.after.filter(earlier => not step.part.after.has(earlier))
+  }
+
   before = @was?.version_of(step) else return version.part.after
   version.part.after.filter(earlier => not before.part.after.has(earlier))
 }

@@ -296,7 +296,7 @@ pub spec fn Outfit.has_followed(self, was: Outfit, revision: Revision, coming_of
   }
 }
 
-// Brings the layers that went on for a look up to date with an edit to it.
+// Brings the layers up to date with an edit to a look.
 pub fn Outfit.follow(edit self, revision: Revision, coming_off: Name?) {
   claim @has_followed(old self, revision, coming_off)
 

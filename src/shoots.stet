@@ -159,13 +159,19 @@ pub table Refusal  | status: u16 | code: error.Sentence | message: error.Sentenc
 
 pub fn Refusal.to_error(self) -> error.Error { error.new(@status, @message, @code) }
 
+// What saving this look means for one actor.
+spec fn Shoot.revision_for(self, actor: Name, name: Name, look: Look) -> Revision {
+  is_cast = any scene in @schedule { scene.cast.get(actor) == name }
+  Revision { look, was: @looks.get(name), is_cast }
+}
+
 // Actors keep copies of their steps, since a step can be dropped from its look while it's worn.
 pub fn Shoot.put_look(edit self, name: Name, take look: Look) {
   claim if fails { identical(self, old self) }
   claim if succeeds {
     @looks.get(name) == look and every actor, was in old @actors {
       @actors.get(actor) is some(after)
-        and has_followed(was, after, Revision { look, was: (old @looks).get(name) })
+        and has_followed(was, after, (old self).revision_for(actor, name, look))
     }
   }
 
@@ -206,15 +212,25 @@ pub fn Shoot.put_look(edit self, name: Name, take look: Look) {
   claim every other, actor in @actors { actor.job?.artist == (old @actors).get(other)?.job?.artist }
 
   if not @looks.has(name) and @looks.size >= max_looks { fail Refusal.full }
-  revision = Revision { look, was: @looks.get(name) }
-  for _, edit actor in @actors { actor.follow(revision) }
-  @looks[name] = look
+  was: read Look? = @looks.get(name)
+  for actor_name, edit actor in @actors {
+    is_cast = @schedule.any(scene => scene.cast.get(actor_name) == name)
+    actor.follow(Revision { look, was, is_cast })
+  }
 
   prove every actor, before in old @actors {
-    is_kept_dressed(before, @actors[actor], revision)
+    is_kept_dressed(before, @actors[actor], (old self).revision_for(actor, name, look))
   } by {
-    stays_dressed(before, @actors[actor], revision)
+    stays_dressed(before, @actors[actor], (old self).revision_for(actor, name, look))
   }
+
+  prove every actor, before in old @actors {
+    is_kept_in_look(before, @actors[actor], (old self).revision_for(actor, name, look))
+  } by {
+    stays_in_look(before, @actors[actor], (old self).revision_for(actor, name, look))
+  }
+
+  @looks[name] = look
 }
 
 pub fn Shoot.remove_look(edit self, name: Name) {

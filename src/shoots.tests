@@ -178,14 +178,41 @@ fn ready_ghoul() -> Shoot {
 
 fn Shoot.readiness(self) -> List<Bool> { @schedule.map(planned => @is_ready(planned, dawn)) }
 
-test "an added order only counts as kept if the edit is to the look that the step went on for" {
+test "an added order counts as kept for another look only if a scene has the actor in it" {
+  is_cast = each(false, true)
   var shoot = ready_ghoul()
+  if not is_cast { shoot.put_scene(scene("2", [("Ben", "wraith")])) }
   shoot.put_look("wraith", ghoul("wraith", [], ["base"]))
-  expect shoot.readiness() == [true, false]
+  shoot.put_scene(scene("2", [("Ada", "wraith")]))
+  expect shoot.readiness() == [true, is_cast]
+
+  // If the step doesn't count for that look now, saving it again changes nothing.
+  shoot.put_look("wraith", ghoul("wraith", [], ["base"]))
+  expect shoot.readiness() == [true, is_cast]
   shoot.put_look("ghoul", ghoul("ghoul", [], ["base"]))
   expect shoot.readiness() == [true, true]
   shoot.put_look("ghoul", ghoul("ghoul", [], []))
   expect shoot.readiness() == [true, true]
+}
+
+test "another look's added order only binds a step that it shares before and after the edit" {
+  (was_shared, is_shared) = (each(false, true), each(false, true))
+  var shoot = ready_ghoul()
+  shoot.put_look("wraith", ghoul("wraith", [], [], shared: was_shared))
+  before = copy shoot.actors
+  shoot.put_look("wraith", ghoul("wraith", [], ["base"], shared: is_shared))
+  expect (shoot.actors != before) == (was_shared and is_shared)
+}
+
+test "another look's added order binds a step that's going on, even if its scene isn't today's" {
+  var shoot = ready_ghoul()
+  shoot.record_not_on("Ada", "mask")
+  call_in(edit shoot, ["Ada"], 1, dawn)
+  shoot.seat("Ada")
+  shoot.put_look("wraith", ghoul("wraith", [], ["base"]))
+  shoot.end_job("Ada", :finished)
+  expect shoot.readiness() == [true, true]
+  expect shoot.actors["Ada"].outfit.layers[2].step.look() == "ghoul"
 }
 
 test "an edit to sharing reaches a step whose order changes too" {

@@ -1,4 +1,4 @@
-// Why dropping an order takes nobody out of a look.
+// Why dropping an order, or adding one that was kept, takes nobody out of a look.
 part of shoots
 
 spec fn is_kept_dressed(before: Actor, actor: Actor, revision: Revision) -> Bool {
@@ -28,5 +28,37 @@ proof fn stays_dressed(before: Actor, actor: Actor, revision: Revision) {
     }
 
     prove if wears(before, was) { wears(actor, was) }
+  }
+}
+
+spec fn is_kept_in_look(before: Actor, actor: Actor, revision: Revision) -> Bool {
+  if revision.was is some(was)
+      and revision.look.has_parts_of(was)
+      and revision.is_cast
+      and before.job is none
+      and wears(before, was)
+      and before.outfit.kept_orders_of(revision.look) {
+    wears(actor, revision.look)
+  }
+}
+
+// Each layer is the look's own or a shared one, so either way it gains the orders that are added.
+proof fn stays_in_look(before: Actor, actor: Actor, revision: Revision) {
+  require has_followed(before, actor, revision)
+  claim is_kept_in_look(before, actor, revision)
+
+  if revision.was is some(was)
+      and revision.look.has_parts_of(was)
+      and revision.is_cast
+      and before.job is none
+      and wears(before, was)
+      and before.outfit.kept_orders_of(revision.look) {
+    prove every at, layer in before.outfit.layers {
+      every own in revision.look.steps {
+        if own.part.name == layer.step.part.name {
+          actor.outfit.layers[at].step.part.counts_for(own.part)
+        }
+      }
+    }
   }
 }
