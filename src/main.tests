@@ -1359,6 +1359,34 @@ test "an order that wasn't kept redoes a shared step for the look that it's adde
   })
 }
 
+test "a write with a query is refused, and so is a draft with a misspelled one" with scenarios {
+  with_server(() => {
+    (unit, bo) = found_ghoul([mask()])
+    expect unit.put("scenes/2", `{"minutes":60,"cast":{}}`).status() == 204
+    expect unit.work(bo) == ["Ada put_on mask"]
+    now = time.parse(unit.get("board").text_at("now")) else panic("the board has a time")
+    first_shot = time.format(now + 6h)
+
+    for (method, path, body) in [
+      ("POST", "new-day?first_shot={first_shot}", ""),
+      ("POST", "new-day?last_scene=1", "\{\"first_shot\":\"{first_shot}\"}"),
+      ("PUT", "order?last_scene=1", `{"scenes":["2","1"]}`),
+      ("PUT", "actors/Ada?call_time={first_shot}", `{}`),
+      ("GET", "call-sheet?first_shot={first_shot}&lastscene=1", ""),
+    ] {
+      expect unit.boss.call(method, "{unit.path}/{path}", body).status() == 400
+    }
+
+    board = unit.get("board")
+    expect board.text_at("scenes.0.name") == "1" and unit.readiness()[0]
+    expect board.json_at("scenes.0.planned_start") == "null"
+
+    sheet = unit.get("call-sheet?first_shot={first_shot}&last_scene=1")
+    expect sheet.status() == 200 and sheet.int_at("scenes.size") == 1
+    expect sheet.text_at("scenes.0.name") == "1"
+  })
+}
+
 // Sends the writes that two_worlds can't make up by itself.
 fn pry(outsider: TestClient, path: Str) {
   unit = Unit { path, boss: outsider }
