@@ -1387,6 +1387,46 @@ test "a write with a query is refused, and so is a draft with a misspelled one" 
   })
 }
 
+test "every write to a production refuses any query parameter, and changes nothing" with scenarios {
+  query = each("last_scene=1", "x", "x=", "=1", "&x", "%zz", "?")
+  with_server(() => {
+    unit = found("ann")
+    unit.plan()
+    bo = unit.hire("bo", all_rounder)
+    before = [unit.get("plan").body, unit.get("crew").body]
+
+    for (method, pattern) in scenarios.served_routes() {
+      rest = pattern.strip_prefix("/productions/:production") else continue
+      if method == "GET" { continue }
+      path = "{scenarios.fill_in_path("{unit.path}{rest}", ["1"])[0]}?{query}"
+      expect bodies.all(body => unit.boss.call(method, path, body).status() == 400)
+      expect bo.call(method, path, `{}`).status() == 400
+      expect anonymous().call(method, path, `{}`).status() == 401
+    }
+
+    expect [unit.get("plan").body, unit.get("crew").body] == before
+    expect unit.get("board").json_at("chairs") == "[]"
+  })
+}
+
+test "a draft follows a parameter however it's escaped, and refuses any slip in its name"
+    with scenarios {
+  name = each("first_scene", "last_scene")
+  with_server(() => {
+    stage = set_stage(6h)
+    sheet = stage.read(stage.draft("&{name}=2"))
+    expect sheet != whole_sheet
+
+    for at, letter in name.bytes {
+      (start, rest) = (name[..at], name[at + 1..])
+      expect stage.read(stage.draft("&{start}%{letter.hex(2)}{rest}=2")) == sheet
+      for slip in ["", "X", "{Char(letter)}{Char(letter)}"] {
+        expect stage.draft("&{start}{slip}{rest}=2").status() == 400
+      }
+    }
+  })
+}
+
 // Sends the writes that two_worlds can't make up by itself.
 fn pry(outsider: TestClient, path: Str) {
   unit = Unit { path, boss: outsider }
