@@ -82,6 +82,8 @@ None.
   they change while it's being drafted, it's drafted again, for as long as the request's 30 seconds last.
 - A new day's body may be left out. One that's malformed or has an unknown field gets 400, so a misspelled
   `first_shot` doesn't start a day with no sheet.
+- A stray query parameter gets its 400 before the crew, the role or an `Idempotency-Key` is looked at, but
+  after a 401. Other reads than a draft, and routes that aren't a production's, ignore one.
 - Today's scenes are always the first ones in the schedule. Once they're all wrapped or removed, only an
   order's `last_scene` or a new day adds any.
 - A scene that's edited keeps its `planned_start` and its place in today, and one that an order leaves out

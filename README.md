@@ -118,6 +118,9 @@ An error is `{"error": code, "message": text}`. A write that repeats an `Idempot
 its first reply, or 404 if its caller is no longer on that crew. That goes for founding a production too,
 but deleting one can always be repeated.
 
+A write to `/productions/:id`, or under it, gets 400 if it has any query parameter, and changes nothing. A
+draft gets 400 for a parameter that it doesn't know.
+
 A body has up to 64 KiB. A name has up to 80 bytes, and no slash unless it's a step's. Minutes run
 from 0 to 1,440. A member can found 50 productions. Each has room for 100 crew, 200 actors, 300 looks of
 20 steps, and 100 scheduled scenes with 2,000 appearances. With all of those actors, looks and scenes,
@@ -214,6 +217,7 @@ Only tested:
   changes meanwhile, and the board's `is_today`, `planned_start` and `to_call`, and its null times.
 - That an edit to the plan is saved as it was sent, and the limits on a plan's size.
 - That each role is let into its own routes, and the status and JSON of each reply.
+- That any name that can join can be hired and dismissed, and that a stray query parameter is refused.
 - That no reply tells an outsider that a production exists, or what it's doing. How long a reply takes
   isn't tested.
 - Artists asking at once, crashes and retries, who gets a repeated write's first reply, and the built

@@ -5,6 +5,7 @@ import server/http { Request, Response, SignedIn }
 import server/verbs { Verbs }
 import ./access
 import ./looks { Name }
+import ./queries
 import ./sheets { Basis, Sheet }
 import ./shoot_store
 import ./shoots { Refusal }
@@ -37,6 +38,7 @@ fn draft(caller: SignedIn<Text>, request: Request, production: Str, wanted: Want
 }
 
 fn show_draft(caller: SignedIn<Text>, request: Request, production: Str, wanted: Wanted) -> Sheet {
+  queries.check_has_only(request, ["first_shot", "first_scene", "last_scene"])
   draft(caller, request, production, wanted).sheet
 }
 

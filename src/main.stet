@@ -19,6 +19,7 @@ import ./chairs
 import ./crew
 import ./planning
 import ./productions
+import ./queries
 import ./state { database }
 
 // A private row is only read for a member of its production's crew, or by the rules on the stored
@@ -69,6 +70,7 @@ fn main() {
         http.coded_errors,
         add_routes,
         store: database.upkeep(),
+        order: queries.NoneInWrites {},
       )
     })
   }
