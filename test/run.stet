@@ -92,6 +92,18 @@ fn record_look(boss: web.Client, id: Str) {
   Console.print("Recording 20 steps took {Clock.monotonic() - began}.")
 }
 
+// Corrects that actor's last step, and records it again.
+fn correct_look(boss: web.Client, id: Str) {
+  began = Clock.monotonic()
+  body = json.object().put("step", name(19)).finish()
+  _ = boss.post("/productions/{id}/actors/{name(199)}/not-on", :json(body))
+  Console.print("Correcting a step took {Clock.monotonic() - began}.")
+
+  board = boss.get_json<Board>("/productions/{id}/board")
+  if not board.scenes[0].waiting_for.has(name(199)) { panic("a corrected step is still on") }
+  _ = boss.post("/productions/{id}/actors/{name(199)}/already-on", :json(body))
+}
+
 fn check_board(api: web.Client, id: Str) {
   began = Clock.monotonic()
   board = api.get_json<Board>("/productions/{id}/board")
@@ -167,6 +179,7 @@ fn main() {
   job = artist.post_json<WithId>("/productions/{id}/next", `{}`)
   Console.print("Asking for an actor took {Clock.monotonic() - began}.")
   record_look(boss, id)
+  correct_look(boss, id)
   check_board(boss, id)
 
   _ = exec.stop(server, :kill, 0s)
