@@ -4,12 +4,12 @@ import json { Json }
 import server/http { Request, Response, SignedIn }
 import server/verbs { Verbs }
 import ./access { Viewer }
-import ./actors { Outcome, worn_after }
+import ./actors { Outcome }
 import ./looks { Department, Minutes, Name }
-import ./outfits { Direction, Task, can_stay }
+import ./outfits { Direction, Task }
 import ./queue { Artist }
 import ./shoot_store
-import ./shoots { Shoot, is_first_for }
+import ./shoots { Shoot }
 
 pub fn add_routes(edit router: http.Router<Text>) {
   router.write("POST /productions/:production/next", next)
@@ -34,25 +34,12 @@ pub JobView is Json { writes_null = true }
 
 // The job of an actor who is in a chair.
 pub fn view(shoot: Shoot, actor: Name) -> JobView {
-  // A step that's going on is needed just when it could stay on for the actor's first scene, and
-  // that scene is today's.
-  claim if shoot.actors.get(actor)?.job is some(job) and job.task.direction is :put_on {
-    worn = shoot.actors[actor].outfit.layers
-    result.is_needed == any at, scene in shoot.schedule {
-      is_first_for(shoot.schedule, at, actor)
-        and shoot.is_today(at)
-        and can_stay(
-          worn_after(worn, job.task, :finished),
-          worn.size,
-          shoot.looks[scene.cast[actor]],
-        )
-    }
-  }
-
-  // A removal is needed while the plan calls for taking off a part that it counts for.
+  // A step that's going on is needed just when it could stay on, and a removal while the plan calls
+  // for taking off a part that it counts for.
   claim shoot.actors.get(actor)?.job is some(job)
-    and if job.task.direction is :take_off {
-      result.is_needed == any task: Task {
+    and result.is_needed == match job.task.direction {
+      :put_on => shoot.could_stay_on(actor, job.task.step)
+      :take_off => any task: Task {
         shoot.calls_for(actor, task)
           and task.direction is :take_off
           and job.task.step.part.counts_for(task.step.part)
@@ -62,8 +49,7 @@ pub fn view(shoot: Shoot, actor: Name) -> JobView {
   job = shoot.actors[actor].job else panic("the actor is in a chair")
   (action, part) = (job.task.direction, job.task.step.part)
   is_needed = match action {
-    :put_on => shoot.todays_look(actor) is some(look)
-      and shoot.actors[actor].outfit.could_keep(job.task.step, look)
+    :put_on => shoot.could_keep(actor, job.task.step)
     :take_off => shoot.useful_tasks(actor)
       .any(task => task.direction is :take_off and part.suits(task.step.part))
   }

@@ -7,8 +7,8 @@ import error
 import server/store
 import ./actors { Actor, Job, Outcome, has_followed, worn_after }
 import ./days { Day }
-import ./looks { Look, Minutes, Name, Revision }
-import ./outfits { Task }
+import ./looks { Look, Minutes, Name, Revision, Step }
+import ./outfits { Layer, Task, can_stay }
 
 // The cast gives each actor's look.
 pub data Scene { name: Name, minutes: Minutes, cast: Map<Name, Name> }
@@ -373,7 +373,7 @@ pub fn Shoot.first_scene(self, actor: Name) -> Size? {
 pub fn Shoot.look_in(self, scene: Scene, actor: Name) -> read Look { @looks[scene.cast[actor]] }
 
 // The look for an actor's first scene, if that's one of today's.
-pub fn Shoot.todays_look(self, actor: Name) -> read Look? {
+fn Shoot.todays_look(self, actor: Name) -> read Look? {
   at = try @first_scene(actor)
   if not @is_today(at) { return none }
   @look_in(@schedule[at], actor)
@@ -397,6 +397,27 @@ pub fn Shoot.useful_tasks(self, actor: Name) -> List<Task> {
 
   look = @todays_look(actor) else return []
   @actors[actor].outfit.next_tasks(look)
+}
+
+// Whether the actor's first scene is today's, and this step could stay on for it once it's
+// finished.
+pub spec fn Shoot.could_stay_on(self, name: Name, step: Step) -> Bool {
+  opaque
+
+  @actors.get(name) is some(actor) and any at, scene in @schedule {
+    finished = actor.outfit.layers + [Layer { step, is_spoiled: false }]
+    is_first_for(@schedule, at, name)
+      and @is_today(at)
+      and can_stay(finished, actor.outfit.layers.size, @looks[scene.cast[name]])
+  }
+}
+
+// For a step that an artist is putting on this actor.
+pub fn Shoot.could_keep(self, actor: Name, step: Step) -> Bool {
+  proved require @actors.get(actor)?.job?.task == Task { direction: :put_on, step }
+  claim result == @could_stay_on(actor, step)
+
+  @todays_look(actor) is some(look) and @actors[actor].outfit.could_keep(step, look)
 }
 
 // The actor has arrived, and isn't in a chair.
