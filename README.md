@@ -159,11 +159,12 @@ What actors wear:
 - `not-on` gets the first of its refusals that applies, and then changes nothing. Otherwise that actor loses
   that one step, and nothing else changes.
 - Saving a look updates the minutes and sharing of its steps that are worn or under way. Those steps keep
-  every order that they had, and gain an added one just if it was kept anyway. So does another look's shared
-  step, if it counted for this look, which still shares it and is the actor's in a scheduled scene. Nothing
-  else about any actor changes. That it leaves other looks' minutes and sharing alone is only tested.
-- An edit that keeps a look's steps and their sharing, and only asks for orders that were kept, takes nobody
-  out of that look who is out of the chair and has it in a scheduled scene.
+  every order that they had, and gain an added one just if it was kept anyway. Another look's shared step
+  gains such an order too, just if it counted for this look, this look still shares it, and the actor has
+  this look in a scheduled scene. Nothing else about any actor changes. That it leaves other looks' minutes
+  and sharing alone is only tested.
+- An actor who wears a look, has it in a scheduled scene and isn't in a chair still wears it after an edit
+  that keeps its steps and their sharing, and only asks for orders that were kept.
 - An edit that only drops orders takes nobody out of any look that they wear. This doesn't cover two things
   that earlier releases saved: a worn step that missed an edit to its minutes or sharing, and shared steps
   that don't record which look they belong to.

@@ -1,5 +1,9 @@
 # Reviews
 
+Each review describes the commit that it names. Both bugs below have since been fixed, and so have four of the
+gaps: a wrong record, a misspelled step, an order that's added to another look, and a new day's query. A step
+that went on out of order is still refused, now as a rule.
+
 ## 2027-01-09, at bbcd7a0
 
 One bug, and some named gaps for the owner to decide. All were seen on the built server.
