@@ -1,6 +1,5 @@
 // Plays generated days on the real shoot and on a slow model of the rules, which shares none of its
 // logic. There are three each of actors, looks, scenes and artists, so that they often collide.
-import arrays
 import random
 import ./actors { Outcome }
 import ./chairs
@@ -496,14 +495,22 @@ fn alike_look(edit rng: random.Rng) -> List<DrawnStep> {
 }
 
 fn busy_cast(edit rng: random.Rng) -> [Three?; 3] {
-  arrays.map([0; 3], _ => if rng.chance(0.8) { some(pick(edit rng)) } else { none })
+  var cast: [Three?; 3] = [none; 3]
+  for edit look in cast {
+    if rng.chance(0.8) { look = pick(edit rng) }
+  }
+
+  cast
 }
 
 fn busy_event(edit rng: random.Rng) -> Event {
   which = pick(edit rng)
   match rng.below(17) {
     0..=1 => :design(which, alike_look(edit rng))
-    2..=3 => :rearrange(which, rng.chance(0.2), arrays.map([0; 4], _ => few_orders(edit rng)))
+    2..=3 => {
+      afters = [0, few_orders(edit rng), few_orders(edit rng), few_orders(edit rng)]
+      :rearrange(which, rng.chance(0.2), afters)
+    }
     4 => :cast(which, busy_cast(edit rng))
     5 => :move_first(which, none)
     6 => :work(which)
@@ -519,8 +526,8 @@ fn busy_event(edit rng: random.Rng) -> Event {
 test "the model agrees while looks that share steps are edited under the artists" (seed: u64) {
   var rng = random.new(seed)
   _ = play(Script {
-    looks: arrays.map([0; 3], _ => alike_look(edit rng)),
-    casts: arrays.map([0; 3], _ => busy_cast(edit rng)),
+    looks: [alike_look(edit rng), alike_look(edit rng), alike_look(edit rng)],
+    casts: [busy_cast(edit rng), busy_cast(edit rng), busy_cast(edit rng)],
     events: List.filled_by(200, _ => busy_event(edit rng)),
   })
 }
