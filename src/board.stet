@@ -78,6 +78,14 @@ fn board(shoot: Shoot, crew: Map<Text, Seat>, now: Moment) -> Board {
   })
 
   meanwhile = forecast.meanwhile(shoot, artists, now, starts.values().first())
+
+  // The prover only finds this by a long search.
+  prove if meanwhile is some(found) {
+    any scene in shoot.schedule {
+      scene.name == found.scene.name and shoot.is_ready(scene, now)
+    }
+  }
+
   Board {
     now,
     filming: shoot.filming.map(filming => FilmingView {
