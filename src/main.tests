@@ -69,6 +69,10 @@ fn Unit.report(self, artist: TestClient, job: Reply, what: Str, body: Str = "") 
   artist.post("{@path}/jobs/{job.text_at("id")}/{what}", body)
 }
 
+fn Unit.finish(self, artist: TestClient, job: Reply) {
+  expect @report(artist, job, "finish").status() == 204
+}
+
 fn describe(job: Reply) -> Text {
   "{job.text_at("actor")} {job.text_at("action")} {job.text_at("step")}"
 }
@@ -79,7 +83,7 @@ fn Unit.work(self, artist: TestClient) -> List<Text> {
   loop {
     job = @next(artist)
     if job.status() == 204 { return done }
-    expect @report(artist, job, "finish").status() == 204
+    @finish(artist, job)
     done.push(describe(job))
   }
 }
@@ -212,7 +216,7 @@ test "a repeat gets its first reply just while its caller is on that production'
     (asking, hiring) =
       (bo.with_header("idempotency-key", "a"), bo.with_header("idempotency-key", "b"))
     job = unit.next(asking)
-    expect unit.report(bo, job, "finish").status() == 204
+    unit.finish(bo, job)
     expect unit.put("crew/bo", `{"role":"assistant_director"}`).status() == 200
     seat = hiring.put("{unit.path}/crew/eve", all_rounder)
 
@@ -245,8 +249,8 @@ test "a member sees a production only while they're on its crew" with scenarios 
 test "a production keeps an assistant director until it's deleted" with scenarios {
   with_server(() => {
     unit = found("ann")
-    expect unit.put("crew/ann", `{"role":"director"}`).text_at("error") == "own_seat"
-    expect unit.delete("crew/ANN").text_at("error") == "own_seat"
+    expect is_conflict(unit.put("crew/ann", `{"role":"director"}`), "own_seat")
+    expect is_conflict(unit.delete("crew/ANN"), "own_seat")
     closing = unit.boss.with_header("idempotency-key", "k")
     for _ in 0..2 { expect closing.delete(unit.path).status() == 204 }
     expect unit.boss.get("/productions").int_at("productions.size") == 0
@@ -294,7 +298,7 @@ test "the plan can be edited, and outlasts a crash" with scenarios {
     unit.plan()
     expect unit.put("actors/Zo%C3%AB%20K", `{"call_time":"2027-03-01T11:00:00+01:00"}`).status()
       == 204
-    expect unit.put("order", `{"scenes":["2","1"]}`).status() == 204
+    unit.reorder(["2", "1"])
     expect unit.delete("scenes/1").status() == 204 and unit.delete("looks/ball").status() == 204
 
     kill()
@@ -313,12 +317,11 @@ test "a plan that makes no sense is refused with its reason" with scenarios {
     unit.plan()
     expect unit.put("looks/x", ball.replace(`["gown"]`, `["updo"]`)).text_at("error") == "bad_look"
     expect unit.put("looks/x", ball.replace("30", "-1")).status() == 400
-    expect unit.put("scenes/3", `{"minutes":1,"cast":{"Zed":"ball"}}`).text_at("error")
-      == "unknown_actor"
+    expect is_conflict(unit.put("scenes/3", `{"minutes":1,"cast":{"Zed":"ball"}}`), "unknown_actor")
     expect unit.put("scenes/3", `{"minutes":1,"cast":{"Ada":"ball","Ada":"street"}}`).status()
       == 400
-    expect unit.put("order", `{"scenes":["2"]}`).text_at("error") == "wrong_scenes"
-    expect unit.delete("actors/Ben").text_at("error") == "in_a_scene"
+    expect is_conflict(unit.put("order", `{"scenes":["2"]}`), "wrong_scenes")
+    expect is_conflict(unit.delete("actors/Ben"), "in_a_scene")
     expect unit.delete("scenes/3").status() == 404
   })
 }
@@ -331,7 +334,7 @@ test "an artist prepares the first scene first, and a new order brings a change 
     bo = unit.hire("bo", all_rounder)
     expect unit.work(bo) == ["Ada put_on gown", "Ada put_on updo", "Ben put_on coat"]
 
-    expect unit.put("order", `{"scenes":["2","1"]}`).status() == 204
+    unit.reorder(["2", "1"])
     expect unit.work(bo) == ["Ada take_off updo", "Ada take_off gown", "Ada put_on coat"]
   })
 }
@@ -358,11 +361,11 @@ test "an artist learns that a removal is no longer needed, and can hand it back"
     unit.plan()
     bo = unit.hire("bo", all_rounder)
     _ = unit.work(bo)
-    _ = unit.put("order", `{"scenes":["2","1"]}`)
+    unit.reorder(["2", "1"])
     job = unit.next(bo)
     expect job.json_at("is_needed") == "true"
 
-    _ = unit.put("order", `{"scenes":["1","2"]}`)
+    unit.reorder(["1", "2"])
     expect unit.report(bo, job, "progress", `{"minutes_left":2}`).json_at("is_needed") == "false"
     expect unit.report(bo, job, "hand-back", json.object().put("started", started).finish())
         .status()
@@ -380,10 +383,10 @@ test "a job is ended once, by its artist or an assistant director, before its ar
     (bo, cy) = (unit.hire("bo", all_rounder), unit.hire("cy", all_rounder))
     job = unit.next(bo)
     expect unit.report(cy, job, "finish").status() == 403
-    expect unit.delete("crew/bo").text_at("error") == "in_a_chair"
-    expect unit.put("crew/bo", `{"role":"director"}`).text_at("error") == "in_a_chair"
-    expect unit.put("crew/bo", `{"role":"assistant_director"}`).text_at("error") == "in_a_chair"
-    expect unit.report(unit.boss, job, "finish").status() == 204
+    expect is_conflict(unit.delete("crew/bo"), "in_a_chair")
+    expect is_conflict(unit.put("crew/bo", `{"role":"director"}`), "in_a_chair")
+    expect is_conflict(unit.put("crew/bo", `{"role":"assistant_director"}`), "in_a_chair")
+    unit.finish(unit.boss, job)
 
     second = unit.next(bo)
     expect unit.report(bo, job, "finish").status() == 404
@@ -400,7 +403,8 @@ test "an artist who goes off duty can finish their job, and a busy production ca
     job = unit.next(bo)
     expect describe(unit.next(cy)) == "Ben put_on coat"
     expect unit.put("crew/bo", `{"role":"artist"}`).status() == 200
-    expect unit.report(bo, job, "finish").status() == 204 and unit.next(bo).status() == 204
+    unit.finish(bo, job)
+    expect unit.next(bo).status() == 204
     expect unit.boss.delete(unit.path).status() == 204
   })
 }
@@ -435,7 +439,7 @@ test "wrapping a scene frees its cast to change for their next one" with scenari
     unit = found("ann")
     unit.plan()
     (bo, di) = (unit.hire("bo", all_rounder), unit.hire("di", `{"role":"director"}`))
-    expect di.post("{unit.path}/scenes/1/start", "").text_at("error") == "not_ready"
+    expect is_conflict(di.post("{unit.path}/scenes/1/start", ""), "not_ready")
     _ = unit.work(bo)
     expect di.post("{unit.path}/scenes/1/start", "").status() == 204
     expect unit.work(bo).is_empty()
@@ -447,11 +451,13 @@ test "wrapping a scene frees its cast to change for their next one" with scenari
   })
 }
 
+fn time_in(reply: Reply, path: Str) -> Moment {
+  time.parse(reply.text_at(path)) else panic("that's a time")
+}
+
 // The whole minutes from the board's own time to a time on it.
 fn minutes_until(board: Reply, path: Str) -> Int {
-  now = time.parse(board.text_at("now")) else panic("the board has a time")
-  later = time.parse(board.text_at(path)) else panic("that's a time")
-  (later - now).seconds().ceil_div(60)
+  (time_in(board, path) - time_in(board, "now")).seconds().ceil_div(60)
 }
 
 test "the board follows a morning" with scenarios {
@@ -464,7 +470,7 @@ test "the board follows a morning" with scenarios {
     expect unstaffed.json_at("unstaffed") == `["hair","makeup","wardrobe"]`
 
     hair = unit.hire("bo", `{"role":"artist","departments":["hair"]}`)
-    wardrobe = unit.hire("cy", `{"role":"artist","departments":["wardrobe"]}`)
+    wardrobe = unit.hire("cy", wardrobe_only)
     at_dawn = unit.get("board")
     expect List.filled_by(3, i => minutes_until(at_dawn, "scenes.{i}.could_start"))
       == [40, 115, 135]
@@ -495,8 +501,8 @@ test "the board uses a removal's corrected minutes for someone who already wears
     unit = found("ann")
     unit.plan()
     _ = unit.work(unit.hire("bo", all_rounder))
-    slow_to_remove = ball.replace(`"removal_minutes":5`, `"removal_minutes":45`)
-    expect unit.put("looks/ball", slow_to_remove).status() == 204
+    slow_ball = ball.replace(`"removal_minutes":5`, `"removal_minutes":45`)
+    expect unit.put("looks/ball", slow_ball).status() == 204
 
     // Scene 1 takes 60. Then two steps come off, and the coat takes 5.
     expect minutes_until(unit.get("board"), "scenes.1.could_start") == 60 + 45 + 45 + 5
@@ -516,7 +522,7 @@ fn found_ghoul(steps: [StepPlan]) -> (Unit, TestClient) {
   unit = found("ann")
   unit.put_look("ghoul", steps)
   expect unit.put("actors/Ada", "\{}").status() == 204
-  expect unit.put("scenes/1", `{"minutes":60,"cast":{"Ada":"ghoul"}}`).status() == 204
+  unit.cast_ada("1", "ghoul")
   (unit, unit.hire("bo", all_rounder))
 }
 
@@ -561,14 +567,14 @@ test "dropping an order redoes nothing, but the step still comes off first" with
 test "a job goes on as it was if its order is dropped" with scenarios {
   with_server(() => {
     (unit, bo) = found_ghoul([base(), mask_after_base()])
-    expect unit.report(bo, unit.next(bo), "finish").status() == 204
+    unit.finish(bo, unit.next(bo))
     job = unit.next(bo)
     wait(20m)
     unit.put_look("ghoul", [base(), mask()])
     expect unit.get("board").json_at("chairs.0.job") == job.body
     expect describe(job) == "Ada put_on mask" and job.json_at("is_needed") == "true"
 
-    expect unit.report(bo, job, "finish").status() == 204
+    unit.finish(bo, job)
     expect unit.readiness() == [true]
   })
 }
@@ -577,41 +583,40 @@ test "adding an order that was kept anyway redoes nothing" with scenarios {
   is_finished = each(true, false)
   with_server(() => {
     (unit, bo) = found_ghoul([base(), mask()])
-    expect unit.report(bo, unit.next(bo), "finish").status() == 204
+    unit.finish(bo, unit.next(bo))
     job = unit.next(bo)
-    if is_finished { expect unit.report(bo, job, "finish").status() == 204 }
+    if is_finished { unit.finish(bo, job) }
 
     unit.put_look("ghoul", [base(), mask_after_base()])
     if not is_finished {
       expect unit.next(bo).body == job.body and job.json_at("is_needed") == "true"
-      expect unit.report(bo, job, "finish").status() == 204
+      unit.finish(bo, job)
     }
 
     expect unit.readiness() == [true] and unit.next(bo).status() == 204
   })
 }
 
-// Puts first a new scene that has Ada in a look with no steps.
-fn Unit.strip_first(self) {
+// Puts the new scene 0, which has Ada in a look with no steps, ahead of these.
+fn Unit.strip_first(self, others: [Str] = ["1"]) {
   @put_look("bare", [])
-  expect @put("scenes/0", `{"minutes":60,"cast":{"Ada":"bare"}}`).status() == 204
-  expect @put("order", `{"scenes":["0","1"]}`).status() == 204
+  @cast_ada("0", "bare")
+  @reorder(["0"] + others)
 }
 
 test "an added order that was kept still binds the step once it's dropped again" with scenarios {
   with_server(() => {
-    vest = StepPlan { ..base(), department: :wardrobe }
-    (unit, bo) = found_ghoul([vest, mask()])
+    (unit, bo) = found_ghoul([wardrobe_base(), mask()])
     expect unit.work(bo) == ["Ada put_on base", "Ada put_on mask"]
-    unit.put_look("ghoul", [vest, mask_after_base()])
-    unit.put_look("ghoul", [vest, mask()])
+    unit.put_look("ghoul", [wardrobe_base(), mask_after_base()])
+    unit.put_look("ghoul", [wardrobe_base(), mask()])
     unit.strip_first()
 
-    cy = unit.hire("cy", `{"role":"artist","departments":["wardrobe"]}`)
+    cy = unit.hire("cy", wardrobe_only)
     expect unit.next(cy).status() == 204
     job = unit.next(bo)
     expect describe(job) == "Ada take_off mask" and unit.next(cy).status() == 204
-    expect unit.report(bo, job, "finish").status() == 204
+    unit.finish(bo, job)
     expect describe(unit.next(cy)) == "Ada take_off base"
   })
 }
@@ -619,20 +624,19 @@ test "an added order that was kept still binds the step once it's dropped again"
 test "an added order isn't kept if the step that it names is coming off" with scenarios {
   is_handed_back = each(true, false)
   with_server(() => {
-    vest = StepPlan { ..base(), department: :wardrobe }
-    (unit, bo) = found_ghoul([vest, mask()])
+    (unit, bo) = found_ghoul([wardrobe_base(), mask()])
     _ = unit.work(bo)
     unit.strip_first()
-    cy = unit.hire("cy", `{"role":"artist","departments":["wardrobe"]}`)
+    cy = unit.hire("cy", wardrobe_only)
     job = unit.next(cy)
     expect describe(job) == "Ada take_off base" and unit.delete("scenes/0").status() == 204
 
-    unit.put_look("ghoul", [vest, mask_after_base()])
+    unit.put_look("ghoul", [wardrobe_base(), mask_after_base()])
     if is_handed_back {
       expect unit.report(cy, job, "hand-back", `{"started":false}`).status() == 204
       expect unit.work(bo) == ["Ada take_off mask", "Ada put_on mask"]
     } else {
-      expect unit.report(cy, job, "finish").status() == 204
+      unit.finish(cy, job)
       expect unit.work(bo) == ["Ada take_off mask", "Ada put_on base", "Ada put_on mask"]
     }
   })
@@ -642,17 +646,17 @@ fn all_shared(steps: [StepPlan]) -> List<StepPlan> {
   steps.map(plan => StepPlan { ..plan, shared: true })
 }
 
-// Scene 2 has Ada as a wraith, which shares both of the ghoul's steps, but not their order.
-fn found_ghoul_and_wraith() -> (Unit, TestClient) {
-  (unit, bo) = found_ghoul(all_shared([base(), mask_after_base()]))
-  unit.put_look("wraith", all_shared([base(), mask()]))
-  expect unit.put("scenes/2", `{"minutes":60,"cast":{"Ada":"wraith"}}`).status() == 204
+// As found_ghoul, with a second look that's in no scene yet. Every step of both is shared.
+fn found_ghoul_and_wraith(ghoul: [StepPlan], wraith: [StepPlan]) -> (Unit, TestClient) {
+  (unit, bo) = found_ghoul(all_shared(ghoul))
+  unit.put_look("wraith", all_shared(wraith))
   (unit, bo)
 }
 
 test "a shared step stays on for a look that asks for fewer orders" with scenarios {
   with_server(() => {
-    (unit, bo) = found_ghoul_and_wraith()
+    (unit, bo) = found_ghoul_and_wraith([base(), mask_after_base()], [base(), mask()])
+    unit.cast_ada("2", "wraith")
     _ = unit.work(bo)
     expect unit.readiness() == [true, true]
     unit.put_look("ghoul", all_shared([base(), mask()]))
@@ -662,12 +666,13 @@ test "a shared step stays on for a look that asks for fewer orders" with scenari
 
 test "a shared step is redone for a look that asks for more orders" with scenarios {
   with_server(() => {
-    (unit, bo) = found_ghoul_and_wraith()
-    expect unit.put("order", `{"scenes":["2","1"]}`).status() == 204
+    (unit, bo) = found_ghoul_and_wraith([base(), mask_after_base()], [base(), mask()])
+    unit.cast_ada("2", "wraith")
+    unit.reorder(["2", "1"])
     expect unit.work(bo) == ["Ada put_on base", "Ada put_on mask"]
     expect unit.readiness() == [true, false]
 
-    for what in ["start", "wrap"] { expect unit.post("scenes/2/{what}").status() == 204 }
+    unit.shoot_scene("2")
     expect unit.minutes_to_first_scene() == 185
     expect unit.work(bo) == ["Ada take_off mask", "Ada put_on mask"]
   })
@@ -715,8 +720,8 @@ fn set_stage(first_shot_in: Duration) -> Stage {
   }
 
   bo = unit.hire("bo", `{"role":"artist","departments":["makeup"]}`)
-  cy = unit.hire("cy", `{"role":"artist","departments":["wardrobe"]}`)
-  now = time.parse(unit.get("board").text_at("now")) else panic("the board has a time")
+  cy = unit.hire("cy", wardrobe_only)
+  now = time_in(unit.get("board"), "now")
   Stage { unit, bo, cy, first_shot: now + first_shot_in }
 }
 
@@ -728,7 +733,7 @@ fn Stage.draft(self, scenes: Str = "") -> Reply {
 // A time in a reply, as "T-60" for an hour before the first shot, or "null".
 fn Stage.time_at(self, reply: Reply, path: Str) -> Text {
   if reply.json_at(path) == "null" { return "null" }
-  offset = (time.parse(reply.text_at(path)) else panic("that's a time")) - @first_shot
+  offset = time_in(reply, path) - @first_shot
   expect offset.round_down(1m) == offset
   if offset < 0s { "T{offset / 1m}" } else { "T+{offset / 1m}" }
 }
@@ -761,7 +766,7 @@ test "a draft changes nothing, and doesn't depend on the work that's done or und
     stage = set_stage(6h)
     unit = stage.unit
     if is_under_way {
-      expect unit.report(stage.cy, unit.next(stage.cy), "finish").status() == 204
+      unit.finish(stage.cy, unit.next(stage.cy))
       expect describe(unit.next(stage.bo)) == "Ada put_on face"
     }
 
@@ -856,12 +861,12 @@ test "a new scene isn't today's, until an order puts it ahead of one that is" wi
     expect unit.readiness()[3] and stage.outlook()[3] == "4 later null null"
     expect unit.get("board").json_at("meanwhile") == "null"
 
-    expect unit.put("order", `{"scenes":["1","3","2","4"]}`).status() == 204
+    unit.reorder(["1", "3", "2", "4"])
     expect stage.outlook()
       == ["1 today T+0 T+0", "3 today null null", "2 today T+60 null", "4 later null null"]
     expect stage.to_call() == `["Cal"]`
 
-    expect unit.put("order", `{"scenes":["1","2","3","4"]}`).status() == 204
+    unit.reorder(["1", "2", "3", "4"])
     expect stage.outlook()[2..] == ["3 today null null", "4 later null null"]
     expect unit.post("scenes/4/start").status() == 204
   })
@@ -924,8 +929,8 @@ test "nothing changes if a new day or its sheet is refused" with scenarios {
     expect bo.post("{unit.path}/new-day", stage.sheet_through("2")).status() == 403
     gown = unit.next(cy)
     expect describe(gown) == "Ada put_on gown" and is_conflict(stage.new_day("2"), "in_a_chair")
-    expect unit.report(cy, gown, "finish").status() == 204
-      and unit.delete("crew/cy").status() == 204
+    unit.finish(cy, gown)
+    expect unit.delete("crew/cy").status() == 204
 
     plan = unit.get("plan").body
     expect is_conflict(stage.new_day("2"), "unstaffed")
@@ -989,7 +994,7 @@ fn Unit.record(self, actor: Str, step_name: Str) -> Reply {
 // As set_stage, but Ada is alone in scene 3, so Cal is in no scene.
 fn set_stage_without_cal() -> Stage {
   stage = set_stage(6h)
-  expect stage.unit.put("scenes/3", `{"minutes":60,"cast":{"Ada":"ghoul"}}`).status() == 204
+  stage.unit.cast_ada("3", "ghoul")
   stage
 }
 
@@ -1092,10 +1097,11 @@ test "a shared step that was recorded stays on between looks" with scenarios {
     unit.put_look("ghoul", [step("mask", :makeup, 120), gown].map(slow_to_remove))
     expect unit.delete("scenes/2").status() == 204
     for worn in ["gown", "face"] { expect unit.record("Ada", worn).status() == 204 }
-    for what in ["start", "wrap"] { expect unit.post("scenes/1/{what}").status() == 204 }
+    unit.shoot_scene("1")
 
     job = unit.next(bo)
-    expect describe(job) == "Ada take_off face" and unit.report(bo, job, "finish").status() == 204
+    expect describe(job) == "Ada take_off face"
+    unit.finish(bo, job)
     expect unit.next(cy).status() == 204
     expect unit.record("Ada", "mask").status() == 204 and unit.readiness() == [true]
   })
@@ -1120,7 +1126,7 @@ test "a step is either recorded or handed out, if both are asked for at once" wi
       expect replies[1..].all(reply => reply.status() == 204)
     } else {
       expect replies[1..].all(reply => is_conflict(reply, "in_a_chair"))
-      expect unit.report(cy, replies[0], "finish").status() == 204
+      unit.finish(cy, replies[0])
     }
 
     expect unit.minutes_to_scenes() == [30, 150, 300]
@@ -1135,13 +1141,17 @@ fn Unit.cast_ada(self, scene: Str, look: Str) {
   expect @put("scenes/{scene}", plan.finish()).status() == 204
 }
 
+fn Unit.shoot_scene(self, scene: Str) {
+  for what in ["start", "wrap"] { expect @post("scenes/{scene}/{what}").status() == 204 }
+}
+
 fn Unit.reorder(self, scenes: [Str]) {
   expect @put("order", json.object().put("scenes", scenes).finish()).status() == 204
 }
 
 // Bo finishes Ada's gloves, and has 10 minutes left of her mask, which is the job that's returned.
 fn Unit.nearly_finish_mask(self, bo: TestClient) -> Reply {
-  expect @report(bo, @next(bo), "finish").status() == 204
+  @finish(bo, @next(bo))
   job = @next(bo)
   expect describe(job) == "Ada put_on mask" and @is_needed(bo)
   job
@@ -1163,7 +1173,7 @@ test "a job is still needed when a step that it doesn't follow is dropped" with 
     unit.put_look("ghoul", [mask()])
     expect unit.is_needed(bo) and unit.minutes_to_first_scene() == 15
 
-    expect unit.report(bo, job, "finish").status() == 204
+    unit.finish(bo, job)
     expect unit.work(bo) == ["Ada take_off gloves"]
   })
 }
@@ -1188,9 +1198,7 @@ test "a shared step's job is needed after a new order, if the first scene shares
     unit.reorder(["2", "1"])
     expect unit.is_needed(bo) and unit.minutes_to_first_scene() == 20
 
-    unit.put_look("bare", [])
-    unit.cast_ada("3", "bare")
-    unit.reorder(["3", "2", "1"])
+    unit.strip_first(["2", "1"])
     expect not unit.is_needed(bo)
   })
 }
@@ -1219,7 +1227,7 @@ test "a wrong record can be corrected, unless the step is covered or the actor i
     job = unit.next(bo)
     expect describe(job) == "Ada put_on mask"
     expect is_conflict(unit.correct("Ada", "base"), "in_a_chair")
-    expect unit.report(bo, job, "finish").status() == 204
+    unit.finish(bo, job)
     expect unit.post("scenes/1/start").status() == 204
     expect is_conflict(unit.correct("Ada", "mask"), "filming")
     expect unit.post("scenes/1/wrap").status() == 204
@@ -1294,15 +1302,6 @@ test "a step is either corrected or covered, if an artist asks at the same time"
   })
 }
 
-// Ada is a ghoul in scene 1, and Bo has put on these steps, which are shared, in this order. The
-// wraith shares a base and a mask, with no order, and is in no scene.
-fn dress_ghoul(steps: [StepPlan]) -> (Unit, TestClient) {
-  (unit, bo) = found_ghoul(all_shared(steps))
-  unit.put_look("wraith", all_shared([wardrobe_base(), mask()]))
-  expect unit.work(bo) == steps.map(plan => "Ada put_on {plan.name}")
-  (unit, bo)
-}
-
 fn Unit.add_order_to_wraith(self) {
   slow_mask = StepPlan { ..mask_after_base(), removal_minutes: 60 }
   @put_look("wraith", all_shared([wardrobe_base(), slow_mask]))
@@ -1313,7 +1312,8 @@ const wardrobe_only = `{"role":"artist","departments":["wardrobe"]}`
 test "an order that was kept redoes no shared step, and binds it, whichever look it's added to"
     with scenarios {
   with_server(() => {
-    (unit, bo) = dress_ghoul([wardrobe_base(), mask()])
+    (unit, bo) = found_ghoul_and_wraith([wardrobe_base(), mask()], [wardrobe_base(), mask()])
+    expect unit.work(bo) == ["Ada put_on base", "Ada put_on mask"]
     unit.cast_ada("2", "wraith")
     unit.add_order_to_wraith()
     for _ in 0..2 {
@@ -1323,16 +1323,14 @@ test "an order that was kept redoes no shared step, and binds it, whichever look
       start([])
     }
 
-    unit.put_look("bare", [])
-    unit.cast_ada("3", "bare")
-    unit.reorder(["3", "1", "2"])
+    unit.strip_first(["1", "2"])
     expect unit.minutes_to_first_scene() == 10
 
     di = unit.hire("di", wardrobe_only)
     expect unit.next(di).status() == 204
     job = unit.next(bo)
     expect describe(job) == "Ada take_off mask" and unit.next(di).status() == 204
-    expect unit.report(bo, job, "finish").status() == 204
+    unit.finish(bo, job)
     expect describe(unit.next(di)) == "Ada take_off base"
   })
 }
@@ -1340,7 +1338,8 @@ test "an order that was kept redoes no shared step, and binds it, whichever look
 test "an order that's added to a look in none of an actor's scenes doesn't bind their shared step"
     with scenarios {
   with_server(() => {
-    (unit, _) = dress_ghoul([wardrobe_base(), mask()])
+    (unit, bo) = found_ghoul_and_wraith([wardrobe_base(), mask()], [wardrobe_base(), mask()])
+    expect unit.work(bo) == ["Ada put_on base", "Ada put_on mask"]
     unit.add_order_to_wraith()
     unit.strip_first()
     expect describe(unit.next(unit.hire("di", wardrobe_only))) == "Ada take_off base"
@@ -1350,11 +1349,12 @@ test "an order that's added to a look in none of an actor's scenes doesn't bind 
 test "an order that wasn't kept redoes a shared step for the look that it's added to"
     with scenarios {
   with_server(() => {
-    (unit, _) = dress_ghoul([mask(), wardrobe_base()])
+    (unit, bo) = found_ghoul_and_wraith([mask(), wardrobe_base()], [wardrobe_base(), mask()])
+    expect unit.work(bo) == ["Ada put_on mask", "Ada put_on base"]
     unit.cast_ada("2", "wraith")
     unit.add_order_to_wraith()
     expect unit.readiness() == [true, false]
-    for what in ["start", "wrap"] { expect unit.post("scenes/1/{what}").status() == 204 }
+    unit.shoot_scene("1")
     expect unit.minutes_to_first_scene() == 185
   })
 }
@@ -1364,7 +1364,7 @@ test "a write with a query is refused, and so is a draft with a misspelled one" 
     (unit, bo) = found_ghoul([mask()])
     expect unit.put("scenes/2", `{"minutes":60,"cast":{}}`).status() == 204
     expect unit.work(bo) == ["Ada put_on mask"]
-    now = time.parse(unit.get("board").text_at("now")) else panic("the board has a time")
+    now = time_in(unit.get("board"), "now")
     first_shot = time.format(now + 6h)
 
     for (method, path, body) in [
@@ -1491,7 +1491,7 @@ fn set_up_customer(name: Str) -> Customer {
   }
 
   for kind in ["actors", "looks"] { expect unit.delete("{kind}/{name}-extra0").status() == 204 }
-  expect unit.put("order", `{"scenes":["2","1"]}`).status() == 204
+  unit.reorder(["2", "1"])
   expect unit.post("new-day").status() == 204
   expect unit.boss.post(
     "{unit.path}/new-day",
@@ -1501,7 +1501,7 @@ fn set_up_customer(name: Str) -> Customer {
   expect unit.record("Ben", "coat").status() == 204 and unit.correct("Ben", "coat").status() == 204
   expect unit.record("Ben", "coat").status() == 204
   expect unit.report(artist, unit.next(artist), "hand-back", `{"started":true}`).status() == 204
-  expect unit.report(artist, unit.next(artist), "finish").status() == 204
+  unit.finish(artist, unit.next(artist))
   expect unit.report(artist, unit.next(artist), "progress", `{"minutes_left":3}`).status() == 200
 
   expect unit.put("scenes/3", `{"minutes":5,"cast":{}}`).status() == 204
