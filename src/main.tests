@@ -4,88 +4,20 @@ import tasks
 import time
 import server/access_test { Customer }
 import server/request_search
-import server/scenarios { Reply, TestClient, anonymous, as_user, kill, start, wait }
+import server/scenarios { Reply, TestClient, anonymous, kill, start, wait }
 import server/two_worlds
 import ./looks { StepPlan }
 import ./samples { step }
-
-fn with_server(scene: fn()) { scenarios.run(main, scene) }
-
-fn sign_up(name: Str) -> TestClient {
-  as_user(name).with_login(anonymous().post("/join", "name={name}&password={name}+password", :form))
+import ./api/ghouls {
+  all_shared, base, found_ghoul, found_ghoul_and_wraith, gloves, mask, mask_after_base,
+  wardrobe_base,
 }
-
-fn log_in(name: Str) -> TestClient {
-  as_user(name)
-    .with_login(anonymous().post("/login", "name={name}&password={name}+password", :form))
+import ./api/stages {
+  Stage, set_stage, set_stage_without_cal, slow_to_remove, two_scene_sheet, whole_sheet,
 }
-
-// A production, with the path that its routes begin with, and its assistant director.
-data Unit { path: Text, boss: TestClient }
-
-fn found(founder: Str) -> Unit {
-  boss = sign_up(founder)
-  id = boss.post("/productions", json.object().put("title", "{founder}'s film").finish())
-    .text_at("id")
-  Unit { path: "/productions/{id}", boss }
-}
-
-fn Unit.put(self, path: Str, body: Str) -> Reply { @boss.put("{@path}/{path}", body) }
-fn Unit.get(self, path: Str) -> Reply { @boss.get("{@path}/{path}") }
-fn Unit.post(self, path: Str) -> Reply { @boss.post("{@path}/{path}", "") }
-fn Unit.delete(self, path: Str) -> Reply { @boss.delete("{@path}/{path}") }
-
-fn Unit.hire(self, name: Str, seat: Str) -> TestClient {
-  member = sign_up(name)
-  expect @put("crew/{name}", seat).status() == 200
-  member
-}
-
-const all_rounder = `{"role":"artist","departments":["hair","makeup","wardrobe"]}`
-
-const ball = `{"steps":[{"name":"gown","department":"wardrobe","minutes":10,"removal_minutes":5},`
-  + `{"name":"updo","department":"hair","minutes":30,"removal_minutes":5,"after":["gown"]}]}`
-
-const street = `{"steps":[{"name":"coat","department":"wardrobe","minutes":5,"removal_minutes":1}]}`
-
-// Scene 1 has Ada at the ball. Scene 2 has Ada and Ben in the street.
-fn Unit.plan(self) {
-  for (path, body) in [
-    ("looks/ball", ball),
-    ("looks/street", street),
-    ("actors/Ada", "\{}"),
-    ("actors/Ben", "\{}"),
-    ("scenes/1", `{"minutes":60,"cast":{"Ada":"ball"}}`),
-    ("scenes/2", `{"minutes":20,"cast":{"Ada":"street","Ben":"street"}}`),
-  ] {
-    expect @put(path, body).status() == 204
-  }
-}
-
-fn Unit.next(self, artist: TestClient) -> Reply { artist.post("{@path}/next", "") }
-
-// Sends a report about the job that `next` replied with.
-fn Unit.report(self, artist: TestClient, job: Reply, what: Str, body: Str = "") -> Reply {
-  artist.post("{@path}/jobs/{job.text_at("id")}/{what}", body)
-}
-
-fn Unit.finish(self, artist: TestClient, job: Reply) {
-  expect @report(artist, job, "finish").status() == 204
-}
-
-fn describe(job: Reply) -> Text {
-  "{job.text_at("actor")} {job.text_at("action")} {job.text_at("step")}"
-}
-
-// Does jobs until there are none, and returns what they were.
-fn Unit.work(self, artist: TestClient) -> List<Text> {
-  var done = List<Text>()
-  loop {
-    job = @next(artist)
-    if job.status() == 204 { return done }
-    @finish(artist, job)
-    done.push(describe(job))
-  }
+import ./api/units {
+  Unit, all_rounder, ball, bodies, describe, found, is_conflict, minutes_until, sign_up, street,
+  time_in, wardrobe_only, with_server,
 }
 
 test "a production is founded once for each idempotency key, even across a crash" with scenarios {
@@ -161,18 +93,6 @@ test "a founder who has left the crew doesn't get the reply to their founding ag
     expect ann.get("/productions").int_at("productions.size") == 0
   })
 }
-
-// Each route that writes takes one of these. Add one if a new route takes none of them.
-const bodies: List<Text> = [
-  `{}`,
-  `{"role":"director"}`,
-  `{"steps":[]}`,
-  `{"minutes":1,"cast":{}}`,
-  `{"scenes":[]}`,
-  `{"minutes_left":1}`,
-  `{"started":false}`,
-  `{"step":"gown"}`,
-]
 
 // A route that looked up the key first would answer 409, since it was used for another write.
 test "every write to a production but its deletion checks the crew before the idempotency key"
@@ -451,15 +371,6 @@ test "wrapping a scene frees its cast to change for their next one" with scenari
   })
 }
 
-fn time_in(reply: Reply, path: Str) -> Moment {
-  time.parse(reply.text_at(path)) else panic("that's a time")
-}
-
-// The whole minutes from the board's own time to a time on it.
-fn minutes_until(board: Reply, path: Str) -> Int {
-  (time_in(board, path) - time_in(board, "now")).seconds().ceil_div(60)
-}
-
 test "the board follows a morning" with scenarios {
   with_server(() => {
     unit = found("ann")
@@ -508,31 +419,6 @@ test "the board uses a removal's corrected minutes for someone who already wears
     expect minutes_until(unit.get("board"), "scenes.1.could_start") == 60 + 45 + 45 + 5
   })
 }
-
-fn Unit.put_look(self, name: Str, steps: [StepPlan]) {
-  expect @put("looks/{name}", json.object().put("steps", steps).finish()).status() == 204
-}
-
-fn base() -> StepPlan { step("base", :makeup, 10) }
-fn mask() -> StepPlan { step("mask", :makeup, 180) }
-fn mask_after_base() -> StepPlan { step("mask", :makeup, 180, ["base"]) }
-
-// A production in which Ada is alone in scene 1, in a look with these steps, and its artist Bo.
-fn found_ghoul(steps: [StepPlan]) -> (Unit, TestClient) {
-  unit = found("ann")
-  unit.put_look("ghoul", steps)
-  expect unit.put("actors/Ada", "\{}").status() == 204
-  unit.cast_ada("1", "ghoul")
-  (unit, unit.hire("bo", all_rounder))
-}
-
-// Whether each scene on the board is ready.
-fn Unit.readiness(self) -> List<Bool> {
-  board = @get("board")
-  List.filled_by(board.int_at("scenes.size"), i => board.json_at("scenes.{i}.is_ready") == "true")
-}
-
-fn Unit.minutes_to_first_scene(self) -> Int { minutes_until(@get("board"), "scenes.0.could_start") }
 
 test "a step that's redone for a new order comes off in its corrected minutes" with scenarios {
   with_server(() => {
@@ -597,13 +483,6 @@ test "adding an order that was kept anyway redoes nothing" with scenarios {
   })
 }
 
-// Puts the new scene 0, which has Ada in a look with no steps, ahead of these.
-fn Unit.strip_first(self, others: [Str] = ["1"]) {
-  @put_look("bare", [])
-  @cast_ada("0", "bare")
-  @reorder(["0"] + others)
-}
-
 test "an added order that was kept still binds the step once it's dropped again" with scenarios {
   with_server(() => {
     (unit, bo) = found_ghoul([wardrobe_base(), mask()])
@@ -640,17 +519,6 @@ test "an added order isn't kept if the step that it names is coming off" with sc
       expect unit.work(bo) == ["Ada take_off mask", "Ada put_on base", "Ada put_on mask"]
     }
   })
-}
-
-fn all_shared(steps: [StepPlan]) -> List<StepPlan> {
-  steps.map(plan => StepPlan { ..plan, shared: true })
-}
-
-// As found_ghoul, with a second look that's in no scene yet. Every step of both is shared.
-fn found_ghoul_and_wraith(ghoul: [StepPlan], wraith: [StepPlan]) -> (Unit, TestClient) {
-  (unit, bo) = found_ghoul(all_shared(ghoul))
-  unit.put_look("wraith", all_shared(wraith))
-  (unit, bo)
 }
 
 test "a shared step stays on for a look that asks for fewer orders" with scenarios {
@@ -692,71 +560,6 @@ test "a call time at either end of the calendar doesn't break the board" with sc
     start([])
     expect unit.get("board").json_at("scenes.1.could_start") != "null"
   })
-}
-
-// A production with Bo in makeup and Cy in wardrobe, and the time of its first shot.
-data Stage { unit: Unit, bo: TestClient, cy: TestClient, first_shot: Moment }
-
-fn slow_to_remove(plan: StepPlan) -> StepPlan { StepPlan { ..plan, removal_minutes: 15 } }
-
-// Scene 1 has Ada at the ball, and scene 2 has Ben as a ghoul. In scene 3 Ada is the ghoul, and Cal
-// is at the ball.
-fn set_stage(first_shot_in: Duration) -> Stage {
-  unit = found("ann")
-  unit.put_look(
-    "ball",
-    [step("gown", :wardrobe, 15), step("face", :makeup, 30, ["gown"])].map(slow_to_remove),
-  )
-  unit.put_look("ghoul", [slow_to_remove(step("mask", :makeup, 120))])
-  for (path, body) in [
-    ("actors/Ada", `{}`),
-    ("actors/Ben", `{}`),
-    ("actors/Cal", `{}`),
-    ("scenes/1", `{"minutes":60,"cast":{"Ada":"ball"}}`),
-    ("scenes/2", `{"minutes":60,"cast":{"Ben":"ghoul"}}`),
-    ("scenes/3", `{"minutes":60,"cast":{"Ada":"ghoul","Cal":"ball"}}`),
-  ] {
-    expect unit.put(path, body).status() == 204
-  }
-
-  bo = unit.hire("bo", `{"role":"artist","departments":["makeup"]}`)
-  cy = unit.hire("cy", wardrobe_only)
-  now = time_in(unit.get("board"), "now")
-  Stage { unit, bo, cy, first_shot: now + first_shot_in }
-}
-
-// Bo drafts a sheet. `scenes` is the rest of the query.
-fn Stage.draft(self, scenes: Str = "") -> Reply {
-  @bo.get("{@unit.path}/call-sheet?first_shot={time.format(@first_shot)}{scenes}")
-}
-
-// A time in a reply, as "T-60" for an hour before the first shot, or "null".
-fn Stage.time_at(self, reply: Reply, path: Str) -> Text {
-  if reply.json_at(path) == "null" { return "null" }
-  offset = time_in(reply, path) - @first_shot
-  expect offset.round_down(1m) == offset
-  if offset < 0s { "T{offset / 1m}" } else { "T+{offset / 1m}" }
-}
-
-// A sheet's starts, and then its calls.
-fn Stage.read(self, sheet: Reply) -> Text {
-  expect sheet.status() == 200
-  starts = List.filled_by(sheet.int_at("scenes.size"), i => {
-    "{sheet.text_at("scenes.{i}.name")} {@time_at(sheet, "scenes.{i}.start")}"
-  })
-
-  calls = List.filled_by(sheet.int_at("calls.size"), i => {
-    "{sheet.text_at("calls.{i}.actor")} {@time_at(sheet, "calls.{i}.call_time")}"
-  })
-
-  (starts + calls).join(", ")
-}
-
-const two_scene_sheet = "1 T+0, 2 T+60, Ada T-105, Ben T-60"
-const whole_sheet = "1 T+0, 2 T+60, 3 T+210, Ada T-135, Ben T-90, Cal T+15"
-
-fn is_conflict(reply: Reply, code: Str) -> Bool {
-  reply.status() == 409 and reply.text_at("error") == code
 }
 
 test "a draft changes nothing, and doesn't depend on the work that's done or under way"
@@ -807,26 +610,7 @@ test "a draft needs a time, scenes in their order, and a member of the crew" wit
   })
 }
 
-fn Stage.sheet_through(self, last_scene: Str) -> Text {
-  json.object().put("first_shot", time.format(@first_shot)).put("last_scene", last_scene).finish()
-}
-
-fn Stage.new_day(self, last_scene: Str) -> Reply {
-  @unit.boss.post("{@unit.path}/new-day", @sheet_through(last_scene))
-}
-
-// Each scene on the board, whether it's today's, and its `planned_start` and `could_start`.
-fn Stage.outlook(self) -> List<Text> {
-  board = @unit.get("board")
-  List.filled_by(board.int_at("scenes.size"), i => {
-    day = if board.json_at("scenes.{i}.is_today") == "true" { "today" } else { "later" }
-    times = ["planned_start", "could_start"].map(field => @time_at(board, "scenes.{i}.{field}"))
-    "{board.text_at("scenes.{i}.name")} {day} {times.join(" ")}"
-  })
-}
-
 fn Stage.to_call(self) -> Text { @unit.get("board").json_at("to_call") }
-
 fn Stage.is_idle(self) -> Bool { [@bo, @cy].all(artist => @unit.next(artist).status() == 204) }
 
 fn Stage.has_ada_and_ben_called(self) -> Bool {
@@ -987,22 +771,6 @@ test "a first shot at either end of the calendar doesn't break the day" with sce
   })
 }
 
-fn Unit.record(self, actor: Str, step_name: Str) -> Reply {
-  @boss.post("{@path}/actors/{actor}/already-on", json.object().put("step", step_name).finish())
-}
-
-// As set_stage, but Ada is alone in scene 3, so Cal is in no scene.
-fn set_stage_without_cal() -> Stage {
-  stage = set_stage(6h)
-  stage.unit.cast_ada("3", "ghoul")
-  stage
-}
-
-fn Unit.minutes_to_scenes(self) -> List<Int> {
-  board = @get("board")
-  List.filled_by(board.int_at("scenes.size"), i => minutes_until(board, "scenes.{i}.could_start"))
-}
-
 test "a recorded step counts for the board and the queue, and outlasts a crash" with scenarios {
   with_server(() => {
     Stage { unit, bo, cy, .. } = set_stage_without_cal()
@@ -1133,22 +901,6 @@ test "a step is either recorded or handed out, if both are asked for at once" wi
   })
 }
 
-fn gloves() -> StepPlan { step("gloves", :wardrobe, 5) }
-
-// Adds a scene that has Ada alone, in this look.
-fn Unit.cast_ada(self, scene: Str, look: Str) {
-  plan = json.object().put("minutes", 60).object("cast", json.object().put("Ada", look))
-  expect @put("scenes/{scene}", plan.finish()).status() == 204
-}
-
-fn Unit.shoot_scene(self, scene: Str) {
-  for what in ["start", "wrap"] { expect @post("scenes/{scene}/{what}").status() == 204 }
-}
-
-fn Unit.reorder(self, scenes: [Str]) {
-  expect @put("order", json.object().put("scenes", scenes).finish()).status() == 204
-}
-
 // Bo finishes Ada's gloves, and has 10 minutes left of her mask, which is the job that's returned.
 fn Unit.nearly_finish_mask(self, bo: TestClient) -> Reply {
   @finish(bo, @next(bo))
@@ -1202,12 +954,6 @@ test "a shared step's job is needed after a new order, if the first scene shares
     expect not unit.is_needed(bo)
   })
 }
-
-fn Unit.correct(self, actor: Str, step_name: Str) -> Reply {
-  @boss.post("{@path}/actors/{actor}/not-on", json.object().put("step", step_name).finish())
-}
-
-fn wardrobe_base() -> StepPlan { StepPlan { ..base(), department: :wardrobe } }
 
 test "a wrong record can be corrected, unless the step is covered or the actor is busy"
     with scenarios {
@@ -1306,8 +1052,6 @@ fn Unit.add_order_to_wraith(self) {
   slow_mask = StepPlan { ..mask_after_base(), removal_minutes: 60 }
   @put_look("wraith", all_shared([wardrobe_base(), slow_mask]))
 }
-
-const wardrobe_only = `{"role":"artist","departments":["wardrobe"]}`
 
 test "an order that was kept redoes no shared step, and binds it, whichever look it's added to"
     with scenarios {
