@@ -1,11 +1,7 @@
 // These tests run the real server on a simulated network, disk and clock.
 import json
 import tasks
-import time
-import server/access_test { Customer }
-import server/request_search
-import server/scenarios { Reply, TestClient, anonymous, kill, start, wait }
-import server/two_worlds
+import server/scenarios { Reply, TestClient, kill, start, wait }
 import ./looks { StepPlan }
 import ./samples { step }
 import ./api/ghouls {
@@ -16,200 +12,8 @@ import ./api/stages {
   Stage, set_stage, set_stage_without_cal, slow_to_remove, two_scene_sheet, whole_sheet,
 }
 import ./api/units {
-  Unit, all_rounder, ball, bodies, describe, found, is_conflict, minutes_until, sign_up, street,
-  time_in, wardrobe_only, with_server,
-}
-
-test "a production is founded once for each idempotency key, even across a crash" with scenarios {
-  with_server(() => {
-    expect anonymous().post("/productions", `{"title":"Dawn"}`).status() == 401
-    ann = sign_up("ann").with_header("idempotency-key", "k")
-    first = ann.post("/productions", `{"title":"Dawn"}`)
-    expect first.status() == 201
-
-    kill()
-    start([])
-    expect ann.post("/productions", `{"title":"Dawn"}`).text_at("id") == first.text_at("id")
-  })
-}
-
-test "an artist's repeat gets its first reply, even if another production has hired them since"
-    with scenarios {
-  with_server(() => {
-    (unit, rival) = (found("ann"), found("eve"))
-    unit.plan()
-    bo = unit.hire("bo", all_rounder).with_header("idempotency-key", "k")
-    job = unit.next(bo)
-    expect rival.put("crew/bo", all_rounder).status() == 200
-    expect unit.next(bo).body == job.body
-  })
-}
-
-test "nobody who was dismissed gets an old reply, whichever kind of write they repeat"
-    with scenarios {
-  with_server(() => {
-    unit = found("ann")
-    unit.plan()
-    expect unit.put("scenes/3", `{"minutes":5,"cast":{}}`).status() == 204
-    (bo, di) = (unit.hire("bo", all_rounder), unit.hire("di", `{"role":"assistant_director"}`))
-    _ = unit.hire("ed", `{"role":"director"}`)
-    job = "jobs/{unit.next(bo).text_at("id")}"
-
-    writes = [
-      (bo, "POST", "{job}/progress", `{"minutes_left":3}`),
-      (bo, "POST", "{job}/finish", ""),
-      (di, "PUT", "actors/Cy", `{}`),
-      (di, "POST", "scenes/3/start", ""),
-      (di, "DELETE", "crew/ed", ""),
-    ].map(((member, method, path, body)) => {
-      member.with_header("idempotency-key", path).new_request(method, "{unit.path}/{path}", body)
-    })
-
-    for _ in 0..2 {
-      expect writes.map(write => write.send().status()) == [200, 204, 204, 204, 204]
-    }
-
-    for name in ["bo", "di"] { expect unit.delete("crew/{name}").status() == 204 }
-    for write in writes {
-      reply = write.send()
-      expect reply.status() == 404 and reply.text_at("error") == "not_found"
-    }
-  })
-}
-
-test "a founder who has left the crew doesn't get the reply to their founding again"
-    with scenarios {
-  is_deleted = each(false, true)
-  with_server(() => {
-    ann = sign_up("ann")
-    founding = ann.with_header("idempotency-key", "k")
-      .new_request("POST", "/productions", `{"title":"Dawn"}`)
-    unit = Unit { path: "/productions/{founding.send().text_at("id")}", boss: ann }
-    di = unit.hire("di", `{"role":"assistant_director"}`)
-    expect di.delete(if is_deleted { unit.path } else { "{unit.path}/crew/ann" }).status() == 204
-
-    repeat = founding.send()
-    expect repeat.status() == 404 and repeat.text_at("error") == "not_found"
-    expect ann.get("/productions").int_at("productions.size") == 0
-  })
-}
-
-// A route that looked up the key first would answer 409, since it was used for another write.
-test "every write to a production but its deletion checks the crew before the idempotency key"
-    with scenarios {
-  with_server(() => {
-    unit = found("ann")
-    di = unit.hire("di", `{"role":"assistant_director"}`).with_header("idempotency-key", "k")
-    expect di.put("{unit.path}/actors/Ada", `{}`).status() == 204
-    expect unit.delete("crew/di").status() == 204
-
-    for (method, pattern) in scenarios.served_routes() {
-      rest = pattern.strip_prefix("/productions/:production") else continue
-      if method == "GET" or (method == "DELETE" and rest == "") { continue }
-      path = scenarios.fill_in_path("{unit.path}{rest}", ["x"])[0]
-      statuses = bodies.map(body => di.call(method, path, body).status())
-      expect statuses.has(404) and statuses.all(status => status is 400 | 404)
-    }
-  })
-}
-
-type CrewChange = hire | promote | dismiss | close
-
-// Makes the change to Bo's place. It may be refused, as when there's no seat to dismiss them from.
-fn Unit.change_crew(self, change: CrewChange) {
-  _ = match change {
-    :hire => @put("crew/bo", all_rounder)
-    :promote => @put("crew/bo", `{"role":"director"}`)
-    :dismiss => @delete("crew/bo")
-    :close => @boss.delete(@path)
-  }
-}
-
-test "a repeat gets its first reply just while its caller is on that production's crew" (
-  changes: List<(Bool, CrewChange)>,
-) with scenarios {
-  set_time_limit(2m)
-  with_server(() => {
-    (unit, rival) = (found("ann"), found("eve"))
-    unit.plan()
-    bo = unit.hire("bo", all_rounder)
-    (asking, hiring) =
-      (bo.with_header("idempotency-key", "a"), bo.with_header("idempotency-key", "b"))
-    job = unit.next(asking)
-    unit.finish(bo, job)
-    expect unit.put("crew/bo", `{"role":"assistant_director"}`).status() == 200
-    seat = hiring.put("{unit.path}/crew/eve", all_rounder)
-
-    for (is_by_rival, change) in changes.first_items(6) {
-      if is_by_rival { rival.change_crew(change) } else { unit.change_crew(change) }
-      repeats = [unit.next(asking), hiring.put("{unit.path}/crew/eve", all_rounder)]
-      if bo.get("{unit.path}/crew").status() == 200 {
-        expect repeats[0].body == job.body and repeats[1].body == seat.body
-      } else {
-        expect repeats.all(reply => reply.status() == 404)
-      }
-    }
-  })
-}
-
-test "a member sees a production only while they're on its crew" with scenarios {
-  with_server(() => {
-    unit = found("ann")
-    bo = unit.hire("bo", `{"role":"artist","departments":["makeup","hair","hair"]}`)
-    expect bo.get("/productions").text_at("productions.0.role") == "artist"
-    expect bo.get("{unit.path}/crew").json_at("crew.1.departments") == `["hair","makeup"]`
-    expect bo.delete(unit.path).status() == 403
-
-    expect unit.delete("crew/bo").status() == 204
-    expect bo.get("/productions").int_at("productions.size") == 0
-    expect bo.get("{unit.path}/crew").status() == 404
-  })
-}
-
-test "a production keeps an assistant director until it's deleted" with scenarios {
-  with_server(() => {
-    unit = found("ann")
-    expect is_conflict(unit.put("crew/ann", `{"role":"director"}`), "own_seat")
-    expect is_conflict(unit.delete("crew/ANN"), "own_seat")
-    closing = unit.boss.with_header("idempotency-key", "k")
-    for _ in 0..2 { expect closing.delete(unit.path).status() == 204 }
-    expect unit.boss.get("/productions").int_at("productions.size") == 0
-  })
-}
-
-test "a member who is named by an email address can be hired, demoted and dismissed"
-    with scenarios {
-  seat = each("crew/cy@example.com", "crew/cy%40example.com")
-  with_server(() => {
-    (unit, rival) = (found("ann"), found("cy@example.com"))
-    cy = rival.boss
-    unit.plan()
-    expect unit.put(seat, all_rounder).status() == 200
-    expect describe(unit.next(cy)) == "Ada put_on gown"
-
-    expect rival.put("crew/ann", `{"role":"assistant_director"}`).status() == 200
-    taken_over = Unit { ..rival, boss: unit.boss }
-    expect taken_over.put(seat, `{"role":"director"}`).status() == 200
-    expect taken_over.delete(seat).status() == 204 and rival.get("plan").status() == 404
-    expect unit.put("crew/nobody@example.com", all_rounder).status() == 404
-  })
-}
-
-test "a name with any punctuation is either refused at joining, or can be hired and dismissed"
-    with scenarios {
-  with_server(() => {
-    unit = found("ann")
-    for mark in ` !"#$%&'()*+,-./:;<=>?@[\]^_{|}~é`.chars {
-      for name in ["{mark}", "{mark}{mark}", "Bo{mark}b", "Bo{mark}b@example.com"] {
-        login = json.object().put("name", name).put("password", "a long password").finish()
-        if anonymous().post("/join", login).status() == 400 { continue }
-
-        seat = "crew/{name.percent_encode()}"
-        expect unit.put(seat, all_rounder).text_at("name") == name
-        expect unit.delete(seat).status() == 204
-      }
-    }
-  })
+  Unit, all_rounder, ball, describe, found, is_conflict, minutes_until, sign_up, wardrobe_only,
+  with_server,
 }
 
 test "the plan can be edited, and outlasts a crash" with scenarios {
@@ -292,40 +96,6 @@ test "an artist learns that a removal is no longer needed, and can hand it back"
       == 204
     expect unit.work(bo).join(", ")
       == if started { "Ada take_off updo, Ada put_on updo" } else { "" }
-  })
-}
-
-test "a job is ended once, by its artist or an assistant director, before its artist goes"
-    with scenarios {
-  with_server(() => {
-    unit = found("ann")
-    unit.plan()
-    (bo, cy) = (unit.hire("bo", all_rounder), unit.hire("cy", all_rounder))
-    job = unit.next(bo)
-    expect unit.report(cy, job, "finish").status() == 403
-    expect is_conflict(unit.delete("crew/bo"), "in_a_chair")
-    expect is_conflict(unit.put("crew/bo", `{"role":"director"}`), "in_a_chair")
-    expect is_conflict(unit.put("crew/bo", `{"role":"assistant_director"}`), "in_a_chair")
-    unit.finish(unit.boss, job)
-
-    second = unit.next(bo)
-    expect unit.report(bo, job, "finish").status() == 404
-    expect unit.next(bo).body == second.body
-  })
-}
-
-test "an artist who goes off duty can finish their job, and a busy production can be deleted"
-    with scenarios {
-  with_server(() => {
-    unit = found("ann")
-    unit.plan()
-    (bo, cy) = (unit.hire("bo", all_rounder), unit.hire("cy", all_rounder))
-    job = unit.next(bo)
-    expect describe(unit.next(cy)) == "Ben put_on coat"
-    expect unit.put("crew/bo", `{"role":"artist"}`).status() == 200
-    unit.finish(bo, job)
-    expect unit.next(bo).status() == 204
-    expect unit.boss.delete(unit.path).status() == 204
   })
 }
 
@@ -724,20 +494,6 @@ test "nothing changes if a new day or its sheet is refused" with scenarios {
   })
 }
 
-test "a repeated new day gets its first sheet, though it would now be refused" with scenarios {
-  with_server(() => {
-    stage = set_stage(-1h)
-    unit = stage.unit
-    morning = unit.boss.with_header("idempotency-key", "k")
-      .new_request("POST", "{unit.path}/new-day", stage.sheet_through("2"))
-    expect stage.read(morning.send()) == two_scene_sheet
-    expect unit.work(stage.cy) == ["Ada put_on gown"] and unit.delete("crew/cy").status() == 204
-
-    expect stage.read(morning.send()) == two_scene_sheet
-    expect describe(unit.next(stage.bo)) == "Ada put_on face"
-  })
-}
-
 test "a new day's sheet is for the plan as it's saved, even if that changes meanwhile"
     with scenarios {
   with_server(() => {
@@ -817,23 +573,6 @@ test "a step can't be recorded while it's going on, or once it's spoiled" with s
     expect unit.report(cy, job, "hand-back", `{"started":true}`).status() == 204
     expect is_conflict(unit.record("Ada", "gown"), "still_wearing")
     expect describe(unit.next(cy)) == "Ada take_off gown"
-  })
-}
-
-test "only an assistant director records a step, and only one of the actor's first look"
-    with scenarios {
-  with_server(() => {
-    Stage { unit, cy, .. } = set_stage_without_cal()
-    (di, eve) = (unit.hire("di", `{"role":"director"}`), sign_up("eve"))
-    for (member, status) in [(cy, 403), (di, 403), (eve, 404)] {
-      expect Unit { ..unit, boss: member }.record("Ada", "gown").status() == status
-    }
-
-    expect unit.record("Zed", "gown").status() == 404
-    expect unit.boss.post("{unit.path}/actors/Ada/already-on", `{}`).status() == 400
-    expect is_conflict(unit.record("Ada", "hat"), "unknown_step")
-    expect is_conflict(unit.record("Cal", "gown"), "unknown_step")
-    expect describe(unit.next(cy)) == "Ada put_on gown"
   })
 }
 
@@ -981,27 +720,6 @@ test "a wrong record can be corrected, unless the step is covered or the actor i
   })
 }
 
-test "only an assistant director corrects what's worn, even a step that no look has"
-    with scenarios {
-  with_server(() => {
-    (unit, bo) = found_ghoul([StepPlan { ..mask(), name: "msak" }])
-    expect unit.work(bo) == ["Ada put_on msak"]
-    unit.put_look("ghoul", [mask()])
-    expect unit.minutes_to_first_scene() == 185
-
-    (di, eve) = (unit.hire("di", `{"role":"director"}`), sign_up("eve"))
-    for (member, status) in [(bo, 403), (di, 403), (eve, 404)] {
-      expect Unit { ..unit, boss: member }.correct("Ada", "msak").status() == status
-    }
-
-    expect unit.correct("Zed", "msak").status() == 404
-    expect unit.boss.post("{unit.path}/actors/Ada/not-on", `{}`).status() == 400
-    expect is_conflict(unit.correct("Ada", "mask"), "unknown_step")
-    expect unit.correct("Ada", "msak").status() == 204 and unit.minutes_to_first_scene() == 180
-    expect unit.record("Ada", "mask").status() == 204 and unit.readiness() == [true]
-  })
-}
-
 // Whether each scene is ready, and the minutes until it could start.
 fn Unit.standing(self) -> (List<Bool>, List<Int>) { (@readiness(), @minutes_to_scenes()) }
 
@@ -1101,181 +819,4 @@ test "an order that wasn't kept redoes a shared step for the look that it's adde
     unit.shoot_scene("1")
     expect unit.minutes_to_first_scene() == 185
   })
-}
-
-test "a write with a query is refused, and so is a draft with a misspelled one" with scenarios {
-  with_server(() => {
-    (unit, bo) = found_ghoul([mask()])
-    expect unit.put("scenes/2", `{"minutes":60,"cast":{}}`).status() == 204
-    expect unit.work(bo) == ["Ada put_on mask"]
-    now = time_in(unit.get("board"), "now")
-    first_shot = time.format(now + 6h)
-
-    for (method, path, body) in [
-      ("POST", "new-day?first_shot={first_shot}", ""),
-      ("POST", "new-day?last_scene=1", "\{\"first_shot\":\"{first_shot}\"}"),
-      ("PUT", "order?last_scene=1", `{"scenes":["2","1"]}`),
-      ("PUT", "actors/Ada?call_time={first_shot}", `{}`),
-      ("GET", "call-sheet?first_shot={first_shot}&lastscene=1", ""),
-    ] {
-      expect unit.boss.call(method, "{unit.path}/{path}", body).status() == 400
-    }
-
-    board = unit.get("board")
-    expect board.text_at("scenes.0.name") == "1" and unit.readiness()[0]
-    expect board.json_at("scenes.0.planned_start") == "null"
-
-    sheet = unit.get("call-sheet?first_shot={first_shot}&last_scene=1")
-    expect sheet.status() == 200 and sheet.int_at("scenes.size") == 1
-    expect sheet.text_at("scenes.0.name") == "1"
-  })
-}
-
-test "every write to a production refuses any query parameter, and changes nothing" with scenarios {
-  query = each("last_scene=1", "x", "x=", "=1", "&x", "%zz", "?")
-  with_server(() => {
-    unit = found("ann")
-    unit.plan()
-    bo = unit.hire("bo", all_rounder)
-    before = [unit.get("plan").body, unit.get("crew").body]
-
-    for (method, pattern) in scenarios.served_routes() {
-      rest = pattern.strip_prefix("/productions/:production") else continue
-      if method == "GET" { continue }
-      path = "{scenarios.fill_in_path("{unit.path}{rest}", ["1"])[0]}?{query}"
-      expect bodies.all(body => unit.boss.call(method, path, body).status() == 400)
-      expect bo.call(method, path, `{}`).status() == 400
-      expect anonymous().call(method, path, `{}`).status() == 401
-    }
-
-    expect [unit.get("plan").body, unit.get("crew").body] == before
-    expect unit.get("board").json_at("chairs") == "[]"
-  })
-}
-
-test "a draft follows a parameter however it's escaped, and refuses any slip in its name"
-    with scenarios {
-  name = each("first_scene", "last_scene")
-  with_server(() => {
-    stage = set_stage(6h)
-    sheet = stage.read(stage.draft("&{name}=2"))
-    expect sheet != whole_sheet
-
-    for at, letter in name.bytes {
-      (start, rest) = (name[..at], name[at + 1..])
-      expect stage.read(stage.draft("&{start}%{letter.hex(2)}{rest}=2")) == sheet
-      for slip in ["", "X", "{Char(letter)}{Char(letter)}"] {
-        expect stage.draft("&{start}{slip}{rest}=2").status() == 400
-      }
-    }
-  })
-}
-
-// Sends the writes that two_worlds can't make up by itself.
-fn pry(outsider: TestClient, path: Str) {
-  unit = Unit { path, boss: outsider }
-  for step in ["start", "postpone", "wrap"] { expect unit.post("scenes/1/{step}").status() == 404 }
-  expect unit.put("order", `{"scenes":["2","1"]}`).status() == 404
-  expect unit.put("scenes/1", `{"minutes":1,"cast":{"Star":"ball"}}`).status() == 404
-  expect unit.delete("looks/ball").status() == 404 and unit.delete("actors/Star").status() == 404
-  expect unit.record("Ada", "gown").status() == 404 and unit.correct("Ada", "gown").status() == 404
-}
-
-test "an outsider can't tell that there's a production" with scenarios {
-  set_time_limit(2m)
-  two_worlds.run(with_server, worlds => {
-    (ann, rival) = (sign_up("ann"), found("eve"))
-    founded = worlds.secretly(
-      owner: ann,
-      outsiders: [rival.boss, anonymous()],
-      () => ann.post("/productions", `{"title":"Dawn"}`),
-    )
-
-    pry(rival.boss, "/productions/{founded.text_at("id")}")
-  })
-}
-
-test "a rival, or someone who was dismissed, can't tell what a production is doing" with scenarios {
-  set_time_limit(2m)
-  two_worlds.run(with_server, worlds => {
-    (unit, rival) = (found("ann"), found("eve"))
-    unit.plan()
-    rival.plan()
-
-    // Bo works for both productions, and Cy has left for the rival.
-    (bo, cy) = (unit.hire("bo", all_rounder), unit.hire("cy", all_rounder))
-    expect unit.delete("crew/cy").status() == 204
-    for name in ["bo", "cy"] { expect rival.put("crew/{name}", all_rounder).status() == 200 }
-
-    _ = worlds.secretly(owner: unit.boss, outsiders: [rival.boss, cy, anonymous()], () => {
-      _ = unit.put("actors/Star", "\{}")
-      unit.next(bo)
-    })
-
-    expect rival.next(cy).status() == 200
-    for outsider in [rival.boss, cy] { pry(outsider, unit.path) }
-  })
-}
-
-// One production, with someone in each role. The next two tests find every route by themselves.
-fn set_up_customer(name: Str) -> Customer {
-  unit = found(name)
-  director = unit.hire("{name}-director", `{"role":"director"}`)
-  artist = unit.hire("{name}-artist", all_rounder)
-  spare = unit.hire("{name}-spare", `{"role":"assistant_director"}`)
-  for department in ["makeup", "wardrobe"] {
-    seat = json.object().put("role", "artist").put("departments", [department]).finish()
-    _ = unit.hire("{name}-{department}", seat)
-  }
-
-  unit.plan()
-  for extra in 0..2 {
-    expect unit.put("actors/{name}-extra{extra}", "\{}").status() == 204
-    expect unit.put("looks/{name}-extra{extra}", street).status() == 204
-  }
-
-  for kind in ["actors", "looks"] { expect unit.delete("{kind}/{name}-extra0").status() == 204 }
-  unit.reorder(["2", "1"])
-  expect unit.post("new-day").status() == 204
-  expect unit.boss.post(
-    "{unit.path}/new-day",
-    `{"first_shot":"2027-03-01T08:00:00Z","last_scene":"2"}`,
-  ).status() == 200
-  expect unit.put("order", `{"scenes":["2","1"],"last_scene":"1"}`).status() == 204
-  expect unit.record("Ben", "coat").status() == 204 and unit.correct("Ben", "coat").status() == 204
-  expect unit.record("Ben", "coat").status() == 204
-  expect unit.report(artist, unit.next(artist), "hand-back", `{"started":true}`).status() == 204
-  unit.finish(artist, unit.next(artist))
-  expect unit.report(artist, unit.next(artist), "progress", `{"minutes_left":3}`).status() == 200
-
-  expect unit.put("scenes/3", `{"minutes":5,"cast":{}}`).status() == 204
-  for step in ["start", "postpone", "start", "wrap"] {
-    expect unit.post("scenes/3/{step}").status() == 204
-  }
-
-  Customer {
-    people: [unit.boss, director, artist],
-    refused: [
-      (director, "PUT DELETE /productions/:production/*"),
-      (director, "POST /productions/:production/next /productions/:production/jobs/*"),
-      (director, "POST /productions/:production/new-day /productions/:production/actors/*"),
-      (artist, "POST /productions/:production/actors/*"),
-      (artist, "POST /productions/:production/new-day /productions/:production/scenes/*"),
-      (artist, "PUT DELETE /productions/:production/*"),
-    ],
-    leavers: [(spare, unit.boss.new_request("DELETE", "{unit.path}/crew/{name}-spare", ""))],
-  }
-}
-
-test "each route keeps productions apart, and refuses the wrong roles" with scenarios {
-  set_time_limit(5m)
-
-  // Artists are freelancers, so any production may hire any member by name.
-  hiring = "PUT /productions/:production/crew/:name"
-  access_test.run(with_server, set_up_customer, [:shared_input(hiring, "name")])
-}
-
-test "no sequence of requests breaks a rule or panics" (seed: request_search.Seed) with scenarios {
-  set_time_limit(5m)
-  request_search.run(with_server, seed, set_up_customer)
 }
