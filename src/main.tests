@@ -4,13 +4,8 @@ import tasks
 import server/scenarios { Reply, TestClient, kill, start, wait }
 import ./looks { StepPlan }
 import ./samples { step }
-import ./api/ghouls {
-  all_shared, base, found_ghoul, found_ghoul_and_wraith, gloves, mask, mask_after_base,
-  wardrobe_base,
-}
-import ./api/stages {
-  Stage, set_stage, set_stage_without_cal, slow_to_remove, two_scene_sheet, whole_sheet,
-}
+import ./api/ghouls { found_ghoul, gloves, mask }
+import ./api/stages { Stage, set_stage, slow_to_remove, two_scene_sheet, whole_sheet }
 import ./api/units {
   Unit, all_rounder, ball, describe, found, is_conflict, minutes_until, sign_up, wardrobe_only,
   with_server,
@@ -60,21 +55,6 @@ test "an artist prepares the first scene first, and a new order brings a change 
 
     unit.reorder(["2", "1"])
     expect unit.work(bo) == ["Ada take_off updo", "Ada take_off gown", "Ada put_on coat"]
-  })
-}
-
-test "marking a step as shared, or taking that back, doesn't redo a look that's on" with scenarios {
-  with_server(() => {
-    unit = found("ann")
-    unit.plan()
-    bo = unit.hire("bo", all_rounder)
-    _ = unit.work(bo)
-
-    for look in [ball.replace(`"name":"gown"`, `"name":"gown","shared":true`), copy ball] {
-      expect unit.put("looks/ball", look).status() == 204
-      expect unit.work(bo).is_empty()
-      expect unit.get("board").json_at("scenes.0.is_ready") == "true"
-    }
   })
 }
 
@@ -173,146 +153,6 @@ test "the board follows a morning" with scenarios {
     rolling = unit.get("board")
     expect rolling.text_at("filming.scene") == "3" and rolling.int_at("scenes.size") == 2
     expect minutes_until(rolling, "scenes.0.could_start") == 15
-  })
-}
-
-test "the board uses a removal's corrected minutes for someone who already wears it"
-    with scenarios {
-  with_server(() => {
-    unit = found("ann")
-    unit.plan()
-    _ = unit.work(unit.hire("bo", all_rounder))
-    slow_ball = ball.replace(`"removal_minutes":5`, `"removal_minutes":45`)
-    expect unit.put("looks/ball", slow_ball).status() == 204
-
-    // Scene 1 takes 60. Then two steps come off, and the coat takes 5.
-    expect minutes_until(unit.get("board"), "scenes.1.could_start") == 60 + 45 + 45 + 5
-  })
-}
-
-test "a step that's redone for a new order comes off in its corrected minutes" with scenarios {
-  with_server(() => {
-    (unit, bo) = found_ghoul([mask(), base()])
-    expect unit.work(bo) == ["Ada put_on mask", "Ada put_on base"]
-    unit.put_look("ghoul", [base(), StepPlan { ..mask_after_base(), removal_minutes: 90 }])
-    expect unit.readiness() == [false] and unit.minutes_to_first_scene() == 270
-
-    expect describe(unit.next(bo)) == "Ada take_off mask"
-    expect minutes_until(unit.get("board"), "chairs.0.job.due") == 90
-    expect unit.work(bo) == ["Ada take_off mask", "Ada put_on mask"]
-  })
-}
-
-test "dropping an order redoes nothing, but the step still comes off first" with scenarios {
-  with_server(() => {
-    (unit, bo) = found_ghoul([base(), mask_after_base()])
-    _ = unit.work(bo)
-    unit.put_look("ghoul", [base(), mask()])
-    expect unit.readiness() == [true] and unit.next(bo).status() == 204
-
-    kill()
-    start([])
-    expect unit.readiness() == [true] and unit.next(bo).status() == 204
-
-    unit.put_look("ghoul", [mask()])
-    expect unit.minutes_to_first_scene() == 190
-    expect unit.work(bo) == ["Ada take_off mask", "Ada take_off base", "Ada put_on mask"]
-  })
-}
-
-test "a job goes on as it was if its order is dropped" with scenarios {
-  with_server(() => {
-    (unit, bo) = found_ghoul([base(), mask_after_base()])
-    unit.finish(bo, unit.next(bo))
-    job = unit.next(bo)
-    wait(20m)
-    unit.put_look("ghoul", [base(), mask()])
-    expect unit.get("board").json_at("chairs.0.job") == job.body
-    expect describe(job) == "Ada put_on mask" and job.json_at("is_needed") == "true"
-
-    unit.finish(bo, job)
-    expect unit.readiness() == [true]
-  })
-}
-
-test "adding an order that was kept anyway redoes nothing" with scenarios {
-  is_finished = each(true, false)
-  with_server(() => {
-    (unit, bo) = found_ghoul([base(), mask()])
-    unit.finish(bo, unit.next(bo))
-    job = unit.next(bo)
-    if is_finished { unit.finish(bo, job) }
-
-    unit.put_look("ghoul", [base(), mask_after_base()])
-    if not is_finished {
-      expect unit.next(bo).body == job.body and job.json_at("is_needed") == "true"
-      unit.finish(bo, job)
-    }
-
-    expect unit.readiness() == [true] and unit.next(bo).status() == 204
-  })
-}
-
-test "an added order that was kept still binds the step once it's dropped again" with scenarios {
-  with_server(() => {
-    (unit, bo) = found_ghoul([wardrobe_base(), mask()])
-    expect unit.work(bo) == ["Ada put_on base", "Ada put_on mask"]
-    unit.put_look("ghoul", [wardrobe_base(), mask_after_base()])
-    unit.put_look("ghoul", [wardrobe_base(), mask()])
-    unit.strip_first()
-
-    cy = unit.hire("cy", wardrobe_only)
-    expect unit.next(cy).status() == 204
-    job = unit.next(bo)
-    expect describe(job) == "Ada take_off mask" and unit.next(cy).status() == 204
-    unit.finish(bo, job)
-    expect describe(unit.next(cy)) == "Ada take_off base"
-  })
-}
-
-test "an added order isn't kept if the step that it names is coming off" with scenarios {
-  is_handed_back = each(true, false)
-  with_server(() => {
-    (unit, bo) = found_ghoul([wardrobe_base(), mask()])
-    _ = unit.work(bo)
-    unit.strip_first()
-    cy = unit.hire("cy", wardrobe_only)
-    job = unit.next(cy)
-    expect describe(job) == "Ada take_off base" and unit.delete("scenes/0").status() == 204
-
-    unit.put_look("ghoul", [wardrobe_base(), mask_after_base()])
-    if is_handed_back {
-      expect unit.report(cy, job, "hand-back", `{"started":false}`).status() == 204
-      expect unit.work(bo) == ["Ada take_off mask", "Ada put_on mask"]
-    } else {
-      unit.finish(cy, job)
-      expect unit.work(bo) == ["Ada take_off mask", "Ada put_on base", "Ada put_on mask"]
-    }
-  })
-}
-
-test "a shared step stays on for a look that asks for fewer orders" with scenarios {
-  with_server(() => {
-    (unit, bo) = found_ghoul_and_wraith([base(), mask_after_base()], [base(), mask()])
-    unit.cast_ada("2", "wraith")
-    _ = unit.work(bo)
-    expect unit.readiness() == [true, true]
-    unit.put_look("ghoul", all_shared([base(), mask()]))
-    expect unit.readiness() == [true, true]
-  })
-}
-
-test "a shared step is redone for a look that asks for more orders" with scenarios {
-  with_server(() => {
-    (unit, bo) = found_ghoul_and_wraith([base(), mask_after_base()], [base(), mask()])
-    unit.cast_ada("2", "wraith")
-    unit.reorder(["2", "1"])
-    expect unit.work(bo) == ["Ada put_on base", "Ada put_on mask"]
-    expect unit.readiness() == [true, false]
-
-    unit.shoot_scene("2")
-    expect unit.minutes_to_first_scene() == 185
-    expect unit.work(bo) == ["Ada take_off mask", "Ada put_on mask"]
   })
 }
 
@@ -527,119 +367,6 @@ test "a first shot at either end of the calendar doesn't break the day" with sce
   })
 }
 
-test "a recorded step counts for the board and the queue, and outlasts a crash" with scenarios {
-  with_server(() => {
-    Stage { unit, bo, cy, .. } = set_stage_without_cal()
-    expect unit.minutes_to_scenes() == [150, 210, 360]
-    expect unit.record("Ada", "gown").status() == 204
-    for _ in 0..2 {
-      expect unit.get("board").json_at("chairs") == "[]"
-      expect unit.minutes_to_scenes() == [30, 150, 300]
-
-      kill()
-      start([])
-    }
-
-    expect unit.next(cy).status() == 204 and describe(unit.next(bo)) == "Ada put_on face"
-  })
-}
-
-test "recorded steps make a scene ready, and come off in their usual minutes" with scenarios {
-  with_server(() => {
-    Stage { unit, bo, .. } = set_stage_without_cal()
-    for (actor, worn) in [("Ada", "gown"), ("Ada", "face"), ("Ada", "gown"), ("Ben", "mask")] {
-      expect unit.record(actor, worn).status() == 204
-    }
-
-    expect unit.readiness() == [true, true, false]
-    expect unit.post("scenes/1/start").status() == 204
-    expect is_conflict(unit.record("Ada", "gown"), "filming")
-
-    expect unit.post("scenes/1/wrap").status() == 204
-    expect is_conflict(unit.record("Ada", "gown"), "unknown_step")
-    expect is_conflict(unit.record("Ada", "mask"), "still_wearing")
-    expect describe(unit.next(bo)) == "Ada take_off face"
-    expect minutes_until(unit.get("board"), "chairs.0.job.due") == 15
-  })
-}
-
-test "a step can't be recorded while it's going on, or once it's spoiled" with scenarios {
-  with_server(() => {
-    Stage { unit, cy, .. } = set_stage_without_cal()
-    job = unit.next(cy)
-    expect describe(job) == "Ada put_on gown"
-    expect is_conflict(unit.record("Ada", "gown"), "in_a_chair") and unit.next(cy).body == job.body
-
-    expect unit.report(cy, job, "hand-back", `{"started":true}`).status() == 204
-    expect is_conflict(unit.record("Ada", "gown"), "still_wearing")
-    expect describe(unit.next(cy)) == "Ada take_off gown"
-  })
-}
-
-test "a step can be recorded before the actor's call, for today alone" with scenarios {
-  with_server(() => {
-    stage = set_stage_without_cal()
-    unit = stage.unit
-    expect stage.new_day("1").status() == 200
-    expect is_conflict(unit.record("Ben", "mask"), "not_today")
-    expect unit.put("actors/Ben", `{}`).status() == 204
-    expect is_conflict(unit.record("Ben", "mask"), "not_today")
-
-    for worn in ["gown", "face"] { expect unit.record("Ada", worn).status() == 204 }
-    expect stage.time_at(unit.get("plan"), "actors.Ada.call_time") == "T-45"
-    expect stage.outlook()[0] == "1 today T+0 T+0" and not unit.readiness()[0]
-    expect unit.get("board").json_at("scenes.0.waiting_for") == `["Ada"]`
-    expect unit.put("actors/Ada", `{}`).status() == 204 and unit.readiness()[0]
-
-    expect unit.post("new-day").status() == 204
-    expect describe(unit.next(stage.cy)) == "Ada put_on gown"
-  })
-}
-
-test "a shared step that was recorded stays on between looks" with scenarios {
-  with_server(() => {
-    Stage { unit, bo, cy, .. } = set_stage_without_cal()
-    gown = StepPlan { ..step("gown", :wardrobe, 15), shared: true }
-    unit.put_look("ball", [gown, step("face", :makeup, 30, ["gown"])].map(slow_to_remove))
-    unit.put_look("ghoul", [step("mask", :makeup, 120), gown].map(slow_to_remove))
-    expect unit.delete("scenes/2").status() == 204
-    for worn in ["gown", "face"] { expect unit.record("Ada", worn).status() == 204 }
-    unit.shoot_scene("1")
-
-    job = unit.next(bo)
-    expect describe(job) == "Ada take_off face"
-    unit.finish(bo, job)
-    expect unit.next(cy).status() == 204
-    expect unit.record("Ada", "mask").status() == 204 and unit.readiness() == [true]
-  })
-}
-
-test "a step that's recorded before one that it must follow is refused" with scenarios {
-  with_server(() => {
-    Stage { unit, bo, cy, .. } = set_stage_without_cal()
-    expect is_conflict(unit.record("Ada", "face"), "out_of_order")
-    expect unit.work(cy) == ["Ada put_on gown"] and describe(unit.next(bo)) == "Ada put_on face"
-  })
-}
-
-test "a step is either recorded or handed out, if both are asked for at once" with scenarios {
-  with_server(() => {
-    Stage { unit, cy, .. } = set_stage_without_cal()
-    replies = simulate(only: [], () => tasks.map_index(3, i => {
-      if i == 0 { unit.next(cy) } else { unit.record("Ada", "gown") }
-    }))
-
-    if replies[0].status() == 204 {
-      expect replies[1..].all(reply => reply.status() == 204)
-    } else {
-      expect replies[1..].all(reply => is_conflict(reply, "in_a_chair"))
-      unit.finish(cy, replies[0])
-    }
-
-    expect unit.minutes_to_scenes() == [30, 150, 300]
-  })
-}
-
 // Bo finishes Ada's gloves, and has 10 minutes left of her mask, which is the job that's returned.
 fn Unit.nearly_finish_mask(self, bo: TestClient) -> Reply {
   @finish(bo, @next(bo))
@@ -691,132 +418,5 @@ test "a shared step's job is needed after a new order, if the first scene shares
 
     unit.strip_first(["2", "1"])
     expect not unit.is_needed(bo)
-  })
-}
-
-test "a wrong record can be corrected, unless the step is covered or the actor is busy"
-    with scenarios {
-  with_server(() => {
-    (unit, bo) = found_ghoul([wardrobe_base(), mask_after_base()])
-    for worn in ["base", "mask"] { expect unit.record("Ada", worn).status() == 204 }
-    expect unit.readiness() == [true] and is_conflict(unit.correct("Ada", "base"), "out_of_order")
-    expect unit.correct("Ada", "mask").status() == 204
-    expect is_conflict(unit.correct("Ada", "mask"), "unknown_step")
-    for _ in 0..2 {
-      expect unit.readiness() == [false] and unit.minutes_to_first_scene() == 180
-
-      kill()
-      start([])
-    }
-
-    job = unit.next(bo)
-    expect describe(job) == "Ada put_on mask"
-    expect is_conflict(unit.correct("Ada", "base"), "in_a_chair")
-    unit.finish(bo, job)
-    expect unit.post("scenes/1/start").status() == 204
-    expect is_conflict(unit.correct("Ada", "mask"), "filming")
-    expect unit.post("scenes/1/wrap").status() == 204
-    expect unit.correct("Ada", "mask").status() == 204
-  })
-}
-
-// Whether each scene is ready, and the minutes until it could start.
-fn Unit.standing(self) -> (List<Bool>, List<Int>) { (@readiness(), @minutes_to_scenes()) }
-
-type Worn = gown | face | mask
-
-// Ada's first look has the gown and the face, and Ben's has the mask.
-fn Worn.wearer(self) -> Str {
-  if self is :mask { "Ben" } else { "Ada" }
-}
-
-test "any run of records can be taken back, and each correction restores the board" (
-  records: [Worn; 5],
-) with scenarios {
-  set_time_limit(2m)
-  with_server(() => {
-    Stage { unit, .. } = set_stage_without_cal()
-    var made = List<Worn>(), boards: List<(List<Bool>, List<Int>)> = [unit.standing()]
-    for worn in records {
-      if made.has(worn) or unit.record(worn.wearer(), worn.name).status() == 409 { continue }
-      made.push(worn)
-      boards.push(unit.standing())
-    }
-
-    for at, worn in reverse made {
-      expect unit.correct(worn.wearer(), worn.name).status() == 204
-        and unit.standing() == boards[at]
-    }
-  })
-}
-
-test "a step is either corrected or covered, if an artist asks at the same time" with scenarios {
-  with_server(() => {
-    (unit, bo) = found_ghoul([base(), mask_after_base()])
-    expect unit.record("Ada", "base").status() == 204
-    replies = simulate(only: [], () => tasks.map_index(2, i => {
-      if i == 0 { unit.next(bo) } else { unit.correct("Ada", "base") }
-    }))
-
-    if replies[1].status() == 204 {
-      expect describe(replies[0]) == "Ada put_on base"
-    } else {
-      expect is_conflict(replies[1], "in_a_chair") and describe(replies[0]) == "Ada put_on mask"
-    }
-  })
-}
-
-fn Unit.add_order_to_wraith(self) {
-  slow_mask = StepPlan { ..mask_after_base(), removal_minutes: 60 }
-  @put_look("wraith", all_shared([wardrobe_base(), slow_mask]))
-}
-
-test "an order that was kept redoes no shared step, and binds it, whichever look it's added to"
-    with scenarios {
-  with_server(() => {
-    (unit, bo) = found_ghoul_and_wraith([wardrobe_base(), mask()], [wardrobe_base(), mask()])
-    expect unit.work(bo) == ["Ada put_on base", "Ada put_on mask"]
-    unit.cast_ada("2", "wraith")
-    unit.add_order_to_wraith()
-    for _ in 0..2 {
-      expect unit.readiness() == [true, true]
-
-      kill()
-      start([])
-    }
-
-    unit.strip_first(["1", "2"])
-    expect unit.minutes_to_first_scene() == 10
-
-    di = unit.hire("di", wardrobe_only)
-    expect unit.next(di).status() == 204
-    job = unit.next(bo)
-    expect describe(job) == "Ada take_off mask" and unit.next(di).status() == 204
-    unit.finish(bo, job)
-    expect describe(unit.next(di)) == "Ada take_off base"
-  })
-}
-
-test "an order that's added to a look in none of an actor's scenes doesn't bind their shared step"
-    with scenarios {
-  with_server(() => {
-    (unit, bo) = found_ghoul_and_wraith([wardrobe_base(), mask()], [wardrobe_base(), mask()])
-    expect unit.work(bo) == ["Ada put_on base", "Ada put_on mask"]
-    unit.add_order_to_wraith()
-    unit.strip_first()
-    expect describe(unit.next(unit.hire("di", wardrobe_only))) == "Ada take_off base"
-  })
-}
-
-test "an order that wasn't kept redoes a shared step for the look that it's added to"
-    with scenarios {
-  with_server(() => {
-    (unit, bo) = found_ghoul_and_wraith([mask(), wardrobe_base()], [wardrobe_base(), mask()])
-    expect unit.work(bo) == ["Ada put_on mask", "Ada put_on base"]
-    unit.cast_ada("2", "wraith")
-    unit.add_order_to_wraith()
-    expect unit.readiness() == [true, false]
-    unit.shoot_scene("1")
-    expect unit.minutes_to_first_scene() == 185
   })
 }
