@@ -1,7 +1,8 @@
 // Members, their productions, and who is on a crew.
 import json
-import server/scenarios { anonymous }
-import ./units { Unit, all_rounder, describe, found, is_conflict, with_server }
+import server/scenarios { anonymous, wait }
+import ./ghouls { found_ghoul, mask }
+import ./units { Unit, all_rounder, describe, found, is_conflict, log_in, sign_up, with_server }
 
 test "a production keeps an assistant director until it's deleted" with scenarios {
   with_server(() => {
@@ -61,5 +62,58 @@ test "an artist who goes off duty can finish their job, and a busy production ca
     unit.finish(bo, job)
     expect unit.next(bo).status() == 204
     expect unit.boss.delete(unit.path).status() == 204
+  })
+}
+
+test "an artist who logs out, and in again, still has their job" with scenarios {
+  with_server(() => {
+    (unit, bo) = found_ghoul([mask()])
+    job = unit.next(bo)
+    expect describe(job) == "Ada put_on mask"
+    expect bo.post("/logout", "").status() == 204 and unit.next(bo).status() == 401
+    expect anonymous().post("/login", "name=bo&password=a+wrong+password", :form).status() == 401
+
+    wait(1m)
+    expect unit.next(log_in("bo")).body == job.body
+  })
+}
+
+// Signs up a member, who founds this many productions.
+fn found_many(founder: Str, count: Size) -> List<Unit> {
+  boss = sign_up(founder)
+  List.filled_by(count, _ => {
+    reply = boss.post("/productions", `{"title":"Dawn"}`)
+    expect reply.status() == 201
+    Unit { path: "/productions/{reply.text_at("id")}", boss }
+  })
+}
+
+test "a member's productions are listed 100 at a time" with scenarios {
+  with_server(() => {
+    flo = sign_up("flo")
+    hirers = found_many("cy", 50) + found_many("di", 50) + found_many("ed", 1)
+    for unit in hirers { expect unit.put("crew/flo", all_rounder).status() == 200 }
+
+    first = flo.get("/productions")
+    second = flo.get("/productions?from={first.text_at("next").percent_encode()}")
+    expect first.int_at("productions.size") == 100 and second.int_at("productions.size") == 1
+    expect second.json_at("next") == "null"
+
+    ids = List.filled_by(100, i => first.text_at("productions.{i}.id"))
+      + [second.text_at("productions.0.id")]
+    expect Set.of(ids.map(id => "/productions/{id}")) == Set.of(hirers.map(unit => unit.path))
+  })
+}
+
+test "a production counts among its founder's 50 until it's deleted, even if they're dismissed"
+    with scenarios {
+  with_server(() => {
+    unit = found_many("cy", 50)[0]
+    founding = unit.boss.new_request("POST", "/productions", `{"title":"Dusk"}`)
+    expect founding.send().status() == 409
+
+    ed = unit.hire("ed", `{"role":"assistant_director"}`)
+    expect ed.delete("{unit.path}/crew/cy").status() == 204 and founding.send().status() == 409
+    expect ed.delete(unit.path).status() == 204 and founding.send().status() == 201
   })
 }

@@ -217,3 +217,38 @@ test "an order that wasn't kept redoes a shared step for the look that it's adde
     expect unit.minutes_to_first_scene() == 185
   })
 }
+
+test "a step that moves to another department comes off in its old one" with scenarios {
+  with_server(() => {
+    shared_base = StepPlan { ..wardrobe_base(), shared: true }
+    (unit, bo) = found_ghoul([shared_base, mask()])
+    for (name, look) in [("base", "null"), ("mask", `"ghoul"`)] {
+      job = unit.next(bo)
+      expect describe(job) == "Ada put_on {name}" and job.json_at("look") == look
+      unit.finish(bo, job)
+    }
+
+    unit.put_look("ghoul", [shared_base, StepPlan { ..mask(), department: :hair }])
+    expect unit.minutes_to_first_scene() == 185
+    for (action, department) in [("take_off", "makeup"), ("put_on", "hair")] {
+      job = unit.next(bo)
+      expect describe(job) == "Ada {action} mask" and job.text_at("department") == department
+      unit.finish(bo, job)
+    }
+  })
+}
+
+test "an order that's added to a later scene's look binds a shared step for the first scene too"
+    with scenarios {
+  with_server(() => {
+    (unit, bo) = found_ghoul_and_wraith([wardrobe_base(), mask()], [wardrobe_base(), mask()])
+    unit.cast_ada("2", "wraith")
+    expect unit.work(bo) == ["Ada put_on base", "Ada put_on mask"]
+    unit.put_look("ghoul", all_shared([mask()]))
+    expect unit.minutes_to_first_scene() == 5
+
+    unit.put_look("wraith", all_shared([wardrobe_base(), mask_after_base()]))
+    expect unit.minutes_to_first_scene() == 190
+    expect unit.work(bo) == ["Ada take_off mask", "Ada take_off base", "Ada put_on mask"]
+  })
+}

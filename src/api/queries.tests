@@ -3,7 +3,7 @@ import time
 import server/scenarios { anonymous }
 import ./ghouls { found_ghoul, mask }
 import ./stages { set_stage, whole_sheet }
-import ./units { all_rounder, bodies, found, time_in, with_server }
+import ./units { all_rounder, bodies, found, sign_up, time_in, with_server }
 
 test "a write with a query is refused, and so is a draft with a misspelled one" with scenarios {
   with_server(() => {
@@ -70,5 +70,26 @@ test "a draft follows a parameter however it's escaped, and refuses any slip in 
         expect stage.draft("&{start}{slip}{rest}=2").status() == 400
       }
     }
+  })
+}
+
+test "a query tells an outsider nothing, and other reads and founding ignore one" with scenarios {
+  with_server(() => {
+    (unit, bo) = found_ghoul([mask()])
+    gus = sign_up("gus")
+    for (method, path, body, status) in [
+      ("PUT", "actors/Ada", `{}`, 400),
+      ("GET", "board", "", 404),
+    ] {
+      real = gus.call(method, "{unit.path}/{path}?x=1", body)
+      made_up = gus.call(method, "/productions/nothing/{path}?x=1", body)
+      expect real.status() == status and made_up.status() == status and real.body == made_up.body
+    }
+
+    for path in ["board", "plan", "crew"] {
+      expect bo.get("{unit.path}/{path}?x=1").status() == 200
+    }
+
+    expect gus.post("/productions?x=1", `{"title":"Dusk"}`).status() == 201
   })
 }

@@ -1,7 +1,8 @@
 // Writes that repeat an idempotency key.
 import server/scenarios { anonymous, kill, start }
+import ./ghouls { found_ghoul, mask }
 import ./stages { set_stage, two_scene_sheet }
-import ./units { Unit, all_rounder, bodies, describe, found, sign_up, with_server }
+import ./units { Unit, all_rounder, bodies, describe, found, is_conflict, sign_up, with_server }
 
 test "a production is founded once for each idempotency key, even across a crash" with scenarios {
   with_server(() => {
@@ -146,5 +147,18 @@ test "a repeated new day gets its first sheet, though it would now be refused" w
 
     expect stage.read(morning.send()) == two_scene_sheet
     expect describe(unit.next(stage.bo)) == "Ada put_on face"
+  })
+}
+
+test "a key is only good for its first write, and a query is refused before it's looked at"
+    with scenarios {
+  with_server(() => {
+    (unit, _) = found_ghoul([mask()])
+    keyed = Unit { ..unit, boss: unit.boss.with_header("idempotency-key", "k") }
+    expect keyed.put("actors/Ben", `{}`).status() == 204
+    expect keyed.put("actors/Ben?x=1", `{}`).status() == 400
+    expect is_conflict(keyed.put("actors/Cal", `{}`), "key_reused")
+    expect keyed.put("actors/Ben", `{}`).status() == 204
+    expect unit.get("plan").json_at("actors") == `{"Ada":{},"Ben":{}}`
   })
 }

@@ -3,6 +3,7 @@ import json
 import tasks
 import server/scenarios { kill, start }
 import ../samples { step }
+import ./ghouls { found_ghoul, mask }
 import ./stages { Stage, set_stage, slow_to_remove, two_scene_sheet, whole_sheet }
 import ./units { describe, is_conflict, sign_up, with_server }
 
@@ -119,6 +120,16 @@ test "nothing changes if a new day or its sheet is refused" with scenarios {
       and is_conflict(stage.new_day("9"), "wrong_scenes")
     expect unit.get("plan").body == plan and describe(unit.next(bo)) == "Ada put_on face"
     expect stage.read(stage.draft("&first_scene=2&last_scene=2")) == "2 T+0, Ben T-120"
+  })
+}
+
+test "a new day with a misspelled or malformed body is refused" with scenarios {
+  body = each(`{"firstshot":"2027-03-01T08:00:00Z"}`, `{`)
+  with_server(() => {
+    (unit, bo) = found_ghoul([mask()])
+    expect unit.work(bo) == ["Ada put_on mask"]
+    expect unit.boss.post("{unit.path}/new-day", body).status() == 400
+    expect unit.readiness() == [true]
   })
 }
 
