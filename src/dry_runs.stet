@@ -20,12 +20,14 @@ data Move { minutes: Int, department: Departments, follows: Moves, piece: Size, 
 // What takes an actor from their last look, or from nothing, to the one for this scene.
 data Change { scene: Size, moves: List<Move>, minutes: Int }
 
-data Role { name: Name, changes: List<Change> }
+// An actor's changes, one for each of their scenes.
+data Itinerary { name: Name, changes: List<Change> }
+
 data Shot { minutes: Int, cast: List<Size> }
 
-// An actor is known by their position in `roles`, which is in order of name.
+// An actor is known by their position in `itineraries`, which is in order of name.
 pub type Script {
-  roles: List<Role> = [],
+  itineraries: List<Itinerary> = [],
   shots: List<Shot> = [],
   artists: List<Departments>,
   piece_count: Size = 0,
@@ -35,7 +37,7 @@ pub type Script {
 pub fn Script.new(shoot: Shoot, artists: [Artist]) -> Script {
   var script = Script { artists: artists.map(artist => set_of(artist.departments)) }
   script.shots = shoot.schedule.map(scene => Shot { minutes: scene.minutes, cast: [] })
-  for name in shoot.actors.keys().sorted() { script.add_role(shoot, name) }
+  for name in shoot.actors.keys().sorted() { script.add_itinerary(shoot, name) }
   script
 }
 
@@ -45,11 +47,11 @@ fn set_of(departments: [Department]) -> Departments {
   set
 }
 
-fn Script.add_role(edit self, shoot: Shoot, name: Name) {
+fn Script.add_itinerary(edit self, shoot: Shoot, name: Name) {
   var changes = List<Change>(), outfit = Outfit(), pieces = Map<Name, Size>()
   for at, scene in shoot.schedule {
     if not scene.cast.has(name) { continue }
-    @shots[at].cast.push(@roles.size)
+    @shots[at].cast.push(@itineraries.size)
 
     tasks = dress(edit outfit, shoot.look_in(scene, name))
     var moves = List<Move>()
@@ -72,7 +74,7 @@ fn Script.add_role(edit self, shoot: Shoot, name: Name) {
     changes.push(Change { scene: at, moves, minutes: tasks.sum(task => task.minutes()) })
   }
 
-  @roles.push(Role { name, changes })
+  @itineraries.push(Itinerary { name, changes })
 }
 
 // Puts a look on, and returns the tasks that it took: the removals, and then the look's steps in
@@ -134,7 +136,7 @@ type DryRun {
 }
 
 fn DryRun.begin_change(edit self, actor: Size, at: Size) {
-  change = @script.roles[actor].changes[at]
+  change = @script.itineraries[actor].changes[at]
   left: Moves = (1 << change.moves.size) - 1
   @progress[actor] = Progress { change: at, left, minutes_left: change.minutes }
 }
@@ -142,7 +144,7 @@ fn DryRun.begin_change(edit self, actor: Size, at: Size) {
 // Files an actor who is free as waiting for a chair, or as ready for their scene.
 fn DryRun.track(edit self, actor: Size) {
   Progress { change: at, left, minutes_left } = @progress[actor]
-  change = @script.roles[actor].changes[at]
+  change = @script.itineraries[actor].changes[at]
   if left == 0 {
     @awaited[change.scene] -= 1
     return
@@ -170,7 +172,7 @@ fn DryRun.end_what_is_due(edit self) {
     @filming_until = none
     for actor in @script.shots[@next_scene - 1].cast {
       next = @progress[actor].change + 1
-      if next == @script.roles[actor].changes.size { continue }
+      if next == @script.itineraries[actor].changes.size { continue }
       @begin_change(actor, next)
       @track(actor)
     }
@@ -196,7 +198,7 @@ fn DryRun.fill_chairs(edit self) {
 
 // The artist gets the first step that the look lists, or for a removal the last that went on.
 fn DryRun.serve(edit self, need: Need, artist: Size) {
-  moves = @script.roles[need.actor].changes[@progress[need.actor].change].moves
+  moves = @script.itineraries[need.actor].changes[@progress[need.actor].change].moves
   var best: Size? = none, offered = need.moves
   while offered != 0 {
     at = offered.trailing_zeros()
@@ -227,19 +229,19 @@ fn DryRun.next_event(self) -> Int? {
 }
 
 // Whether each scene would start by its deadline, if the actors came in at these calls.
-pub fn Script.keeps_to(self, calls: Map<Name, Int>, deadlines: [Int]) -> Bool {
+pub fn Script.meets_deadlines(self, calls: Map<Name, Int>, deadlines: [Int]) -> Bool {
   var run = DryRun {
     script: self,
-    progress: List.filled(@roles.size, Progress {}),
+    progress: List.filled(@itineraries.size, Progress {}),
     is_busy: List.filled(@artists.size, false),
     awaited: @shots.map(shot => shot.cast.size),
     turns: List.filled(@piece_count, 0),
   }
 
-  for actor, role in @roles {
+  for actor, itinerary in @itineraries {
     run.begin_change(actor, 0)
-    run.absences.push(Absence { until: calls[role.name], actor, artist: none }, ends_sooner)
-    run.now = min(run.now, calls[role.name])
+    run.absences.push(Absence { until: calls[itinerary.name], actor, artist: none }, ends_sooner)
+    run.now = min(run.now, calls[itinerary.name])
   }
 
   while run.now <= deadlines[run.next_scene] {

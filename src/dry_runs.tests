@@ -21,11 +21,11 @@ test "a dry run starts each scene just when the forecast does, whatever the call
     starts = forecast.start_times(shoot, artists, first_shot - 24h, shoot.schedule.size)
       .map((_, start) => (start - first_shot) / 1m)
 
-    expect script.keeps_to(calls, starts)
+    expect script.meets_deadlines(calls, starts)
     for at in 0..starts.size {
       var deadlines = List.filled(starts.size, 100_000)
       deadlines[at] = starts[at] - 1
-      expect not script.keeps_to(calls, deadlines)
+      expect not script.meets_deadlines(calls, deadlines)
     }
   }
 }

@@ -93,21 +93,21 @@ pub fn start_times(
   now: Moment,
   count: Size,
 ) -> Map<Name, Moment> {
-  claim if (old shoot).day is some(today) {
-    every _, start in result { today.first_shot <= start }
+  claim if (old shoot).day is some(day) {
+    every _, start in result { day.first_shot <= start }
   }
 
-  var day = Rehearsal { shoot, now }, starts = Map<Name, Moment>()
-  for name in day.shoot.actors.keys() { day.track(name) }
+  var rehearsal = Rehearsal { shoot, now }, starts = Map<Name, Moment>()
+  for name in rehearsal.shoot.actors.keys() { rehearsal.track(name) }
 
   while starts.size < count {
-    invariant day.shoot.day?.first_shot == (old shoot).day?.first_shot
-    invariant every _, start in starts { not day.shoot.is_before_first_shot(start) }
+    invariant rehearsal.shoot.day?.first_shot == (old shoot).day?.first_shot
+    invariant every _, start in starts { not rehearsal.shoot.is_before_first_shot(start) }
 
-    day.end_what_is_due()
-    if day.start_scene() is some(name) { starts[name] = day.now }
-    day.fill_chairs(artists)
-    day.now = day.next_event() else break
+    rehearsal.end_what_is_due()
+    if rehearsal.start_scene() is some(name) { starts[name] = rehearsal.now }
+    rehearsal.fill_chairs(artists)
+    rehearsal.now = rehearsal.next_event() else break
   }
 
   starts

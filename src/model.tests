@@ -3,7 +3,7 @@
 import random
 import ./actors { Outcome }
 import ./chairs
-import ./days
+import ./days { Day }
 import ./forecast
 import ./looks { Department, Look, Name, StepPlan }
 import ./queue { Artist }
@@ -220,7 +220,8 @@ const artists: List<Artist> = [
   Artist { id: "2", departments: [:hair, :makeup, :wardrobe] },
 ]
 
-data Day { shoot: Shoot = Shoot(), model: Model = Model {} }
+// The real shoot and the model, which are given the same events.
+data Twins { shoot: Shoot = Shoot(), model: Model = Model {} }
 
 // The names of the steps whose bits are set.
 fn names_of(above: [StepPlan], bits: u8) -> List<Name> {
@@ -232,7 +233,7 @@ fn names_of(above: [StepPlan], bits: u8) -> List<Name> {
   names
 }
 
-fn Day.design(edit self, look: Three, drawn: [DrawnStep]) {
+fn Twins.design(edit self, look: Three, drawn: [DrawnStep]) {
   var plans = List<StepPlan>()
   for i, step in drawn.first_items(4) {
     DrawnStep { department, minutes, removal, after, shared } = step
@@ -249,7 +250,7 @@ fn Day.design(edit self, look: Three, drawn: [DrawnStep]) {
   @put_look(look, plans)
 }
 
-fn Day.retouch(edit self, look: Three, touches: [Touch; 4]) {
+fn Twins.retouch(edit self, look: Three, touches: [Touch; 4]) {
   var plans = @model.looks[look].map(piece => copy @model.plan(piece))
   for i in 0..plans.size {
     Touch { minutes, removal, shared, after } = touches[i]
@@ -261,14 +262,14 @@ fn Day.retouch(edit self, look: Three, touches: [Touch; 4]) {
 }
 
 // Changes nothing but the orders, which may now run the other way.
-fn Day.rearrange(edit self, look: Three, is_reversed: Bool, afters: [u8; 4]) {
+fn Twins.rearrange(edit self, look: Three, is_reversed: Bool, afters: [u8; 4]) {
   var plans = @model.looks[look].map(piece => copy @model.plan(piece))
   if is_reversed { plans.reverse() }
   for i in 0..plans.size { plans[i].after = names_of(plans[..i], afters[i]) }
   @put_look(look, plans)
 }
 
-fn Day.put_look(edit self, look: Three, plans: [StepPlan]) {
+fn Twins.put_look(edit self, look: Three, plans: [StepPlan]) {
   @shoot.put_look("{look}", Look("{look}", plans))
   for plan in plans {
     for earlier in plan.after {
@@ -288,7 +289,7 @@ fn Day.put_look(edit self, look: Three, plans: [StepPlan]) {
   }
 }
 
-fn Day.cast(edit self, shot: Shot) {
+fn Twins.cast(edit self, shot: Shot) {
   if @model.filming?.name == shot.name { return }
   var cast = Map<Name, Name>()
   for actor, part in shot.cast {
@@ -303,7 +304,7 @@ fn Day.cast(edit self, shot: Shot) {
   }
 }
 
-fn Day.move_first(edit self, scene: Name, last_scene: Name?) {
+fn Twins.move_first(edit self, scene: Name, last_scene: Name?) {
   order = @model.schedule.sorted_by(shot => shot.name != scene)
   names = order.map(shot => shot.name)
   if last_scene is some(last) and (@model.today is none or not names.has(last)) {
@@ -324,7 +325,7 @@ fn Day.move_first(edit self, scene: Name, last_scene: Name?) {
 }
 
 // With `last_at`, the day has a sheet, which calls the cast of the scenes through that position.
-fn Day.start_new_day(edit self, last_at: Three?, first_shot: Moment) {
+fn Twins.start_new_day(edit self, last_at: Three?, first_shot: Moment) {
   if @model.filming is not none or @model.chairs.any(chair => chair is not none) {
     expect @shoot.start_new_day() fails Refusal(_)
     return
@@ -341,10 +342,10 @@ fn Day.start_new_day(edit self, last_at: Three?, first_shot: Moment) {
     if not @model.is_off[actor] { calls["{actor}"] = now }
   }
 
-  @shoot.put_in_force(days.Day { first_shot, scene_count: shots.size }, calls)
+  @shoot.put_in_force(Day { first_shot, scene_count: shots.size }, calls)
 }
 
-fn Day.ask(edit self, artist: Three) {
+fn Twins.ask(edit self, artist: Three) {
   taken = queue.take_next(edit @shoot, artists[artist], "job", now)
   if @model.chairs[artist] is none {
     choices = @model.choices(artists[artist])
@@ -365,7 +366,7 @@ fn Day.ask(edit self, artist: Three) {
   expect @model.chairs[artist] is some(move) and taken == "{move.actor}"
 }
 
-fn Day.end(edit self, artist: Three, outcome: Outcome) {
+fn Twins.end(edit self, artist: Three, outcome: Outcome) {
   move = @model.chairs[artist].take() else return
   @shoot.end_job("{move.actor}", outcome)
   if outcome is :untouched { return }
@@ -377,7 +378,7 @@ fn Day.end(edit self, artist: Three, outcome: Outcome) {
   }
 }
 
-fn Day.record(edit self, actor: Three, step: Name) {
+fn Twins.record(edit self, actor: Three, step: Name) {
   before = copy @shoot
   missing = @model.to_record(actor, step) catch expected {
     @shoot.record_already_on("{actor}", step) catch refusal {
@@ -397,7 +398,7 @@ fn Day.record(edit self, actor: Three, step: Name) {
   }
 }
 
-fn Day.correct(edit self, actor: Three, step: Name) {
+fn Twins.correct(edit self, actor: Three, step: Name) {
   (before, expected) = (copy @shoot, @model.objection_to_correcting(actor, step))
   @shoot.record_not_on("{actor}", step) catch refusal {
     expect refusal == expected and @shoot == before
@@ -408,7 +409,7 @@ fn Day.correct(edit self, actor: Three, step: Name) {
   @model.worn[actor].retain(piece => piece.shape.name != step)
 }
 
-fn Day.apply(edit self, event: Event) {
+fn Twins.apply(edit self, event: Event) {
   match event {
     :design(look, drawn) => @design(look, drawn)
     :retouch(look, touches) => @retouch(look, touches)
@@ -450,26 +451,26 @@ data Script { looks: [List<DrawnStep>; 3], casts: [[Three?; 3]; 3], events: List
 
 // Returns the shoot as the script leaves it.
 fn play(script: Script) -> Shoot {
-  var day = Day {}
-  for i in 0..3 { day.shoot.put_actor("{i}", none) }
-  for i in 0..3 { day.design(i, script.looks[i]) }
-  for i in 0..3 { day.cast(Shot { name: "{i}", cast: script.casts[i] }) }
+  var twins = Twins {}
+  for i in 0..3 { twins.shoot.put_actor("{i}", none) }
+  for i in 0..3 { twins.design(i, script.looks[i]) }
+  for i in 0..3 { twins.cast(Shot { name: "{i}", cast: script.casts[i] }) }
 
   for event in script.events {
-    day.apply(event)
-    expect day.shoot.schedule.map(scene => (scene.name, day.shoot.is_ready(scene, now)))
-      == day.model.schedule.map(shot => (shot.name, day.model.is_ready(shot)))
+    twins.apply(event)
+    expect twins.shoot.schedule.map(scene => (scene.name, twins.shoot.is_ready(scene, now)))
+      == twins.model.schedule.map(shot => (shot.name, twins.model.is_ready(shot)))
 
-    expect day.shoot.todays_scenes().map(scene => scene.name)
-      == day.model.schedule.filter(shot => day.model.is_today(shot)).map(shot => shot.name)
+    expect twins.shoot.todays_scenes().map(scene => scene.name)
+      == twins.model.schedule.filter(shot => twins.model.is_today(shot)).map(shot => shot.name)
 
-    for chair in day.model.chairs {
+    for chair in twins.model.chairs {
       move = chair else continue
-      expect chairs.view(day.shoot, "{move.actor}").is_needed == day.model.needs(move)
+      expect chairs.view(twins.shoot, "{move.actor}").is_needed == twins.model.needs(move)
     }
   }
 
-  day.shoot
+  twins.shoot
 }
 
 test "the queue and readiness agree with the model, however the plan changes" (

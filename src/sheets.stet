@@ -81,13 +81,13 @@ pub fn Basis.draft(self, first_shot: Moment) -> Sheet {
   for entrance in @queue().reversed() {
     calls[entrance.actor] =
       (noted[entrance.scene] - entrance.minutes).floor_div(quarter_hour) * quarter_hour
-    while calls[entrance.actor] > earliest_call and not script.keeps_to(calls, noted) {
+    while calls[entrance.actor] > earliest_call and not script.meets_deadlines(calls, noted) {
       calls[entrance.actor] -= quarter_hour
     }
   }
 
   starts = @starts(calls)
-  if not keeps_to(starts, noted) { panic("a dry run agrees with the forecast") }
+  if not none_is_later(starts, noted) { panic("a dry run agrees with the forecast") }
 
   Sheet {
     scenes: List.filled_by(starts.size, at => Start {
@@ -138,6 +138,6 @@ fn Basis.starts(self, calls: Map<Name, Int>) -> List<Int> {
   @shoot.schedule.map(scene => (starts[scene.name] - first_shot) / 1m)
 }
 
-fn keeps_to(starts: [Int], noted: [Int]) -> Bool {
+fn none_is_later(starts: [Int], noted: [Int]) -> Bool {
   every at in 0..starts.size { starts[at] <= noted[at] }
 }

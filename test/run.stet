@@ -116,11 +116,11 @@ fn check_board(api: web.Client, id: Str) {
   if board.scenes[0].waiting_for.has(name(199)) { panic("a recorded step is lost") }
 }
 
-// A day for 12 artists. Its first scene has no cast, and the others have everyone, each in a new
-// look. The first is long, so that every actor has many calls to try.
-data Day { actors: Int, scenes: Int, steps: Int, longest_step: Int, first_minutes: Int }
+// The scenes of a sheet for 12 artists. The first has no cast, and the others have everyone, each
+// in a new look. The first is long, so that every actor has many calls to try.
+data Workload { actors: Int, scenes: Int, steps: Int, longest_step: Int, first_minutes: Int }
 
-fn plan_day(boss: web.Client, day: Day) -> Text {
+fn plan_workload(boss: web.Client, load: Workload) -> Text {
   id = boss.post_json<WithId>("/productions", `{"title":"Day"}`).id
   for i in 0..12 {
     seat = json.object().put("role", "artist").put("departments", [departments[i % 3]]).finish()
@@ -128,12 +128,12 @@ fn plan_day(boss: web.Client, day: Day) -> Text {
   }
 
   var rng = random.new(1)
-  for i in 0..day.actors {
+  for i in 0..load.actors {
     put(boss, "/productions/{id}/actors/{name(i)}", json.object().finish())
-    steps = List.filled_by(day.steps, j => Step {
+    steps = List.filled_by(load.steps, j => Step {
       name: name(j),
       department: departments[rng.below(3)],
-      minutes: 1 + rng.below(day.longest_step),
+      minutes: 1 + rng.below(load.longest_step),
       removal_minutes: 1,
       after: if j % 2 == 1 { [name(j - 1)] } else { [] },
     })
@@ -141,25 +141,25 @@ fn plan_day(boss: web.Client, day: Day) -> Text {
     put(boss, "/productions/{id}/looks/{name(i)}", json.encode(LookPlan { steps }))
   }
 
-  first = ScenePlan { minutes: day.first_minutes, cast: Map() }
+  first = ScenePlan { minutes: load.first_minutes, cast: Map() }
   put(boss, "/productions/{id}/scenes/{name(0)}", json.encode(first))
-  for i in 1..day.scenes {
-    cast = Map.of_pairs(List.filled_by(day.actors, j => (name(j), name((i + j) % day.actors))))
+  for i in 1..load.scenes {
+    cast = Map.of_pairs(List.filled_by(load.actors, j => (name(j), name((i + j) % load.actors))))
     put(boss, "/productions/{id}/scenes/{name(i)}", json.encode(ScenePlan { minutes: 5, cast }))
   }
 
   id
 }
 
-fn check_sheet(boss: web.Client, day: Day, limit: Duration) {
-  id = plan_day(boss, day)
+fn check_sheet(boss: web.Client, load: Workload, limit: Duration) {
+  id = plan_workload(boss, load)
   began = Clock.monotonic()
   body = json.object().put("first_shot", Clock.now() + 24h).finish()
   request = web.Request { method: "POST", body: :json(body), timeout: 30s }
   sheet = json.decode<Sheet>(boss.request("/productions/{id}/new-day", request).body)
   took = Clock.monotonic() - began
-  Console.print("A sheet for {day.actors} actors in {day.scenes} scenes took {took}.")
-  if sheet.calls.size != day.actors or took > limit { panic("the sheet is short, or slow") }
+  Console.print("A sheet for {load.actors} actors in {load.scenes} scenes took {took}.")
+  if sheet.calls.size != load.actors or took > limit { panic("the sheet is short, or slow") }
 }
 
 fn main() {
@@ -191,12 +191,12 @@ fn main() {
   for i in 0..12 { _ = sign_up(url, "artist{i}") }
   check_sheet(
     boss,
-    Day { actors: 60, scenes: 12, steps: 5, longest_step: 3, first_minutes: 360 },
+    Workload { actors: 60, scenes: 12, steps: 5, longest_step: 3, first_minutes: 360 },
     5s,
   )
   check_sheet(
     boss,
-    Day { actors: 119, scenes: 2, steps: 20, longest_step: 15, first_minutes: 1_440 },
+    Workload { actors: 119, scenes: 2, steps: 20, longest_step: 15, first_minutes: 1_440 },
     30s,
   )
   if exec.stop(server, :term, 10s) is not :exited(0) { panic("the server didn't stop cleanly") }
