@@ -6,9 +6,8 @@ import server/verbs { Verbs }
 import ./access
 import ./looks { Name }
 import ./queries
-import ./sheets { Basis, Sheet }
+import ./sheets { Basis, Sheet, SheetRefusal }
 import ./shoot_store
-import ./shoots { Refusal }
 import ./state { artists_of, database }
 
 pub fn add_routes(edit router: http.Router<Text>) {
@@ -31,7 +30,7 @@ fn draft(caller: SignedIn<Text>, request: Request, production: Str, wanted: Want
     {
       basis = Basis(shoot, artists, wanted.first_scene, wanted.last_scene)
       Draft { sheet: basis.draft(wanted.first_shot), basis }
-    } catch Refusal(refusal) {
+    } catch SheetRefusal(refusal) {
       fail refusal.to_error()
     }
   })
@@ -80,9 +79,15 @@ fn start_with_sheet(
   loop {
     response = shoot_store.plan_for_artists(caller, request, production, (shoot, artists, tx) => {
       shoot.start_new_day()
-      if latest is some(ready) and ready.basis == Basis(shoot, copy artists, none, last_scene) {
-        ready.sheet.put_in_force(edit shoot, first_shot)
-        return http.json_of(200, ready.sheet)
+      if latest is some(ready) {
+        basis = Basis(shoot, copy artists, none, last_scene) catch SheetRefusal(refusal) {
+          fail refusal.to_error()
+        }
+
+        if ready.basis == basis {
+          ready.sheet.put_in_force(edit shoot, first_shot)
+          return http.json_of(200, ready.sheet)
+        }
       }
 
       tx.rollback()

@@ -7,7 +7,8 @@ import server/saved_state { Tx }
 import server/verbs { Verbs }
 import ./access
 import ./looks { Department }
-import ./shoots { Refusal, Shoot }
+import ./refusals { Refusal }
+import ./shoots { Shoot }
 import ./state { database, Role, Seat }
 
 pub fn add_routes(edit router: http.Router<Text>) {

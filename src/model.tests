@@ -7,7 +7,8 @@ import ./days { Day }
 import ./forecast
 import ./looks { Department, Look, Name, StepPlan }
 import ./queue { Artist }
-import ./shoots { Refusal, Scene, Shoot }
+import ./refusals { Refusal }
+import ./shoots { Scene, Shoot }
 
 type Three = Int where 0 <= it < 3
 

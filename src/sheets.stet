@@ -1,12 +1,13 @@
 // Drafts a call sheet: when each scene starts, and the latest that each actor can come in for that.
 // Times are worked out in minutes after the first shot, so the date can't affect them.
+import error
 import json { Json }
 import ./days { Day }
 import ./dry_runs { Script }
 import ./forecast
 import ./looks { Name }
 import ./queue { Artist }
-import ./shoots { Refusal, Shoot }
+import ./shoots { Shoot }
 
 pub data Start { name: Name, start: Moment }
 pub data Call { actor: Name, call_time: Moment }
@@ -18,6 +19,16 @@ pub fn Sheet.put_in_force(self, edit shoot: Shoot, first_shot: Moment) {
   calls = Map.of(@calls, call => (call.actor, call.call_time))
   shoot.put_in_force(Day { first_shot, scene_count: @scenes.size, planned_starts }, calls)
 }
+
+// Why there's no sheet, in the order in which these are checked.
+pub table SheetRefusal | code: error.Sentence | message: error.Sentence {
+  wrong_range          | "wrong_scenes"       | "a sheet runs from one scheduled scene to the same or a later one"
+  unstaffed            | "unstaffed"          | "the work needs a department that has no artist"
+  too_long             | "too_long"           | "the first scene needs over 12 hours of preparing, or another starts over 24 hours after it"
+  too_big              | "too_big"            | "that's too many actors and steps for one sheet"
+}
+
+pub fn SheetRefusal.to_error(self) -> error.Error { error.conflict(@message, @code) }
 
 const earliest_call = -12 * 60
 const latest_start = 24 * 60
@@ -39,7 +50,7 @@ pub fn Basis.new(
 ) -> Basis {
   first = position(shoot, first_scene) else 0
   last = position(shoot, last_scene) else (shoot.schedule.size - 1)
-  if last < first { fail Refusal.wrong_range }
+  if last < first { fail SheetRefusal.wrong_range }
 
   Basis {
     shoot: excerpt(shoot, first, last) catch _ { panic("it's part of a plan that was accepted") },
@@ -49,7 +60,7 @@ pub fn Basis.new(
 
 fn position(shoot: Shoot, name: Name?) -> Size? {
   wanted = try name
-  shoot.schedule.find_where(scene => scene.name == wanted) else fail Refusal.wrong_range
+  shoot.schedule.find_where(scene => scene.name == wanted) else fail SheetRefusal.wrong_range
 }
 
 fn excerpt(shoot: Shoot, first: Int, last: Int) -> Shoot {
@@ -67,12 +78,12 @@ fn excerpt(shoot: Shoot, first: Int, last: Int) -> Shoot {
 }
 
 pub fn Basis.draft(self, first_shot: Moment) -> Sheet {
-  if not @is_staffed() { fail Refusal.unstaffed }
+  if not @is_staffed() { fail SheetRefusal.unstaffed }
 
   var calls = Map.of(@shoot.actors.keys(), actor => (actor, earliest_call))
   noted = @starts(calls)
-  if noted[0] > 0 or noted.any(start => start > latest_start) { fail Refusal.too_long }
-  if @size() > max_size { fail Refusal.too_big }
+  if noted[0] > 0 or noted.any(start => start > latest_start) { fail SheetRefusal.too_long }
+  if @size() > max_size { fail SheetRefusal.too_big }
 
   // The queue isn't monotonic: a call can work though an earlier one doesn't. So each is tried,
   // from the last that leaves time for the actor's look. The call that they have already always

@@ -5,7 +5,8 @@ import server/private_rows { Private }
 import server/saved_state { Tx }
 import ./access { Action, Viewer }
 import ./queue { Artist }
-import ./shoots { Refusal, Shoot }
+import ./refusals { Refusal }
+import ./shoots { Shoot }
 import ./state { artists_of, database, State }
 
 pub fn read(caller: SignedIn<Text>, request: Request, production: Str) -> Shoot {

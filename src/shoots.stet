@@ -3,12 +3,12 @@
 // plan can't leave old work behind.
 part proofs/shoots
 
-import error
 import server/store
 import ./actors { Actor, Job, Outcome, has_followed, worn_after }
 import ./days { Day }
 import ./looks { Look, Minutes, Name, Revision, Step }
 import ./outfits { Layer, Task, can_stay }
+import ./refusals { Refusal }
 
 // The cast gives each actor's look.
 pub data Scene { name: Name, minutes: Minutes, cast: Map<Name, Name> }
@@ -132,32 +132,6 @@ const max_looks = 300
 const max_actors = 200
 const max_scenes = 100
 const max_appearances = 2_000  // The sum of the scenes' cast sizes.
-
-pub table Refusal  | status: u16 | code: error.Sentence | message: error.Sentence {
-  not_found        | 404         | "not_found"          | "it wasn't found"
-  unknown_actor    | 409         | "unknown_actor"      | "the cast names an actor that the production doesn't have"
-  unknown_look     | 409         | "unknown_look"       | "the cast names a look that the production doesn't have"
-  in_a_scene       | 409         | "in_a_scene"         | "a scheduled scene still needs it"
-  in_a_chair       | 409         | "in_a_chair"         | "a job that's under way has to end first"
-  not_ready        | 409         | "not_ready"          | "not everyone in the scene is here and wearing their look"
-  filming          | 409         | "filming"            | "the scene that's being filmed has to be wrapped or postponed first"
-  not_filming      | 409         | "not_filming"        | "that scene isn't being filmed"
-  wrong_scenes     | 409         | "wrong_scenes"       | "the order has to name each scheduled scene once"
-  wrong_last_scene | 409         | "wrong_scenes"       | "today can only end at a scheduled scene, while a sheet is in force"
-  full             | 409         | "full"               | "the production has no room for that"
-  wrong_range      | 409         | "wrong_scenes"       | "a sheet runs from one scheduled scene to the same or a later one"
-  unstaffed        | 409         | "unstaffed"          | "the work needs a department that has no artist"
-  too_long         | 409         | "too_long"           | "the first scene needs over 12 hours of preparing, or another starts over 24 hours after it"
-  too_big          | 409         | "too_big"            | "that's too many actors and steps for one sheet"
-  unknown_step     | 409         | "unknown_step"       | "that isn't a step of the look for the actor's first scheduled scene"
-  not_today        | 409         | "not_today"          | "the actor is off, or their first scene isn't today's"
-  still_wearing    | 409         | "still_wearing"      | "something that the actor wears has to come off first"
-  out_of_order     | 409         | "out_of_order"       | "a step that it must follow has to be on first"
-  not_worn         | 409         | "unknown_step"       | "the actor wears no step of that name"
-  covered          | 409         | "out_of_order"       | "a step that's bound to follow it is still on"
-}
-
-pub fn Refusal.to_error(self) -> error.Error { error.new(@status, @message, @code) }
 
 // What saving this look means for one actor.
 spec fn Shoot.revision_for(self, actor: Name, name: Name, look: Look) -> Revision {
