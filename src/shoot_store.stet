@@ -4,10 +4,9 @@ import server/http { Request, Response, SignedIn }
 import server/private_rows { Private }
 import server/saved_state { Tx }
 import ./access { Action, Viewer }
-import ./queue { Artist }
 import ./refusals { Refusal }
 import ./shoots { Shoot }
-import ./state { artists_of, database, State }
+import ./state { database, State }
 
 pub fn read(caller: SignedIn<Text>, request: Request, production: Str) -> Shoot {
   database.read(request, state => access.admit(state, caller, production, :watch).shoot(state))
@@ -25,26 +24,6 @@ pub fn plan(
   access.check_is_on_crew(caller, production)
   database.write(request, caller, (state, tx) => {
     change(edit state, edit tx, production, :plan, make_edit)
-  })
-}
-
-// For a change of plan that depends on who the artists are.
-pub fn plan_for_artists(
-  caller: SignedIn<Text>,
-  request: Request,
-  production: Str,
-  make_edit: pure fn(edit Shoot, [Artist], edit Tx) -> Response fails Refusal | error.Error,
-) -> Response {
-  access.check_is_on_crew(caller, production)
-  database.write(request, caller, (state, tx) => {
-    artists = artists_of(state.seats(production))
-    change(
-      edit state,
-      edit tx,
-      production,
-      :plan,
-      (shoot, _, same_tx) => make_edit(edit shoot, artists, edit same_tx),
-    )
   })
 }
 
@@ -84,8 +63,9 @@ pub fn report(
   })
 }
 
-// Checks the caller's role, edits the shoot and saves it.
-inline fn change(
+// Checks the caller's role, edits the shoot and saves it. A route that needs more of the state than
+// the shoot calls this in a write of its own.
+pub inline fn change(
   edit state: State,
   edit tx: Tx,
   production: Str,
