@@ -38,7 +38,7 @@ pub fn view(shoot: Shoot, actor: Name) -> JobView {
   // for taking off a part that it counts for.
   claim shoot.actors.get(actor)?.job is some(job)
     and result.is_needed == match job.task.direction {
-      :put_on => shoot.could_stay_on(actor, job.task.step)
+      :put_on => shoot.can_stay_once_finished(actor, job.task.step)
       :take_off => any task: Task {
         shoot.calls_for(actor, task)
           and task.direction is :take_off
@@ -49,7 +49,7 @@ pub fn view(shoot: Shoot, actor: Name) -> JobView {
   job = shoot.actors[actor].job else panic("the actor is in a chair")
   (action, part) = (job.task.direction, job.task.step.part)
   is_needed = match action {
-    :put_on => shoot.could_keep(actor, job.task.step)
+    :put_on => shoot.is_worth_finishing(actor, job.task.step)
     :take_off => shoot.useful_tasks(actor)
       .any(task => task.direction is :take_off and part.suits(task.step.part))
   }

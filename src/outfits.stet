@@ -92,8 +92,9 @@ pub fn Outfit.is_look(self, look: Look) -> Bool {
     and look.steps.all(step => @layers.any(layer => layer.step.part.suits(step.part)))
 }
 
-// Whether the layer at this position can be left on for a look: it's an unspoiled part of the look,
-// and so is everything that it went on over.
+// The rule for what can be left on for a look: the layer at this position is an unspoiled part of
+// the look, and so is everything that it's bound to follow. Each name with `can_stay` in it is a
+// spec that rests on this one. The code that's proved to follow them has `in_the_way` in its names.
 pub spec fn can_stay(layers: [Layer], at: Int, look: Look) -> Bool {
   decreases at
 
@@ -136,14 +137,14 @@ fn Outfit.in_the_way(self, look: Look) -> List<Step> {
   found
 }
 
-// Whether a step that's going on could stay on for a look, whatever else has to come off.
-pub fn Outfit.could_keep(self, step: Step, look: Look) -> Bool {
+// Whether a step that's going on would have to come off again for a look.
+pub fn Outfit.would_be_in_the_way(self, step: Step, look: Look) -> Bool {
   proved require @allows(Task { direction: :put_on, step })
-  claim result == can_stay(@layers + [Layer { step, is_spoiled: false }], @layers.size, look)
+  claim result == not can_stay(@layers + [Layer { step, is_spoiled: false }], @layers.size, look)
 
   var finished = copy self
   finished.complete(Task { direction: :put_on, step })
-  not finished.in_the_way(look).has(step)
+  finished.in_the_way(look).has(step)
 }
 
 // Whether a task is on the way to a look, and in order now. Nothing goes on until all that's in the
@@ -209,8 +210,7 @@ pub fn Outfit.next_tasks(self, look: Look) -> List<Task> {
   tasks.filter(task => @allows(task))
 }
 
-// Whether this step of the look is on already, and can be left on.
-spec fn Outfit.keeps(self, step: Step, look: Look) -> Bool {
+spec fn Outfit.is_on_and_can_stay(self, step: Step, look: Look) -> Bool {
   any at, layer in @layers {
     layer.step.part.counts_for(step.part) and can_stay(@layers, at, look)
   }
@@ -219,7 +219,7 @@ spec fn Outfit.keeps(self, step: Step, look: Look) -> Bool {
 // The minutes to take off all that can't stay on, and to put on the rest of the look.
 pub spec fn Outfit.work_left(self, look: Look) -> Int {
   @steps_to_lose(look).sum(step => step.removal_minutes)
-    + look.steps.filter(step => not @keeps(step, look)).sum(step => step.minutes)
+    + look.steps.filter(step => not @is_on_and_can_stay(step, look)).sum(step => step.minutes)
 }
 
 // The minutes in a chair that are left before this is the look.
@@ -232,11 +232,11 @@ pub fn Outfit.minutes_to(self, look: Look) -> Int {
   })
 
   prove every step in look.steps {
-    @keeps(step, look)
+    @is_on_and_can_stay(step, look)
       == (@has(step.part.name) and not removed.any(gone => gone.part.name == step.part.name))
   }
 
-  prove missing == look.steps.filter(step => not @keeps(step, look))
+  prove missing == look.steps.filter(step => not @is_on_and_can_stay(step, look))
 
   removed.sum(step => step.removal_minutes) + missing.sum(step => step.minutes)
 }

@@ -21,9 +21,9 @@ pub fn Shoot.useful_tasks(self, actor: Name) -> List<Task> {
   @actors[actor].outfit.next_tasks(look)
 }
 
-// Whether the actor's first scene is today's, and this step could stay on for it once it's
-// finished.
-pub spec fn Shoot.could_stay_on(self, name: Name, step: Step) -> Bool {
+// The rule for whether a step that's going on is needed: the actor's first scene is today's, and
+// the finished step can stay on for it, whatever else has to come off.
+pub spec fn Shoot.can_stay_once_finished(self, name: Name, step: Step) -> Bool {
   opaque
 
   @actors.get(name) is some(actor) and any at, scene in @schedule {
@@ -34,12 +34,12 @@ pub spec fn Shoot.could_stay_on(self, name: Name, step: Step) -> Bool {
   }
 }
 
-// For a step that an artist is putting on this actor.
-pub fn Shoot.could_keep(self, actor: Name, step: Step) -> Bool {
+// The code for that rule, for a step that an artist is putting on this actor.
+pub fn Shoot.is_worth_finishing(self, actor: Name, step: Step) -> Bool {
   proved require @actors.get(actor)?.job?.task == Task { direction: :put_on, step }
-  claim result == @could_stay_on(actor, step)
+  claim result == @can_stay_once_finished(actor, step)
 
-  @todays_look(actor) is some(look) and @actors[actor].outfit.could_keep(step, look)
+  @todays_look(actor) is some(look) and not @actors[actor].outfit.would_be_in_the_way(step, look)
 }
 
 pub fn Shoot.is_available(self, name: Name, now: Moment) -> Bool {
