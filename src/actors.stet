@@ -1,7 +1,8 @@
 // One actor: when they arrive, what they're wearing, and whose chair they're in.
 import server/store
-import ./looks { Name, Revision }
+import ./looks { Name }
 import ./outfits { Layer, Outfit, Task }
+import ./revisions { Revision }
 
 // A task that an artist has under way, and when they expect to finish it.
 pub data Job { id: Text, artist: Text, task: Task, due: Moment }
@@ -97,32 +98,32 @@ fn Actor.coming_off(self) -> Name? {
 }
 
 // Brings the steps that are worn or under way up to date with an edit to a look.
-pub fn Actor.follow(edit self, revision: Revision) {
-  claim has_followed(old self, self, revision)
+pub fn Actor.revise(edit self, revision: Revision) {
+  claim @is_revised_from(old self, revision)
 
   coming_off = @coming_off()
   if edit @job is some(job) {
-    job.task.step = @outfit.revised(job.task.step, revision, coming_off)
+    job.task.step = revision.apply(job.task.step, @outfit, coming_off)
   }
 
-  @outfit.follow(revision, coming_off)
+  @outfit.revise(revision, coming_off)
 }
 
 // Nothing went on or came off, and the job goes on as it was. Each step has been revised.
-pub spec fn has_followed(was: Actor, actor: Actor, revision: Revision) -> Bool {
+pub spec fn Actor.is_revised_from(self, was: Actor, revision: Revision) -> Bool {
   coming_off = if was.job?.task.direction == :take_off {
     was.job?.task.step.part.name
   } else {
     none
   }
 
-  (actor.call_time, actor.is_off) == (was.call_time, was.is_off)
-    and actor.outfit.has_followed(was.outfit, revision, coming_off)
+  (@call_time, @is_off) == (was.call_time, was.is_off)
+    and @outfit.is_revised_from(was.outfit, revision, coming_off)
     and match was.job {
-      none => actor.job is none
-      some(job) => actor.job is some(still)
+      none => @job is none
+      some(job) => @job is some(still)
         and still == Job { ..job, task: Task { ..job.task, step: still.task.step } }
-        and was.outfit.revises(job.task.step, still.task.step, revision, coming_off)
+        and revision.turns_into(job.task.step, still.task.step, was.outfit, coming_off)
     }
 }
 

@@ -3,7 +3,8 @@ part proofs/outfits
 
 import json { Json }
 import server/store
-import ./looks { Look, Minutes, Name, Part, Revision, Step }
+import ./looks { Look, Minutes, Name, Part, Step }
+import ./revisions { Revision }
 
 // A layer is spoiled if work on it was abandoned halfway. It then has to come off.
 pub data Layer { step: Step, is_spoiled: Bool }
@@ -242,7 +243,7 @@ pub fn Outfit.minutes_to(self, look: Look) -> Int {
 }
 
 // Whether `earlier` is on, and `later` either went on afterwards or isn't on yet.
-spec fn Outfit.went_on_before(self, earlier: Name, later: Name) -> Bool {
+pub spec fn Outfit.went_on_before(self, earlier: Name, later: Name) -> Bool {
   any at, layer in @layers {
     layer.step.part.name == earlier and every i in 0..=at { @layers[i].step.part.name != later }
   }
@@ -255,57 +256,28 @@ pub spec fn Outfit.kept_orders_of(self, look: Look) -> Bool {
   }
 }
 
-// What saving a look makes of a step that's worn or going on. It takes the look's minutes and
-// sharing, loses no order, and gains just those that the edit adds and that were kept anyway.
-// `coming_off` names the part that an artist is removing.
-pub spec fn Outfit.revises(
+// Nothing went on or came off, and each layer's step has been revised.
+pub spec fn Outfit.is_revised_from(
   self,
-  was: Step,
-  step: Step,
+  was: Outfit,
   revision: Revision,
   coming_off: Name?,
 ) -> Bool {
-  Step { ..step, part: Part { ..step.part, after: was.part.after } } == revision.look.latest(was)
-    and every earlier: Name {
-      step.part.after.has(earlier)
-        == (was.part.after.has(earlier)
-          or (revision.adds_order(was, earlier)
-            and @went_on_before(earlier, was.part.name)
-            and earlier != coming_off))
-    }
-}
-
-pub fn Outfit.revised(self, step: Step, revision: Revision, coming_off: Name?) -> Step {
-  claim @revises(step, result, revision, coming_off)
-
-  position = @layers.find_where(layer => layer.step.part.name == step.part.name) else @layers.size
-  kept = revision.added_orders(step).filter(earlier => {
-    earlier != coming_off and @layers[..position].any(under => under.step.part.name == earlier)
-  })
-
-  var latest = revision.look.latest(step)
-  latest.part.after.extend(kept.filter(earlier => not step.part.after.has(earlier)))
-  latest
-}
-
-// Nothing went on or came off, and each layer's step has been revised.
-pub spec fn Outfit.has_followed(self, was: Outfit, revision: Revision, coming_off: Name?) -> Bool {
   @layers.size == was.layers.size and every at, layer in @layers {
     layer.is_spoiled == was.layers[at].is_spoiled
-      and was.revises(was.layers[at].step, layer.step, revision, coming_off)
+      and revision.turns_into(was.layers[at].step, layer.step, was, coming_off)
   }
 }
 
-// Brings the layers up to date with an edit to a look.
-pub fn Outfit.follow(edit self, revision: Revision, coming_off: Name?) {
-  claim @has_followed(old self, revision, coming_off)
+pub fn Outfit.revise(edit self, revision: Revision, coming_off: Name?) {
+  claim @is_revised_from(old self, revision, coming_off)
 
   // A job that was in order still is.
   claim if coming_off is some(name) and not (old self).covers(name) { not @covers(name) }
   claim every name: Name { @has(name) == (old self).has(name) }
 
   @layers =
-    @layers.map(layer => Layer { ..layer, step: @revised(layer.step, revision, coming_off) })
+    @layers.map(layer => Layer { ..layer, step: revision.apply(layer.step, self, coming_off) })
 }
 
 pub fn Outfit.complete(edit self, task: Task) {

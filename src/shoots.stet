@@ -7,11 +7,12 @@ part shoots/plan, shoots/today, shoots/jobs, shoots/records, shoots/readiness, s
 part proofs/shoots
 
 import server/store
-import ./actors { Actor, Job, Outcome, has_followed, worn_after }
+import ./actors { Actor, Job, Outcome, worn_after }
 import ./days { Day }
-import ./looks { Look, Minutes, Name, Revision, Step }
+import ./looks { Look, Minutes, Name, Step }
 import ./outfits { Layer, Task, can_stay }
 import ./refusals { Refusal }
+import ./revisions { Revision, has_same_parts, is_up_to_date, only_drops_orders }
 
 // The cast gives each actor's look.
 pub data Scene { name: Name, minutes: Minutes, cast: Map<Name, Name> }

@@ -1,10 +1,11 @@
 // Why dropping an order, or adding one that was kept, takes nobody out of a look.
 part of shoots
 
-spec fn is_kept_dressed(before: Actor, actor: Actor, revision: Revision) -> Bool {
+// If the edit only drops orders, the actor still wears each look that they did.
+spec fn survives_dropped_orders(before: Actor, actor: Actor, revision: Revision) -> Bool {
   if revision.was is some(was)
-      and revision.look.only_drops_orders_of(was)
-      and every layer in before.outfit.layers { was.has_reached(layer.step) } {
+      and only_drops_orders(revision.look, was)
+      and every layer in before.outfit.layers { is_up_to_date(layer.step, was) } {
     (every wanted: Look {
       if wears(before, wanted) { wears(actor, wanted) }
     }) and if wears(before, was) { wears(actor, revision.look) }
@@ -12,13 +13,13 @@ spec fn is_kept_dressed(before: Actor, actor: Actor, revision: Revision) -> Bool
 }
 
 // Each layer counts for just what it did before, and the look asks no more of it.
-proof fn stays_dressed(before: Actor, actor: Actor, revision: Revision) {
-  require has_followed(before, actor, revision)
-  claim is_kept_dressed(before, actor, revision)
+proof fn prove_survives_dropped_orders(before: Actor, actor: Actor, revision: Revision) {
+  require actor.is_revised_from(before, revision)
+  claim survives_dropped_orders(before, actor, revision)
 
   if revision.was is some(was)
-      and revision.look.only_drops_orders_of(was)
-      and every layer in before.outfit.layers { was.has_reached(layer.step) } {
+      and only_drops_orders(revision.look, was)
+      and every layer in before.outfit.layers { is_up_to_date(layer.step, was) } {
     prove every at, layer in before.outfit.layers {
       actor.outfit.layers[at].step.part.counts_for(layer.step.part)
     }
@@ -31,9 +32,10 @@ proof fn stays_dressed(before: Actor, actor: Actor, revision: Revision) {
   }
 }
 
-spec fn is_kept_in_look(before: Actor, actor: Actor, revision: Revision) -> Bool {
+// If the edit only asks for orders that were kept, an actor who wore this look still does.
+spec fn survives_added_orders(before: Actor, actor: Actor, revision: Revision) -> Bool {
   if revision.was is some(was)
-      and revision.look.has_parts_of(was)
+      and has_same_parts(revision.look, was)
       and revision.is_cast
       and before.job is none
       and wears(before, was)
@@ -43,12 +45,12 @@ spec fn is_kept_in_look(before: Actor, actor: Actor, revision: Revision) -> Bool
 }
 
 // Each layer is the look's own or a shared one, so either way it gains the orders that are added.
-proof fn stays_in_look(before: Actor, actor: Actor, revision: Revision) {
-  require has_followed(before, actor, revision)
-  claim is_kept_in_look(before, actor, revision)
+proof fn prove_survives_added_orders(before: Actor, actor: Actor, revision: Revision) {
+  require actor.is_revised_from(before, revision)
+  claim survives_added_orders(before, actor, revision)
 
   if revision.was is some(was)
-      and revision.look.has_parts_of(was)
+      and has_same_parts(revision.look, was)
       and revision.is_cast
       and before.job is none
       and wears(before, was)

@@ -13,30 +13,31 @@ spec fn Shoot.revision_for(self, actor: Name, name: Name, look: Look) -> Revisio
 }
 
 // Actors keep copies of their steps, since a step can be dropped from its look while it's worn.
+// revisions.stet says what an edit does to those.
 pub fn Shoot.put_look(edit self, name: Name, take look: Look) {
   claim if fails { identical(self, old self) }
   claim if succeeds {
     @looks.get(name) == look and every actor, was in old @actors {
       @actors.get(actor) is some(after)
-        and has_followed(was, after, (old self).revision_for(actor, name, look))
+        and after.is_revised_from(was, (old self).revision_for(actor, name, look))
     }
   }
 
   // Nobody is left with the look's old minutes or sharing, whatever else the edit changes.
   claim if succeeds {
     every _, actor in @actors {
-      (every layer in actor.outfit.layers { look.has_reached(layer.step) })
-        and if actor.job is some(job) { look.has_reached(job.task.step) }
+      (every layer in actor.outfit.layers { is_up_to_date(layer.step, look) })
+        and if actor.job is some(job) { is_up_to_date(job.task.step, look) }
     }
   }
 
   // Dropping orders takes nobody out of a look that they wear, whether it's this one or another.
   // Only an earlier release can have left a worn step that the last edit didn't reach.
-  claim if succeeds and (old @looks).get(name) is some(was) and look.only_drops_orders_of(was) {
+  claim if succeeds and (old @looks).get(name) is some(was) and only_drops_orders(look, was) {
     every actor, before in old @actors {
       every other, wanted in old @looks {
         if wears(before, wanted)
-            and every layer in before.outfit.layers { was.has_reached(layer.step) } {
+            and every layer in before.outfit.layers { is_up_to_date(layer.step, was) } {
           wears(@actors[actor], @looks[other])
         }
       }
@@ -45,7 +46,7 @@ pub fn Shoot.put_look(edit self, name: Name, take look: Look) {
 
   // Nor does adding orders that were kept take anybody out of this look, if a scene has them in it,
   // whichever look their shared steps went on for.
-  claim if succeeds and (old @looks).get(name) is some(was) and look.has_parts_of(was) {
+  claim if succeeds and (old @looks).get(name) is some(was) and has_same_parts(look, was) {
     every actor, before in old @actors {
       if (any scene in @schedule { scene.cast.get(actor) == name })
           and before.job is none
@@ -62,19 +63,23 @@ pub fn Shoot.put_look(edit self, name: Name, take look: Look) {
   was: read Look? = @looks.get(name)
   for actor_name, edit actor in @actors {
     is_cast = @schedule.any(scene => scene.cast.get(actor_name) == name)
-    actor.follow(Revision { look, was, is_cast })
+    actor.revise(Revision { look, was, is_cast })
   }
 
   prove every actor, before in old @actors {
-    is_kept_dressed(before, @actors[actor], (old self).revision_for(actor, name, look))
+    survives_dropped_orders(before, @actors[actor], (old self).revision_for(actor, name, look))
   } by {
-    stays_dressed(before, @actors[actor], (old self).revision_for(actor, name, look))
+    prove_survives_dropped_orders(
+      before,
+      @actors[actor],
+      (old self).revision_for(actor, name, look),
+    )
   }
 
   prove every actor, before in old @actors {
-    is_kept_in_look(before, @actors[actor], (old self).revision_for(actor, name, look))
+    survives_added_orders(before, @actors[actor], (old self).revision_for(actor, name, look))
   } by {
-    stays_in_look(before, @actors[actor], (old self).revision_for(actor, name, look))
+    prove_survives_added_orders(before, @actors[actor], (old self).revision_for(actor, name, look))
   }
 
   @looks[name] = look
