@@ -72,24 +72,16 @@ pub table BadLook      | message: error.Sentence {
 
 // A step can only follow those that are listed above it, which rules out a cycle.
 pub fn Look.new(name: Name, plans: [StepPlan]) -> Look {
-  // No order that the assistant director asked for is lost.
+  // Each step is the work that was planned, with just the orders that were asked for. Only a shared
+  // one can pass for another look's.
   claim if succeeds {
     result.steps.size == plans.size and every at, plan in plans {
-      result.steps[at].part.name == plan.name
-        and every earlier in plan.after { result.steps[at].part.after.has(earlier) }
-    }
-  }
-
-  // Each step is the work that was planned, and only a shared one can pass for another look's.
-  claim if succeeds {
-    every at, plan in plans {
       result.steps.get(at) is some(step)
         and step.look() == name
-        and step.part.department == plan.department
-        and step.minutes == plan.minutes
-        and step.removal_minutes == plan.removal_minutes
-        and (if plan.shared { step.part.only_for is none } else { step.part.only_for == name })
-        and every earlier in step.part.after { plan.after.has(earlier) }
+        and step.part.is_shared() == plan.shared
+        and (step.part.name, step.part.department) == (plan.name, plan.department)
+        and (step.minutes, step.removal_minutes) == (plan.minutes, plan.removal_minutes)
+        and every earlier: Name { step.part.after.has(earlier) == plan.after.has(earlier) }
     }
   }
 

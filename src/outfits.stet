@@ -3,7 +3,7 @@ part proofs/outfits
 
 import json { Json }
 import server/store
-import ./looks { Look, Minutes, Name, Part, Step }
+import ./looks { Look, Minutes, Name, Step }
 import ./revisions { Revision }
 
 // A layer is spoiled if work on it was abandoned halfway. It then has to come off.
@@ -94,8 +94,8 @@ pub fn Outfit.is_look(self, look: Look) -> Bool {
 }
 
 // The rule for what can be left on for a look: the layer at this position is an unspoiled part of
-// the look, and so is everything that it's bound to follow. Each name with `can_stay` in it is a
-// spec that rests on this one. The code that's proved to follow them has `in_the_way` in its names.
+// the look, and so is everything that it's bound to follow. Each name that has `can_stay` in it is
+// a spec that rests on this one. `in_the_way` is the code that's proved to agree with it.
 pub spec fn can_stay(layers: [Layer], at: Int, look: Look) -> Bool {
   decreases at
 
@@ -159,22 +159,6 @@ pub spec fn Outfit.could_start(self, task: Task, look: Look) -> Bool {
 
 // The tasks that could start now on the way to a look.
 pub fn Outfit.next_tasks(self, look: Look) -> List<Task> {
-  claim every task in result { @allows(task) }
-
-  // There's always something to do, until the look is on.
-  claim result.is_empty() == @is_look(look)
-  claim if @is_within(look) {
-    every task in result { task.direction is :put_on }
-  }
-
-  // Nothing comes off that could have stayed on, whatever else is worn.
-  claim every task in result {
-    if task.direction is :take_off { @must_lose(task.step, look) }
-  }
-
-  // Every task that could start is on offer, and no other.
-  claim every task: Task { result.has(task) == @could_start(task, look) }
-
   // Steps go on in the look's order, and the last that went on is the first to come off.
   claim result
     == (if @is_within(look) {
@@ -182,6 +166,13 @@ pub fn Outfit.next_tasks(self, look: Look) -> List<Task> {
     } else {
       @steps_to_lose(look).reversed().map(step => Task { direction: :take_off, step })
     }).filter(task => @allows(task))
+
+  // Every task that could start is on offer, and no other. That follows from the list above, but
+  // only by induction, and it's the form that the queue's proofs use.
+  claim every task: Task { result.has(task) == @could_start(task, look) }
+
+  // Nobody is left stuck: there's always something to do, until the look is on.
+  claim result.is_empty() == @is_look(look)
 
   tasks = if @is_within(look) {
     look.steps.map(step => Task { direction: :put_on, step })

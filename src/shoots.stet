@@ -57,19 +57,6 @@ pub type Shoot {
       }
     }
   }
-  // An actor who is wearing some or all of the look for their first scene, and nothing else, is
-  // never sent to have any of it taken off.
-  claim every method {
-    every name, actor in @actors {
-      if actor.job?.task.direction == :take_off and (old @actors).get(name)?.job is none {
-        every at, scene in @schedule {
-          if is_first_for(@schedule, at, name) {
-            not actor.outfit.is_within(@looks[scene.cast[name]])
-          }
-        }
-      }
-    }
-  }
   // Whatever else an actor has on, a job only takes off what can't stay on for their first scene.
   // One who has no more scenes today gets no job.
   claim every method {
@@ -80,6 +67,20 @@ pub type Shoot {
             and @is_today(at)
             and (job.task.direction is :put_on
               or actor.outfit.must_lose(job.task.step, @looks[scene.cast[name]]))
+        }
+      }
+    }
+  }
+  // An actor who is wearing some or all of the look for their first scene, and nothing else, is
+  // never sent to have any of it taken off. The claim above covers this, but here it's the harm as
+  // a user would put it, and a slip in `can_stay` couldn't hide that.
+  claim every method {
+    every name, actor in @actors {
+      if actor.job?.task.direction == :take_off and (old @actors).get(name)?.job is none {
+        every at, scene in @schedule {
+          if is_first_for(@schedule, at, name) {
+            not actor.outfit.is_within(@looks[scene.cast[name]])
+          }
         }
       }
     }

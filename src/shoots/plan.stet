@@ -57,6 +57,8 @@ pub fn Shoot.put_look(edit self, name: Name, take look: Look) {
     }
   }
 
+  // No artist gains or loses a job. The proof in state.stet that jobs only go to the crew's artists
+  // needs that in this form.
   claim every other, actor in @actors { actor.job?.artist == (old @actors).get(other)?.job?.artist }
 
   if not @looks.has(name) and @looks.size >= max_looks { fail Refusal.full }

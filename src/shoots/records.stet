@@ -31,6 +31,9 @@ pub fn Shoot.record_already_on(edit self, name: Name, step_name: Name) {
   // A refusal or a repeat changes nothing, and otherwise only this actor's outfit changes.
   claim if fails or has_on((old @actors)[name], step_name) { identical(self, old self) }
   claim if succeeds { differs_only_in_chair(old self, self, name) }
+
+  // No job changes, not even this actor's, which `differs_only_in_chair` allows. The proof in
+  // state.stet that jobs only go to the crew's artists needs this.
   claim every other, actor in @actors { actor.job == (old @actors).get(other)?.job }
 
   // It's a task that the queue had on offer, and ends just as if an artist had finished it.
@@ -93,6 +96,7 @@ pub fn Shoot.record_not_on(edit self, name: Name, step_name: Name) {
         == (old @actors)[name].outfit.layers.filter(layer => layer.step.part.name != step_name)
   }
 
+  // No job changes, not even this actor's, which `differs_only_in_chair` allows.
   claim every other, actor in @actors { actor.job == (old @actors).get(other)?.job }
 
   actor = @actors.get(name) else fail Refusal.not_found
