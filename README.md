@@ -1,10 +1,10 @@
 # Hair, Makeup and Wardrobe
 
-An HTTP service for a film set. An assistant director enters the looks, the cast and the shooting
-order. Each free artist asks for their next actor, and gets the one whose scene comes first and who
-has the most work left. When the order changes, so does the work. The director's board says when each
-scene could start, and which ready scene to shoot meanwhile. A call sheet says when each actor should
-come in.
+This is an HTTP service that gets a film's cast through hair, makeup and wardrobe. An assistant director
+(AD) enters the looks, the cast and the shooting order. Each free artist asks for their next job, and gets
+the actor whose scene comes first and who has the most work left. When the order changes, so does the work.
+The director's board says when each scene could start, and which ready scene to shoot meanwhile. A call
+sheet says when each actor should come in.
 
 ## Running it
 
@@ -14,33 +14,87 @@ each, all held in memory. They can also hire any member by name, who isn't asked
 No name is verified, not even an email address: it belongs to whoever joined with it first. So ask a person
 what name they joined with before you hire them.
 
-`stet build` writes the server to tmp/main. It listens on `HOST` and `PORT` (127.0.0.1:8080), and
-keeps its data in the folder `DATA` (data). With it running:
+Build the server and start it. It listens on `HOST` and `PORT` (127.0.0.1:8080), and keeps its data in the
+folder `DATA` (data).
 
 ```sh
-join() { curl -s 127.0.0.1:8080/join --json '{"name":"'$1'","password":"a long password"}' | field token; }
-call() { curl -s -H "Authorization: Bearer $1" -X $2 127.0.0.1:8080$3 ${4:+--json} ${4:+"$4"}; }
+stet build && tmp/main
+```
+
+## An example
+
+Run these in a second terminal, against a server with no data yet. They need curl 7.82 or later. Your ids
+and times will differ, and the longer replies are wrapped here.
+
+Ann and Bo join. Ann founds a production, which makes her its AD, and hires Bo.
+
+```sh
+call() { curl -s -H "Authorization: Bearer $1" -X $2 127.0.0.1:8080$3 ${4:+--json} ${4:+"$4"} | awk 1; }
 field() { sed 's/.*"'$1'":"\([^"]*\)".*/\1/'; }
+join() { curl -s 127.0.0.1:8080/join --json '{"name":"'$1'","password":"a long password"}' | field token; }
 
 ann=$(join ann) bo=$(join bo)
 film=/productions/$(call $ann POST /productions '{"title":"Dawn"}' | field id)
-call $ann PUT $film/crew/bo '{"role":"artist","departments":["hair","wardrobe"]}'
+call $ann PUT $film/crew/bo '{"role":"artist","departments":["hair","makeup","wardrobe"]}'
+```
+```json
+{"name":"bo","role":"artist","departments":["hair","makeup","wardrobe"]}
+```
+
+Ann plans two scenes for Ada, one at a ball and one in the street. These calls print nothing.
+
+```sh
 call $ann PUT $film/actors/Ada '{}'
 call $ann PUT $film/looks/ball '{"steps":[
   {"name":"gown","department":"wardrobe","minutes":10,"removal_minutes":5},
   {"name":"updo","department":"hair","minutes":30,"removal_minutes":5,"after":["gown"]}]}'
-call $ann PUT $film/scenes/12A '{"minutes":45,"cast":{"Ada":"ball"}}'
+call $ann PUT $film/looks/street '{"steps":[
+  {"name":"coat","department":"wardrobe","minutes":5,"removal_minutes":1}]}'
+call $ann PUT $film/scenes/1 '{"minutes":45,"cast":{"Ada":"ball"}}'
+call $ann PUT $film/scenes/2 '{"minutes":20,"cast":{"Ada":"street"}}'
+```
 
-job=$(call $bo POST $film/next | field id)   # Put Ada's gown on.
-call $bo POST $film/jobs/$job/finish
-call $ann GET $film/board                    # Scene 12A could start in 30 minutes.
+At 08:00 Bo asks for a job, and is told to put Ada's gown on.
+
+```sh
+job=$(call $bo POST $film/next); echo "$job"
+```
+```json
+{"id":"0664a4ee572a80d34107accbd82e8d6a","actor":"Ada","action":"put_on","step":"gown","look":"ball",
+ "department":"wardrobe","due":"2027-03-01T08:10:00.000Z","is_needed":true}
+```
+
+Bo finishes it at 08:10. The board then says that scene 1 could start in 30 minutes, once her hair is done.
+
+```sh
+call $bo POST $film/jobs/$(echo "$job" | field id)/finish
+call $ann GET $film/board
+```
+```json
+{"now":"2027-03-01T08:10:00.000Z","filming":null,"scenes":[
+ {"name":"1","is_today":true,"is_ready":false,"planned_start":null,
+  "could_start":"2027-03-01T08:40:00.000Z","waiting_for":["Ada"]},
+ {"name":"2","is_today":true,"is_ready":false,"planned_start":null,
+  "could_start":"2027-03-01T09:40:00.000Z","waiting_for":["Ada"]}],
+ "meanwhile":null,"chairs":[],"unstaffed":[],"to_call":[]}
+```
+
+Ann changes the shooting order, to put the street first. So Bo's next job is to take the gown off again.
+
+```sh
+call $ann PUT $film/order '{"scenes":["2","1"]}'
+call $bo POST $film/next
+```
+```json
+{"id":"0664a4ee580540f57fc17688931ff71e","actor":"Ada","action":"take_off","step":"gown","look":"ball",
+ "department":"wardrobe","due":"2027-03-01T08:15:00.000Z","is_needed":true}
 ```
 
 ## The API
 
 `POST /join` and `POST /login` take a `name` and a `password`, and return a bearer `token`, which
 `POST /logout` ends. `GET /productions` lists yours (pass its `next` as `?from=` for more), and
-`POST /productions` takes a `title` and makes you its assistant director (AD). The rest are under
+`POST /productions` takes a `title` and makes you its AD. The rest are under
 `/productions/:id`:
 
 | Route | Who | Body, or what it does |
@@ -119,107 +173,59 @@ its first reply, or 404 if its caller is no longer on that crew. That goes for f
 but deleting one can always be repeated.
 
 A write to `/productions/:id`, or under it, gets 400 if it has any query parameter, and changes nothing. A
-draft gets 400 for a parameter that it doesn't know.
+draft gets 400 for a parameter that it doesn't know. Every other route ignores such a parameter.
 
 A body has up to 64 KiB. A name has up to 80 bytes, and no slash unless it's a step's. Minutes run
 from 0 to 1,440. A member can found 50 productions. Each has room for 100 crew, 200 actors, 300 looks of
 20 steps, and 100 scheduled scenes with 2,000 appearances. With all of those actors, looks and scenes,
 the board takes about 1.5 s, or up to 3 s if everyone is dressed or it has many ready scenes to compare.
 
-## What's proved, and what's tested
+## What's proved
 
-These are proved, for every plan and every order of events.
+These hold for every plan and every order of events.
 
-Chairs and the queue:
-- An actor is in one chair at most, isn't moved from it to another artist's, and isn't in it while being
-  filmed. An artist has one actor at a time.
-- A free artist is never left idle while they could start a job for one of today's scenes, and gets no job
-  for any other. They get the actor whose first scene is earliest, then the one with the most minutes of
-  work left, then the first by name.
-- Until an actor's look is on, there's always a step that can go on or come off next. If there are several
-  in the artist's departments, it's proved that they get one of them. That it's the first that the look
-  lists, or for a removal the last that went on, is only tested.
-- An artist is only sent to take off a step that's spoiled, or doesn't count for the look in the actor's
-  first scene, or had to go on after such a step. This rests on a check that runs as each job starts. If the
-  plan changes afterwards, the job goes on.
-- A job that puts a step on has `is_needed` just when the actor's first scene is today's, and the finished
-  step could stay on for its look, whatever else has to come off. A removal has it just when that part
-  could start coming off now, for such a scene.
+- **Chairs.** An actor is in one chair at most, and never while they're off or being filmed. An artist has
+  one actor at a time.
+- **The queue.** A free artist gets the actor whose first scene is earliest, and then the one with the most
+  work left. They only get work for today's scenes, and are never left idle while they could start some.
+  A job's `is_needed` follows its rules in NOTES.md.
+- **Order.** No step is worn without the steps that it's bound to follow underneath it. Until a look is on,
+  some step can always go on or come off.
+- **Removals.** An artist is only sent to take off what can't stay on for the actor's first scene. If the
+  plan changes after that, the job goes on.
+- **Records.** A step goes on or comes off only when its job ends, when it's recorded, or on a new day.
+  `already-on` and `not-on` get the first refusal that applies, and otherwise change just that step.
+- **Edits to a look.** A worn step takes its look's new minutes and sharing, keeps its orders, and gains just
+  the added ones that NOTES.md counts as kept. Dropping an order takes nobody out of a look. These proofs
+  leave out some steps that earlier releases saved.
+- **Readiness.** A scene is ready just when its cast are here, out of their chairs, and in their whole looks
+  and nothing else. Only a ready scene can be started, or is suggested for meanwhile.
+- **Days.** A new order loses no scene, and a new day leaves everyone wearing nothing. Within a day, the
+  first shot and the planned starts never move, and no `could_start` is before the first shot.
+- **Access.** A production's title and plan are only read for its crew, and only they can change it. Only an
+  AD changes the crew or the plan, a director only works the camera, and an artist only their own chair.
+  Every job belongs to an artist on the crew.
 
-What actors wear:
-- A look has just the steps, minutes and order that it was given. No step is ever worn twice, or without
-  the steps that it must follow underneath it.
-- A step goes on or comes off only when a job ends, when it's recorded as already on or as not on, or on a
-  new day. A job changes only its own step, which goes on or comes off if it's finished, is spoiled if it's
-  half done, and is otherwise left as it was.
-- `already-on` gets the first refusal above that applies, and otherwise succeeds. A refusal or a repeat
-  changes nothing. Any other record leaves the actor wearing just what an artist's finishing that step
-  would have, and changes nothing else. Until something else changes, no artist is then sent to do that
-  step for them, or to take anything off them.
-- `not-on` gets the first of its refusals that applies, and then changes nothing. Otherwise that actor loses
-  that one step, and nothing else changes.
-- Saving a look updates the minutes and sharing of its steps that are worn or under way. Those steps keep
-  every order that they had, and gain an added one just if it was kept anyway. Another look's shared step
-  gains such an order too, just if it counted for this look, this look still shares it, and the actor has
-  this look in a scheduled scene. Nothing else about any actor changes. That it leaves other looks' minutes
-  and sharing alone is only tested.
-- An actor who wears a look, has it in a scheduled scene and isn't in a chair still wears it after an edit
-  that keeps its steps and their sharing, and only asks for orders that were kept.
-- An edit that only drops orders takes nobody out of any look that they wear. This doesn't cover two things
-  that earlier releases saved: a worn step that missed an edit to its minutes or sharing, and shared steps
-  that don't record which look they belong to.
+The proofs trust Stet's store and its sign-in. They don't rule out a panic, which would fail that request
+and save nothing. What an actor wears means what was reported or recorded.
 
-Scenes and days:
-- A scene counts as ready, on the board too, exactly when its cast have all arrived, are out of their
-  chairs, and wear their whole looks and nothing else. A step only counts if it went on in an order that
-  its look allows. NOTES.md says which steps count after an edit or a change of look.
-- Only a ready scene can be started, or is suggested for meanwhile. While the camera is idle, starting one
-  is never refused.
-- A new order that names each scene once is accepted and followed, and loses no scene, unless it has a
-  `last_scene` that's unknown, or has one while no sheet is in force. One that's refused moves nothing.
-- A new day leaves everyone wearing nothing, and keeps the schedule. Without a sheet, it keeps the call
-  times too, and leaves nobody off.
-- Putting a sheet's calls in force gives them to just those actors, and the rest are off. Nobody who's off
-  has a call, is in a chair or counts as ready, and they stay off until they're saved or there's a new day.
-  `to_call` is worked out as just those who are off and in today's scenes, by name.
-- While a sheet is in force, a new scene isn't today's, and removing a scene doesn't change which of the
-  others are. A new order ends today at its `last_scene`, or else at the last of the scenes that were today's.
-- Within a day, the first shot and the planned starts never move. No `could_start` is earlier than the first
-  shot, and nothing is suggested for meanwhile until then.
+The proof about removals rests on a check that runs as each job starts. Two more things aren't proved, but
+are checked on every call: the limits on productions and crews, and that a sheet's calls start no scene
+later than calls 12 hours early would.
 
-Who sees what:
-- A production's title and plan are only read for a member of its crew, or to check the rules below.
-- A repeated write only gets its first reply after a check of the crew has passed, unless it's deleting a
-  production. That it checks the right crew, and refuses someone who has left, is only tested.
+## What's only tested
 
-Proved for every route, and checked again on every save:
-- Only its crew changes a production, and only an AD changes its crew or its plan, which includes the
-  sheet and who's off.
-- Of the rest, a director can only start, postpone or wrap filming, and an artist can only change the
-  job and the outfit of the actor in their own chair.
-- A job only goes to an artist on the crew, who stays one until it ends.
+- Each route passes on the right values, lets in the right roles, and gives the right status and JSON.
+  That includes saving the plan as it was sent, its size limits, members' names and stray parameters.
+- An artist gets the right one of several steps that could start, and a change of look ends in the minutes
+  that were promised. An edit leaves other looks' minutes and sharing alone.
+- The board's times and delay match a day that's played out, and it suggests the right scene for meanwhile.
+  Its `is_today`, `planned_start` and `to_call` are right.
+- A sheet has the latest calls, can be kept, is refused for the right reasons, and is the one that a new
+  day puts in force, even if the plan changes meanwhile.
+- No reply tells an outsider that a production exists, and nobody who has left gets an old reply from it.
+  Whether a reply's timing gives anything away isn't tested.
+- Work survives crashes, retries and artists who ask at once, and the built server copes with its largest
+  plan and sheets.
 
-Where the proofs stop: they're about calls that return, so they don't rule out a panic, which would
-fail that request and save nothing. They trust Stet's store and its sign-in. That a route passes on the
-right values, such as the time, the artist's departments or how a job ended, is only tested. What an actor
-wears means what was reported or recorded, and a recorded step is taken to have gone on just then.
-
-Only checked at run time: the limits on a member's productions and on a crew's size, and that a sheet's
-calls start no scene later than the early ones did.
-
-Only tested:
-- That a change of look ends, in the minutes that were promised. The queue is also compared with a
-  separate model.
-- The forecast and the delay (against a day that's played out), who asks first in it, the delay's
-  rounding, and which ready scene is suggested.
-- That a sheet can be kept, and that each call is the latest. Calls are tried on a quicker copy of the
-  forecast, which is compared with the real one, and whole sheets are compared with a slow model.
-- A sheet's refusals and its time, that a new day puts in force the sheet that it returns, even if the plan
-  changes meanwhile, and the board's `is_today`, `planned_start` and `to_call`, and its null times.
-- That an edit to the plan is saved as it was sent, and the limits on a plan's size.
-- That each role is let into its own routes, and the status and JSON of each reply.
-- That any name that can join can be hired and dismissed, and that a stray query parameter is refused.
-- That no reply tells an outsider that a production exists, or what it's doing. How long a reply takes
-  isn't tested.
-- Artists asking at once, crashes and retries, who gets a repeated write's first reply, and the built
-  server at its largest plan.
+To check all of this, run `stet prove --thorough` and then `stet test --thorough --scripts`.

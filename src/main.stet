@@ -1,5 +1,5 @@
 // A service that queues a film's cast for hair, makeup and wardrobe. NOTES.md lists the rules that
-// must always hold, and README.md says what checks each of them.
+// must always hold, and README.md says what's proved and what's only tested.
 
 import cores
 import settings
