@@ -178,7 +178,8 @@ draft gets 400 for a parameter that it doesn't know. Every other route ignores s
 A body has up to 64 KiB. A name has up to 80 bytes, and no slash unless it's a step's. Minutes run
 from 0 to 1,440. A member can found 50 productions. Each has room for 100 crew, 200 actors, 300 looks of
 20 steps, and 100 scheduled scenes with 2,000 appearances. With all of those actors, looks and scenes,
-the board takes about 1.5 s, or up to 3 s if everyone is dressed or it has many ready scenes to compare.
+the board took 1.5 to 4 s in our trials, depending on the machine. It can take twice as long if everyone is
+dressed, or it has many ready scenes to compare.
 
 ## What's proved
 

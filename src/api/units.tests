@@ -74,7 +74,7 @@ pub fn Unit.put_look(self, name: Str, steps: [StepPlan]) {
   expect @put("looks/{name}", json.object().put("steps", steps).finish()).status() == 204
 }
 
-// Adds a scene that has Ada alone, in this look.
+// Saves a scene that has Ada alone, in this look.
 pub fn Unit.cast_ada(self, scene: Str, look: Str) {
   plan = json.object().put("minutes", 60).object("cast", json.object().put("Ada", look))
   expect @put("scenes/{scene}", plan.finish()).status() == 204
